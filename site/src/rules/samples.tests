@@ -1,0 +1,54 @@
+// A small tape whose answers can be worked out by hand.
+//
+//   spot     0    20        60   80       120       160  200
+//   track 1       Ann →→→→→→      Cy →→→→→→→→→→→→→→→
+//   track 2       Ann →→→→→→               Di →→→→→→
+//   track 3            ←←←←←←←←←← Bo
+//   track 4            ←←←←←←←←←← Bo
+import ./geometry { Band, Span, Track }
+import ./playback { Switches }
+import ./tape { Passage, Splice, Tape }
+
+pub const ann = Passage {
+  speaker: "Ann",
+  words: "We mended nets daily",
+  speed: :medium,
+  side: :a,
+  band: Band { top: 1, bottom: 2 },
+  span: Span { from: 20, to: 60 },
+}
+
+pub const bo = Passage {
+  speaker: "Bo",
+  words: "The ferry left at six",
+  speed: :medium,
+  side: :b,
+  band: Band { top: 3, bottom: 4 },
+  span: Span { from: 38, to: 80 },
+}
+
+pub const cy = Passage {
+  speaker: "Cy",
+  words: "I rang the fog bell.",
+  speed: :fast,
+  side: :a,
+  band: Band { top: 1, bottom: 1 },
+  span: Span { from: 80, to: 160 },
+}
+
+pub const di = Passage {
+  speaker: "Di",
+  words: "Herring were a penny each when I started",
+  speed: :slow,
+  side: :a,
+  band: Band { top: 2, bottom: 2 },
+  span: Span { from: 120, to: 160 },
+}
+
+pub fn sample_tape(splices: List<Splice> = []) -> Tape {
+  Tape.of(200, [ann, bo, cy, di], splices) else panic("the sample is a possible tape")
+}
+
+pub fn on(tracks: [Track]) -> Switches {
+  Switches { are_on: [tracks.has(1), tracks.has(2), tracks.has(3), tracks.has(4)] }
+}

@@ -1,0 +1,92 @@
+// What's on a tape: passages of speech, and the splices that hold it together.
+import ./geometry { Band, Side, Span }
+
+// Everyone speaks at this rate. At 1⅞ inches a second, that's one letter to a step of tape.
+pub const letters_a_second = 15
+
+// How much tape is mangled beyond a splice that snaps.
+pub const tear_size = 24
+
+pub table Speed | label: Str | steps_a_letter: Size {
+  slow          | "1⅞"       | 1
+  medium        | "3¾"       | 2
+  fast          | "7½"       | 4
+}
+
+pub fn Speed.steps_a_second(self) -> Int { @steps_a_letter * letters_a_second }
+
+pub data Passage {
+  speaker: Text,
+  words: Text,
+  speed: Speed,
+  // The side that was up when this was recorded, and so the side on which it plays forward.
+  side: Side,
+  band: Band,
+  span: Span,
+}
+
+// Two recordings can't be on the same piece of tape, since the later would have erased the other.
+pub fn Passage.collides_with(self, other: Passage) -> Bool {
+  @band.overlaps(other.band) and @span.overlaps(other.span)
+}
+
+pub table Joint | is_weak: Bool {
+  firm          | false
+  yellowed      | false
+  brittle       | true
+  lifting       | true
+  oozing        | true
+  snapped       | true
+  renewed       | false
+}
+
+pub data Splice { at: Size, joint: Joint, has_torn: Bool = false }
+
+// The head reaches a splice from the start of side A, so that's the end that flails and tears.
+pub fn Splice.tears(self, spot: Int) -> Bool { @has_torn and @at <= spot < @at + tear_size }
+
+pub type Tape {
+  pub readonly length: Size,
+  pub readonly passages: List<Passage>,
+  pub readonly splices: List<Splice>,
+}
+  claim every passage in @passages { passage.span.from < passage.span.to <= @length }
+  claim every splice in @splices { splice.at + tear_size <= @length }
+  claim every i, one in @passages {
+    every j, other in @passages { i == j or not one.collides_with(other) }
+  }
+
+// Returns none if no real tape could be like this.
+pub fn Tape.of(length: Size, take passages: List<Passage>, take splices: List<Splice>) -> Tape? {
+  if not passages.all(passage => passage.span.from < passage.span.to <= length) { return none }
+  if not splices.all(splice => splice.at + tear_size <= length) { return none }
+  for i, one in passages {
+    for j, other in passages {
+      if i != j and one.collides_with(other) { return none }
+    }
+  }
+
+  Tape { length, passages, splices }
+}
+
+pub fn Tape.is_torn(self, spot: Int) -> Bool { @splices.any(splice => splice.tears(spot)) }
+
+pub fn Tape.is_in_two(self) -> Bool { @splices.any(splice => splice.joint == :snapped) }
+
+// Breaks every weak splice at this place.
+pub fn Tape.snap(edit self, place: Size) {
+  for edit splice in @splices {
+    if splice.at == place and splice.joint.is_weak {
+      splice.joint = :snapped
+      splice.has_torn = true
+    }
+  }
+}
+
+// A new splice joins the tape, but doesn't bring back what was torn.
+pub fn Tape.renew(edit self, index: Size) {
+  require index < @splices.size
+  claim every spot: Size { @is_torn(spot) == old @is_torn(spot) }
+
+  @splices[index].joint = :renewed
+}
