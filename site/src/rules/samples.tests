@@ -5,9 +5,10 @@
 //   track 2       Ann →→→→→→               Di →→→→→→
 //   track 3            ←←←←←←←←←← Bo
 //   track 4            ←←←←←←←←←← Bo
-import ./geometry { Band, Span, Track }
-import ./playback { Switches }
-import ./tape { Passage, Splice, Tape }
+import ./geometry { Band, Side, Span, Track }
+import ./playback { Setup, Switches }
+import ./survey { Pass }
+import ./tape { Passage, Speed, Splice, Tape }
 
 pub const ann = Passage {
   speaker: "Ann",
@@ -51,4 +52,13 @@ pub fn sample_tape(splices: List<Splice> = []) -> Tape {
 
 pub fn on(tracks: [Track]) -> Switches {
   Switches { are_on: [tracks.has(1), tracks.has(2), tracks.has(3), tracks.has(4)] }
+}
+
+pub fn recorded(side: Side, speed: Speed, tracks: [Track], from: Size, to: Size) -> Pass {
+  setup = Setup { side, speed, switches: on(tracks) }
+  Pass { setup, span: Span { from, to }, is_recording: true }
+}
+
+pub fn listened(side: Side, speed: Speed, tracks: [Track], from: Size, to: Size) -> Pass {
+  Pass { ..recorded(side, speed, tracks, from, to), is_recording: false }
 }

@@ -1,0 +1,161 @@
+// Judges a transfer. All of this is worked out from the tape and the list of passes.
+import ./geometry { Span }
+import ./playback { Fault, Setup, has_fault, is_clear, is_heard, plays_as_spoken }
+import ./tape { Passage, Tape }
+
+// One unbroken run of tape past the head, with nothing changed on the way.
+pub data Pass { setup: Setup, span: Span, is_recording: Bool }
+
+pub fn Pass.hears(self, tape: Tape, passage: Passage, spot: Int) -> Bool {
+  @span.has(spot) and is_heard(tape, passage, @setup, spot)
+}
+
+pub fn Pass.captures(self, tape: Tape, index: Size, spot: Int) -> Bool {
+  require index < tape.passages.size
+
+  @is_recording and @span.has(spot) and is_clear(tape, index, @setup, spot)
+}
+
+spec fn was_captured(tape: Tape, passes: [Pass], index: Size, spot: Int) -> Bool {
+  require index < tape.passages.size
+
+  any pass in passes {
+    pass.is_recording
+      and pass.span.from <= spot < pass.span.to
+      and plays_as_spoken(tape, index, pass.setup, spot)
+  }
+}
+
+// The pieces may come from several passes, since a digital copy can be joined without a seam.
+pub spec fn is_preserved(tape: Tape, passes: [Pass], index: Size) -> Bool {
+  require index < tape.passages.size
+
+  span = tape.passages[index].span
+  every spot in span.from..span.to { was_captured(tape, passes, index, spot) }
+}
+
+// How many of the passes it took to preserve this passage, or none if they didn't.
+pub fn passes_needed(tape: Tape, passes: [Pass], index: Size) -> Size? {
+  require index < tape.passages.size
+  claim (result is not none) == is_preserved(tape, passes, index)
+  claim if result is some(count) { count <= passes.size }
+
+  span = tape.passages[index].span
+  var needed: Size = 0
+  for spot in span.from..span.to {
+    first = try passes.find_where(pass => pass.captures(tape, index, spot))
+    needed = max(needed, first + 1)
+  }
+
+  needed
+}
+
+// What has become of one spot of a passage.
+pub table Fate | is_captured: Bool {
+  unheard      | false
+  heard        | false
+  garbled      | false
+  torn         | false
+  captured     | true
+  replayed     | true
+}
+
+// `surplus` has the passes that were made once the whole passage was already safe.
+fn fate_at(tape: Tape, passes: [Pass], surplus: [Pass], index: Size, spot: Int) -> Fate {
+  require index < tape.passages.size
+  claim result.is_captured == was_captured(tape, passes, index, spot)
+
+  passage = tape.passages[index]
+  if passes.any(pass => pass.captures(tape, index, spot)) {
+    if surplus.any(pass => pass.hears(tape, passage, spot)) { :replayed } else { :captured }
+  } else if tape.is_torn(spot) {
+    :torn
+  } else if passes.any(pass => pass.is_recording and pass.hears(tape, passage, spot)) {
+    :garbled
+  } else if passes.any(pass => pass.hears(tape, passage, spot)) {
+    :heard
+  } else {
+    :unheard
+  }
+}
+
+// What has become of a passage. There's a fate for each spot of its span.
+pub data Outcome { key index: Size, passage: Passage, is_preserved: Bool, fates: List<Fate> }
+
+fn outcome_of(tape: Tape, passes: [Pass], index: Size) -> Outcome {
+  require index < tape.passages.size
+  claim result.index == index and result.passage == tape.passages[index]
+  claim result.is_preserved == is_preserved(tape, passes, index)
+  claim result.fates.size == result.passage.span.size()
+  claim every offset, fate in result.fates {
+    fate.is_captured == was_captured(tape, passes, index, result.passage.span.from + offset)
+  }
+
+  passage = tape.passages[index]
+  needed = passes_needed(tape, passes, index)
+  surplus = passes[(needed else passes.size)..]
+  fates = List.filled_by(passage.span.size(), offset => {
+    fate_at(tape, passes, surplus, index, passage.span.from + offset)
+  })
+
+  Outcome { index, passage, is_preserved: needed is not none, fates }
+}
+
+pub fn survey(tape: Tape, passes: [Pass]) -> List<Outcome> {
+  claim result.size == tape.passages.size
+  claim every index, outcome in result {
+    outcome.passage == tape.passages[index]
+      and outcome.is_preserved == is_preserved(tape, passes, index)
+  }
+
+  List.filled_by(tape.passages.size, index => outcome_of(tape, passes, index))
+}
+
+// A stretch of a passage whose spots all had the same fate.
+pub data Stretch { span: Span, fate: Fate }
+
+pub fn Outcome.stretches(self) -> List<Stretch> {
+  var stretches = List<Stretch>()
+  for offset, fate in @fates {
+    spot = @passage.span.from + offset
+    if offset > 0 and @fates[offset - 1] == fate {
+      stretches[stretches.size - 1].span.to = spot + 1
+    } else {
+      stretches.push(Stretch { span: Span { from: spot, to: spot + 1 }, fate })
+    }
+  }
+
+  stretches
+}
+
+// The faults that this passage had anywhere in this pass.
+pub fn faults_in(tape: Tape, pass: Pass, index: Size) -> List<Fault> {
+  require index < tape.passages.size
+
+  passage = tape.passages[index]
+  var faults = List<Fault>()
+  for fault in Fault.all {
+    for spot in passage.span.from..passage.span.to {
+      if pass.hears(tape, passage, spot) and has_fault(tape, index, pass.setup, spot, fault) {
+        faults.push(fault)
+        break
+      }
+    }
+  }
+
+  faults
+}
+
+// Nobody should put a reel away believing that a passage is safe when words are gone from it, or
+// when they only listened.
+pub proof fn no_false_comfort(tape: Tape, passes: [Pass], index: Size, spot: Size) {
+  require index < tape.passages.size and tape.passages[index].span.has(spot)
+  require tape.is_torn(spot) or not passes.any(pass => pass.is_recording and pass.span.has(spot))
+  claim not survey(tape, passes)[index].is_preserved
+}
+
+// A bad take can't spoil a good one.
+pub proof fn more_passes_lose_nothing(tape: Tape, passes: [Pass], more: [Pass], index: Size) {
+  require index < tape.passages.size and is_preserved(tape, passes, index)
+  claim is_preserved(tape, passes + more, index)
+}
