@@ -5,10 +5,12 @@
 //   track 2       Ann →→→→→→               Di →→→→→→
 //   track 3            ←←←←←←←←←← Bo
 //   track 4            ←←←←←←←←←← Bo
+import ./deck { Deck }
 import ./geometry { Band, Side, Span, Track }
 import ./playback { Setup, Switches }
 import ./survey { Pass }
 import ./tape { Passage, Speed, Splice, Tape }
+import ./threading
 
 pub const ann = Passage {
   speaker: "Ann",
@@ -61,4 +63,10 @@ pub fn recorded(side: Side, speed: Speed, tracks: [Track], from: Size, to: Size)
 
 pub fn listened(side: Side, speed: Speed, tracks: [Track], from: Size, to: Size) -> Pass {
   Pass { ..recorded(side, speed, tracks, from, to), is_recording: false }
+}
+
+pub fn threaded(take tape: Tape) -> Deck {
+  var deck = Deck(tape)
+  for part in threading.path { _ = deck.lead_tape_to(part) }
+  deck
 }

@@ -6,6 +6,19 @@ import ./tape { Passage, Tape }
 // One unbroken run of tape past the head, with nothing changed on the way.
 pub data Pass { setup: Setup, span: Span, is_recording: Bool }
 
+// Side B plays toward the start of the tape, so a pass on it starts at the top of its span.
+pub fn Pass.start(self) -> Size {
+  if @setup.side == :a { @span.from } else { @span.to }
+}
+
+pub fn Pass.end(self) -> Size {
+  if @setup.side == :a { @span.to } else { @span.from }
+}
+
+pub fn Pass.leads_into(self, next: Pass) -> Bool {
+  @setup == next.setup and @is_recording == next.is_recording and @end() == next.start()
+}
+
 pub fn Pass.hears(self, tape: Tape, passage: Passage, spot: Int) -> Bool {
   @span.has(spot) and is_heard(tape, passage, @setup, spot)
 }

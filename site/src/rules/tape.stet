@@ -73,6 +73,23 @@ pub fn Tape.is_torn(self, spot: Int) -> Bool { @splices.any(splice => splice.tea
 
 pub fn Tape.is_in_two(self) -> Bool { @splices.any(splice => splice.joint == :snapped) }
 
+// How far the head gets on its way to `goal`, since no weak splice survives being pulled past it.
+pub fn Tape.reach(self, goal: Size) -> Size {
+  claim result <= goal
+  claim every splice in @splices {
+    if splice.joint.is_weak { result <= splice.at }
+  }
+
+  claim result == goal or any splice in @splices { splice.joint.is_weak and splice.at == result }
+
+  var reach = goal
+  for splice in @splices {
+    if splice.joint.is_weak { reach = min(reach, splice.at) }
+  }
+
+  reach
+}
+
 // Breaks every weak splice at this place.
 pub fn Tape.snap(edit self, place: Size) {
   for edit splice in @splices {

@@ -1,0 +1,165 @@
+// The machine with a reel on it. Everything that a person does to the tape goes through here.
+import ./geometry { Band, Span, Track }
+import ./playback { Setup, Switches }
+import ./reels { Reels }
+import ./survey { Pass, is_preserved }
+import ./tape { Speed, Tape }
+import ./threading { Part, Threading }
+
+// Fast winding lifts the tape off the head, so it's silent and isn't a pass.
+pub type Motion = stopped | playing | recording | winding(counter: Size)
+
+const winding_steps_a_second = 300
+
+pub type Deck {
+  pub readonly tape: Tape,
+  pub readonly reels: Reels,
+  pub readonly threading: Threading,
+  pub readonly speed: Speed,
+  pub readonly switches: Switches,
+  pub readonly motion: Motion,
+  pub readonly passes: List<Pass>,
+}
+  claim @reels.supply + @reels.take_up == @tape.length and @reels.length == @tape.length
+  claim @motion == :stopped or (@threading.is_done() and not @tape.is_in_two())
+  // No weak splice has got through the machine, so a snap can only tear tape that's never been
+  // played.
+  claim every splice in @tape.splices {
+    if splice.joint.is_weak {
+      @reels.place() <= splice.at and every pass in @passes { pass.span.to <= splice.at }
+    }
+  }
+
+// The speed and the switches are as the last volunteer left them.
+pub fn Deck.new(take tape: Tape) -> Deck {
+  reels = Reels(tape.length)
+  Deck {
+    tape,
+    reels,
+    threading: Threading(),
+    speed: :fast,
+    switches: Switches.only(Band { top: 1, bottom: 2 }),
+    motion: :stopped,
+    passes: [],
+  }
+}
+
+pub fn Deck.setup(self) -> Setup {
+  Setup { side: @reels.side, speed: @speed, switches: @switches }
+}
+
+pub fn Deck.is_ready(self) -> Bool { @threading.is_done() and not @tape.is_in_two() }
+
+pub fn Deck.is_sounding(self) -> Bool { @motion == :playing or @motion == :recording }
+
+pub fn Deck.steps_a_second(self) -> Int {
+  if @motion is :winding(_) { winding_steps_a_second } else { @speed.steps_a_second() }
+}
+
+pub fn Deck.set_speed(edit self, speed: Speed) { @speed = speed }
+
+pub fn Deck.toggle(edit self, track: Track) { @switches.toggle(track) }
+
+pub fn Deck.lead_tape_to(edit self, part: Part) -> Bool {
+  not @tape.is_in_two() and @threading.lead_to(part)
+}
+
+pub fn Deck.renew_splice(edit self, index: Size) {
+  require index < @tape.splices.size
+
+  @tape.renew(index)
+}
+
+// Whether there's a threaded tape, and room for it to move in this way.
+pub fn Deck.can_start(self, motion: Motion) -> Bool {
+  @is_ready() and @destination(motion) != @reels.take_up
+}
+
+pub fn Deck.start(edit self, motion: Motion) {
+  if @can_start(motion) { @motion = motion }
+}
+
+pub fn Deck.stop(edit self) { @motion = :stopped }
+
+pub fn Deck.can_flip(self) -> Bool { @is_ready() and @motion == :stopped }
+
+pub fn Deck.flip(edit self) {
+  claim identical(self, Deck { ..old self, reels: @reels })
+  claim (@reels.side != old @reels.side) == old @can_flip()
+  claim @reels.place() == old @reels.place()
+
+  if @can_flip() { @reels.flip() }
+}
+
+// The reading of the counter at which this motion ends by itself.
+fn Deck.destination(self, motion: Motion) -> Size {
+  match motion {
+    :stopped => @reels.take_up
+    :playing | :recording => @reels.length
+    :winding(counter) => min(counter, @reels.length)
+  }
+}
+
+// Runs the motor for this many steps. It stops sooner at its destination, or if a splice snaps.
+pub fn Deck.run(edit self, steps: Size) {
+  claim @tape.passages == old @tape.passages
+
+  // The log gains just the tape that has played, with the settings that it played at.
+  claim every setup: Setup {
+    every spot: Size {
+      was_recorded(@passes, setup, spot)
+        == (was_recorded(old @passes, setup, spot)
+          or (old @motion == :recording
+            and setup == old @setup()
+            and between(old @reels.place(), @reels.place()).has(spot)))
+    }
+  }
+
+  // A tape whose weak splices have all been repaired comes to no harm.
+  claim if every splice in old @tape.splices { not splice.joint.is_weak } { @tape == old @tape }
+  claim every index in 0..@tape.passages.size {
+    if is_preserved(old @tape, old @passes, index) { is_preserved(@tape, @passes, index) }
+  }
+
+  (side, length, start) = (@reels.side, @reels.length, @reels.place())
+  destination = @destination(@motion)
+  counter = destination.clamp(@reels.take_up - steps, @reels.take_up + steps)
+  goal = side.position(counter, length)
+  end = @tape.reach(goal)
+
+  @reels.wind_to(side.position(end, length))
+  if @is_sounding() and end != start {
+    setup = Setup { side, speed: @speed, switches: @switches }
+    log(edit @passes, Pass {
+      setup,
+      span: between(start, end),
+      is_recording: @motion == :recording,
+    })
+  }
+
+  if end != goal {
+    @tape.snap(end)
+    @threading = Threading()
+  }
+
+  if end != goal or counter == destination { @motion = :stopped }
+}
+
+fn between(one: Size, other: Size) -> Span { Span { from: min(one, other), to: max(one, other) } }
+
+spec fn was_recorded(passes: [Pass], setup: Setup, spot: Int) -> Bool {
+  any pass in passes {
+    pass.is_recording and pass.setup == setup and pass.span.has(spot)
+  }
+}
+
+// Adds a pass to the list, or lengthens the last one if this carries straight on from it.
+fn log(edit passes: List<Pass>, pass: Pass) {
+  if passes.last() is some(last) and last.leads_into(pass) {
+    from = min(last.span.from, pass.span.from)
+    to = max(last.span.to, pass.span.to)
+    passes[passes.size - 1].span = Span { from, to }
+  } else {
+    passes.push(pass)
+  }
+}
