@@ -7,7 +7,7 @@ pub table Part | label: Str {
   shutoff_arm  | "Shut-off arm"
   hub          | "Take-up hub"
   behind_heads | "Behind the heads"
-  under_roller | "Under the pinch roller"
+  under_roller | "Under the roller"
 }
 
 // The two parts that aren't here are the mistakes that beginners make most.

@@ -1,0 +1,39 @@
+import test_tabs { css, open_tab, role }
+
+with test_tabs
+
+test "a wrong turn in threading is explained, and the tape stays where it was" {
+  tab = open_tab("/")
+  tab.click("Capstan gap")
+  expect tab.has_text(role(:status), "Not yet.")
+  tab.click("Tension arm")
+  tab.click("Behind the heads")
+  expect tab.has_text(role(:status), "you'd hear nothing")
+  expect tab.count(css(".steps .done")) == 1
+  for part in ["Face of the heads", "Capstan gap", "Shut-off arm", "Take-up hub"] {
+    tab.click(part)
+  }
+
+  expect tab.is_visible("The tape is threaded.")
+}
+
+test "the tape can be dragged along its path, and stays put if it's dropped on the way" {
+  tab = open_tab("/")
+  machine = css("svg.machine")
+  tab.point_at(machine, 52.0, 330.0)
+  tab.pointer_down()
+  tab.point_at(machine, 118.0, 385.0)
+  tab.point_at(machine, 478.0, 392.0)
+  tab.pointer_up()
+  tab.point_at(machine, 290.0, 390.0)
+  expect tab.count(css(".steps .done")) == 1
+
+  tab.point_at(machine, 205.0, 436.0)
+  tab.pointer_down()
+  for (x, y) in [(320.0, 395.0), (478.0, 392.0), (605.0, 385.0), (534.0, 170.0)] {
+    tab.point_at(machine, x, y)
+  }
+
+  tab.pointer_up()
+  expect tab.is_visible("The tape is threaded.")
+}
