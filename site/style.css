@@ -22,6 +22,8 @@ h1, h2, h3 { font-family: var(--font-heading) }
 
 /* Each stage has a picture on the left, and its controls or notes on the right. */
 .stage { display: grid; grid-template-columns: minmax(0, 7fr) minmax(0, 5fr); gap: 1.25rem; align-items: start }
+.stage.even { grid-template-columns: repeat(2, minmax(0, 1fr)) }
+.column { display: grid; gap: 0.55rem }
 
 .paper {
   --gap: 0.75rem;
@@ -41,5 +43,5 @@ h1, h2, h3 { font-family: var(--font-heading) }
 
 @media (max-width: 56rem) {
   .room { padding-inline: 0.7rem }
-  .stage { grid-template-columns: minmax(0, 1fr); gap: 0.8rem }
+  .stage, .stage.even { grid-template-columns: minmax(0, 1fr); gap: 0.8rem }
 }

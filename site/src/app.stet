@@ -1,8 +1,32 @@
+import widgets/tabs
+import ./session { Stage }
 import ./views/thread_stage { ThreadStage }
+import ./views/transfer_stage { TransferStage }
 
 view Page() {
   <div class="room dark">
     <header class="top"><h1>"Playing an Old Tape Reel"</h1></header>
-    <main><ThreadStage/></main>
+    <Workbench/>
   </div>
+}
+
+view Workbench() {
+  <main>
+    <tabs.Tabs
+      id="stages"
+      class="stages"
+      aria-label="Stages"
+      items={Stage.all}
+      selected={session.stage}
+      on.select={session.go_to(value)}
+    >
+      view label(stage) { {stage.label} }
+    </tabs.Tabs>
+    <tabs.Panel id="stages">
+      match session.stage {
+        :thread => <ThreadStage/>
+        :transfer => <TransferStage/>
+      }
+    </tabs.Panel>
+  </main>
 }

@@ -1,9 +1,65 @@
 // The reel that's being worked on.
-import ./rules/deck { Deck }
+import ./rules/deck { Deck, Motion }
+import ./rules/geometry { Track }
 import ./rules/shelf { Carton }
+import ./rules/tape { Speed }
 import ./rules/threading { Part }
+
+// A slow frame moves the tape no further than this, so nobody misses a line.
+const longest_frame_ms = 250.0
+
+pub table Stage | label: Str {
+  thread        | "Thread"
+  transfer      | "Transfer"
+}
 
 pub var find = Carton.net_loft.open(0)
 pub var deck = Deck(@find.tape)
+pub var stage = Stage.thread
+
+// The tape never runs where it can't be seen.
+pub fn go_to(next: Stage) {
+  if next != @stage { @deck.stop() }
+  @stage = next
+}
+
+task stop_when_hidden {
+  loop {
+    await Window.wait_for(["visibilitychange"])
+    @deck.stop()
+  }
+}
 
 pub fn lead_tape_to(part: Part) -> Bool { @deck.lead_tape_to(part) }
+
+pub fn set_speed(speed: Speed) { @deck.set_speed(speed) }
+
+pub fn toggle(track: Track) { @deck.toggle(track) }
+
+pub fn start(motion: Motion) { @deck.start(motion) }
+
+pub fn stop() { @deck.stop() }
+
+// The flip itself is done at once. The action lasts for as long as the picture takes to show it.
+pub action flip() {
+  restart if running
+
+  if not @deck.can_flip() { return }
+  @deck.flip()
+  await sleep(800ms)
+}
+
+task turn_motor {
+  run while @deck.motion != :stopped
+
+  var last_frame = await Window.next_frame()
+  var steps_due = 0.0
+  loop {
+    now = await Window.next_frame()
+    steps_due += min(now - last_frame, longest_frame_ms) / 1000.0 * F64(@deck.steps_a_second())
+    last_frame = now
+    steps = steps_due.floor().to_int_clamped(0, @deck.tape.length)
+    steps_due -= F64(steps)
+    if steps > 0 { @deck.run(steps) }
+  }
+}

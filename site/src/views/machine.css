@@ -11,3 +11,14 @@
 
 .record-lamp { fill: #40201c; stroke: #111 }
 .record-lamp.lit { fill: #ff5240; filter: drop-shadow(0 0 6px #ff5240) }
+
+/* The tape moves in whole steps, which would look jerky at the slowest speed. */
+.spinning { transition: rotate 70ms linear }
+
+/* Turning the pair over about the middle of the machine is just what a flip is. */
+.flipping { transform-origin: 360px 0; animation: turn-over 0.8s ease-in-out }
+@keyframes turn-over { from { scale: -1 1 } }
+
+@media (prefers-reduced-motion: reduce) {
+  .flipping { animation: none }
+}

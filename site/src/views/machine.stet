@@ -5,7 +5,13 @@ import ../rules/reels { Reels }
 import ./tape_path { Point, position }
 
 // `children` is drawn on top, in the picture's own units.
-pub view Machine(deck: Deck, held_end: Point? = none, children: view(), ...svg) {
+pub view Machine(
+  deck: Deck,
+  held_end: Point? = none,
+  is_flipping: Bool = false,
+  children: view() = view() {},
+  ...svg,
+) {
   <svg
     class="machine"
     class.engaged={deck.is_sounding()}
@@ -16,9 +22,9 @@ pub view Machine(deck: Deck, held_end: Point? = none, children: view(), ...svg) 
   >
     <Chassis/>
     <Heads/>
-    <g class="moving">
-      <Arm at={position(:tension_arm)} reach={44.0}/>
-      <Arm at={position(:shutoff_arm)} reach={-44.0}/>
+    <Arm at={position(:tension_arm)} reach={44.0}/>
+    <Arm at={position(:shutoff_arm)} reach={-44.0}/>
+    <g class.flipping={is_flipping} key={deck.reels.side}>
       <Ribbon deck={deck} held_end={held_end}/>
       <BothReels reels={deck.reels}/>
     </g>
@@ -86,12 +92,14 @@ view Ribbon(deck: Deck, held_end: Point?) {
 // The archive's reel is the amber one, so it changes spindles at each flip.
 view BothReels(reels: Reels) {
   <Reel
+    class="supply"
     center={tape_path.supply_center}
     radius={tape_path.pack_radius(reels.supply, reels.length)}
     degrees={tape_path.pack_degrees(reels.supply, reels.length)}
     label={if reels.side == :a { some(reels.side) } else { none }}
   />
   <Reel
+    class="take-up"
     center={tape_path.take_up_center}
     radius={tape_path.pack_radius(reels.take_up, reels.length)}
     degrees={-tape_path.pack_degrees(reels.take_up, reels.length)}
@@ -105,12 +113,12 @@ const flange = "M-148 0a148 148 0 1 0 296 0a148 148 0 1 0 -296 0z"
   + "M53.7 1L136.7 -8.8A137 137 0 0 1 60.7 122.8L27.7 46A54 54 0 0 0 53.7 1z"
   + "M-27.7 46L-60.7 122.8A137 137 0 0 1 -136.7 -8.8L-53.7 1A54 54 0 0 0 -27.7 46z"
 
-view Reel(center: Point, radius: F64, degrees: F64, label: Side?) {
-  <g transform="translate({center.x} {center.y})">
+view Reel(center: Point, radius: F64, degrees: F64, label: Side?, ...g) {
+  <g transform="translate({center.x} {center.y})" ...>
     <circle cx="4" cy="7" r="149" fill="#000" opacity="0.22"/>
     <circle class="pack" r={radius.round_to(2)} fill="url(#pack)"/>
     <circle r={tape_path.hub_radius} fill="#1b1b1b"/>
-    <g transform="rotate({degrees.round_to(1)})">
+    <g class="spinning" style.rotate="{degrees.round_to(1)}deg">
       <path class="flange" class.amber={label is not none} d={flange} fill-rule="evenodd"/>
       if label is some(side) {
         <rect x="-27" y="72" width="54" height="44" rx="3" fill="#f3e9d2"/>

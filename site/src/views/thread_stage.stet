@@ -80,6 +80,11 @@ pub view ThreadStage() {
         if @mistake is some(part) { <p class="alert warning">{objection(part)}</p> }
         if session.deck.threading.is_done() { <p class="alert success">"The tape is threaded."</p> }
       </div>
+      if session.deck.is_ready() {
+        <button class="primary" autofocus on.click={session.go_to(:transfer)}>
+          "Start the transfer"
+        </button>
+      }
     </section>
   </div>
 }

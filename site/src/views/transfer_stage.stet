@@ -1,0 +1,16 @@
+// The machine and its controls, where the reel is listened to and copied.
+import ../session
+import ./controls { Controls }
+import ./machine { Machine }
+import ./transport { Counter, Transport }
+
+pub view TransferStage() {
+  <div class="stage even">
+    <div class="column">
+      <Machine deck={session.deck} is_flipping={session.flip.running}/>
+      <Counter/>
+      <Transport/>
+    </div>
+    <div class="column"><Controls/></div>
+  </div>
+}

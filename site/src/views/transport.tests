@@ -1,0 +1,45 @@
+import test_tabs { css, wait }
+import ./volunteer { open_page, thread, wound }
+
+with test_tabs
+
+test "nothing moves until the tape is threaded" {
+  tab = open_page()
+  tab.click("Transfer")
+  for key in ["Rewind", "Listen", "Record", "Stop", "Wind on", "Flip reel"] {
+    expect tab.is_disabled(key)
+  }
+}
+
+test "the tape moves at the chosen speed, and a flip swaps the reels" {
+  tab = open_page()
+  thread(tab)
+  expect wound(tab) == (592, 0)
+  tab.click("1⅞ ips")
+  tab.click("Listen")
+  wait(10s)
+  expect tab.is_disabled("Flip reel")
+  tab.click("Stop")
+
+  // That's 15 steps a second, less a frame or two for the motor to start.
+  (left, right) = wound(tab)
+  expect 147 <= right <= 150 and left == 592 - right
+  packs = [".supply .pack", ".take-up .pack"].map(pack => tab.attribute(css(pack), "r"))
+  tab.click("Flip reel")
+  expect wound(tab) == (right, left) and tab.has_text(css(".counter"), "Side B")
+  expect [".take-up .pack", ".supply .pack"].map(pack => tab.attribute(css(pack), "r")) == packs
+}
+
+test "the tape stops when the learner looks away" {
+  tab = open_page()
+  thread(tab)
+  tab.click("Listen")
+  wait(1s)
+  tab.hide()
+  tab.show()
+  expect tab.is_disabled("Stop")
+  tab.click("Listen")
+  tab.click("Thread")
+  tab.click("Transfer")
+  expect tab.is_disabled("Stop")
+}

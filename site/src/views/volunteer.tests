@@ -1,0 +1,23 @@
+// The steps that page tests share.
+import test_tabs { BrowserTab, css, open_tab }
+
+// Ten frames a second is plenty for a test, and keeps a whole transfer quick.
+pub fn open_page() -> BrowserTab {
+  tab = open_tab("/")
+  tab.set_frame_rate(10)
+  tab
+}
+
+pub fn thread(tab: BrowserTab) {
+  for part in ["Tension arm", "Face of the heads", "Capstan gap", "Shut-off arm", "Take-up hub"] {
+    tab.click(part)
+  }
+
+  tab.click("Start the transfer")
+}
+
+// How much tape the page says is on the left reel and on the right one.
+pub fn wound(tab: BrowserTab) -> (Int, Int) {
+  numbers = tab.texts(css(".counter b")).filter_map(text => text.to_int())
+  (numbers[0], numbers[1])
+}
