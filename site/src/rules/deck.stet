@@ -56,6 +56,18 @@ pub fn Deck.steps_a_second(self) -> Int {
   if @motion is :winding(_) { winding_steps_a_second } else { @speed.steps_a_second() }
 }
 
+// The last pass, unless the tape has been wound or a setting changed since.
+pub fn Deck.current_pass(self) -> Pass? {
+  last = try @passes.last()
+  if last.setup == @setup() and last.end() == @reels.place() { last } else { none }
+}
+
+// The spot that's crossing the head, while the machine is playing.
+pub fn Deck.sounding_spot(self) -> Int? {
+  if not @is_sounding() { return none }
+  if @reels.side == :a { @reels.place() - 1 } else { @reels.place() }
+}
+
 pub fn Deck.set_speed(edit self, speed: Speed) { @speed = speed }
 
 pub fn Deck.toggle(edit self, track: Track) { @switches.toggle(track) }

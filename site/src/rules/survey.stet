@@ -15,6 +15,11 @@ pub fn Pass.end(self) -> Size {
   if @setup.side == :a { @span.to } else { @span.from }
 }
 
+// The spot that crossed the head once this many others had.
+pub fn Pass.spot_after(self, steps: Int) -> Int {
+  if @setup.side == :a { @span.from + steps } else { @span.to - 1 - steps }
+}
+
 pub fn Pass.leads_into(self, next: Pass) -> Bool {
   @setup == next.setup and @is_recording == next.is_recording and @end() == next.start()
 }

@@ -23,7 +23,7 @@ pub data Passage {
   side: Side,
   band: Band,
   span: Span,
-}
+} where span.to - span.from == words.size * speed.steps_a_letter
 
 // Two recordings can't be on the same piece of tape, since the later would have erased the other.
 pub fn Passage.collides_with(self, other: Passage) -> Bool {

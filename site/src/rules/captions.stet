@@ -1,0 +1,88 @@
+// Puts into writing what a pass has just played.
+import ./playback { Fault, has_fault, is_heard }
+import ./speech { letter_index }
+import ./survey { Pass }
+import ./tape { Passage, Speed, Tape }
+
+// A caption stays up for this many letters' time after its last word.
+const lingering_letters = 15
+
+// The pace is in quarters of the true speed, so 4 is right and 8 is twice too fast.
+pub data Voice { speaker: Text, is_backward: Bool, pace: Size }
+
+// `voice` is a position in the caption's voices, and `time` is how far into the pass the word
+// began.
+pub data Word { voice: Size, time: Int, text: Text }
+
+pub data Caption { voices: List<Voice>, faults: List<Fault>, words: List<Word> }
+
+// Returns none if the pass ends in silence.
+pub fn caption(tape: Tape, pass: Pass) -> Caption? {
+  spot = try last_voiced_spot(tape, pass)
+  var found = Caption { voices: [], faults: [], words: [] }
+  for index, passage in tape.passages {
+    if not is_heard(tape, passage, pass.setup, spot) { continue }
+    found.words.append(words_heard(tape, passage, pass, found.voices.size))
+    found.voices.push(Voice {
+      speaker: passage.speaker,
+      is_backward: has_fault(tape, index, pass.setup, spot, :backward),
+      pace: pace(pass.setup.speed, passage.speed),
+    })
+
+    for fault in Fault.all {
+      if has_fault(tape, index, pass.setup, spot, fault) and not found.faults.has(fault) {
+        found.faults.push(fault)
+      }
+    }
+  }
+
+  found.faults.sort_by(fault => Int(fault))
+  found.words.sort_by(word => word.time)
+  found
+}
+
+pub fn pace(played: Speed, recorded: Speed) -> Size {
+  4 * played.steps_a_letter / recorded.steps_a_letter
+}
+
+fn last_voiced_spot(tape: Tape, pass: Pass) -> Int? {
+  steps = pass.span.size()
+  for time in reverse max(0, steps - lingering_letters * pass.setup.speed.steps_a_letter)..steps {
+    spot = pass.spot_after(time)
+    if tape.passages.any(passage => is_heard(tape, passage, pass.setup, spot)) { return spot }
+  }
+
+  none
+}
+
+// The letters come in the order in which they crossed the head.
+fn words_heard(tape: Tape, passage: Passage, pass: Pass, voice: Size) -> List<Word> {
+  var words = List<Word>()
+  var last_index = -1, is_in_word = false
+  for time in 0..pass.span.size() {
+    spot = pass.spot_after(time)
+    if not passage.span.has(spot) or letter_index(passage, spot) == last_index { continue }
+    last_index = letter_index(passage, spot)
+    letter = passage.words[last_index]
+    if letter != ' ' and not is_in_word { words.push(Word { voice, time, text: "" }) }
+    is_in_word = letter != ' '
+    if is_in_word {
+      sound = distorted(Char(letter), pace(pass.setup.speed, passage.speed))
+      words[words.size - 1].text += if tape.is_torn(spot) { "·" } else { sound }
+    }
+  }
+
+  words.filter(word => not word.text.is_empty())
+}
+
+// Fast speech loses its vowels, and slow speech drags them out.
+fn distorted(letter: Char, pace: Size) -> Text {
+  is_vowel = letter is 'a' | 'e' | 'i' | 'o' | 'u'
+  if not is_vowel or pace == 4 {
+    "{letter}"
+  } else if pace > 4 {
+    ""
+  } else {
+    "{letter}".repeat(1 + 4 / pace)
+  }
+}
