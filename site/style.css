@@ -20,6 +20,8 @@ h1, h2, h3 { font-family: var(--font-heading) }
 .top { display: flex; align-items: center; gap: 0.5rem; padding: 0.7rem 0 }
 .top h1 { margin: 0 auto 0 0; font-size: 1.35rem; color: var(--paper) }
 
+.stages { margin-bottom: 0.9rem }
+
 /* Each stage has a picture on the left, and its controls or notes on the right. */
 .stage { display: grid; grid-template-columns: minmax(0, 7fr) minmax(0, 5fr); gap: 1.25rem; align-items: start }
 .stage.even { grid-template-columns: repeat(2, minmax(0, 1fr)) }

@@ -1,4 +1,5 @@
 // The reel that's being worked on.
+import ./rules/captions
 import ./rules/deck { Deck, Motion }
 import ./rules/geometry { Track }
 import ./rules/shelf { Carton }
@@ -16,6 +17,8 @@ pub table Stage | label: Str {
 pub var find = Carton.net_loft.open(0)
 pub var deck = Deck(@find.tape)
 pub var stage = Stage.thread
+
+pub live caption = captions.caption(@deck.tape, try @deck.current_pass())
 
 // The tape never runs where it can't be seen.
 pub fn go_to(next: Stage) {

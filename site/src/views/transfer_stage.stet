@@ -2,6 +2,7 @@
 import ../session
 import ./controls { Controls }
 import ./machine { Machine }
+import ./monitor { Monitor }
 import ./transport { Counter, Transport }
 
 pub view TransferStage() {
@@ -11,6 +12,6 @@ pub view TransferStage() {
       <Counter/>
       <Transport/>
     </div>
-    <div class="column"><Controls/></div>
+    <div class="column"><Monitor/><Controls/></div>
   </div>
 }
