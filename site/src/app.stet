@@ -1,5 +1,6 @@
 import widgets/tabs
 import ./session { Stage }
+import ./views/inspect_stage { InspectStage }
 import ./views/thread_stage { ThreadStage }
 import ./views/transfer_stage { TransferStage }
 
@@ -24,6 +25,7 @@ view Workbench() {
     </tabs.Tabs>
     <tabs.Panel id="stages">
       match session.stage {
+        :inspect => <InspectStage/>
         :thread => <ThreadStage/>
         :transfer => <TransferStage/>
       }

@@ -10,13 +10,14 @@ import ./rules/threading { Part }
 const longest_frame_ms = 250.0
 
 pub table Stage | label: Str {
+  inspect       | "Inspect"
   thread        | "Thread"
   transfer      | "Transfer"
 }
 
 pub var find = Carton.net_loft.open(0)
 pub var deck = Deck(@find.tape)
-pub var stage = Stage.thread
+pub var stage = Stage.inspect
 
 pub live caption = captions.caption(@deck.tape, try @deck.current_pass())
 

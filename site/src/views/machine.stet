@@ -33,7 +33,8 @@ pub view Machine(
   </svg>
 }
 
-view Chassis() {
+// The gradients that the machine and its reels are painted with.
+pub view Materials() {
   <defs>
     <linearGradient id="plate" x1="0" y1="0" x2="1" y2="1">
       <stop offset="0" stop-color="#465a5a"/>
@@ -51,6 +52,10 @@ view Chassis() {
       <stop offset="1" stop-color="#95542b"/>
     </radialGradient>
   </defs>
+}
+
+view Chassis() {
+  <Materials/>
   <rect width="720" height="480" rx="18" fill="#5b3a22"/>
   <rect x="9" y="9" width="702" height="462" rx="11" fill="url(#plate)" stroke="#1a120b"/>
   <rect x="10" y="334" width="700" height="136" rx="10" fill="#000" opacity="0.2"/>
@@ -113,7 +118,7 @@ const flange = "M-148 0a148 148 0 1 0 296 0a148 148 0 1 0 -296 0z"
   + "M53.7 1L136.7 -8.8A137 137 0 0 1 60.7 122.8L27.7 46A54 54 0 0 0 53.7 1z"
   + "M-27.7 46L-60.7 122.8A137 137 0 0 1 -136.7 -8.8L-53.7 1A54 54 0 0 0 -27.7 46z"
 
-view Reel(center: Point, radius: F64, degrees: F64, label: Side?, ...g) {
+pub view Reel(center: Point, radius: F64, degrees: F64, label: Side?, ...g) {
   <g transform="translate({center.x} {center.y})" ...>
     <circle cx="4" cy="7" r="149" fill="#000" opacity="0.22"/>
     <circle class="pack" r={radius.round_to(2)} fill="url(#pack)"/>

@@ -1,9 +1,11 @@
-import test_tabs { css, open_tab, role }
+import test_tabs { css, role }
+import ./volunteer { open_page }
 
 with test_tabs
 
 test "a wrong turn in threading is explained, and the tape stays where it was" {
-  tab = open_tab("/")
+  tab = open_page()
+  tab.click("Thread")
   tab.click("Capstan gap")
   expect tab.has_text(role(:status), "Not yet.")
   tab.click("Tension arm")
@@ -18,7 +20,8 @@ test "a wrong turn in threading is explained, and the tape stays where it was" {
 }
 
 test "the tape can be dragged along its path, and stays put if it's dropped on the way" {
-  tab = open_tab("/")
+  tab = open_page()
+  tab.click("Thread")
   machine = css("svg.machine")
   tab.point_at(machine, 52.0, 330.0)
   tab.pointer_down()

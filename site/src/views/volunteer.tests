@@ -9,6 +9,7 @@ pub fn open_page() -> BrowserTab {
 }
 
 pub fn thread(tab: BrowserTab) {
+  tab.click("Thread")
   for part in ["Tension arm", "Face of the heads", "Capstan gap", "Shut-off arm", "Take-up hub"] {
     tab.click(part)
   }

@@ -1,0 +1,40 @@
+import test_tabs { css, wait }
+import ./volunteer { open_page }
+
+with test_tabs
+
+test "winding by hand finds each splice in turn, and breaks none" {
+  tab = open_page()
+  expect tab.has_text(css(".paper"), "This leader is green") and tab.count(css(".pins button")) == 0
+  tab.click("Wind to the next splice")
+  wait(3s)
+  expect tab.value("Wind by hand") == "130" and tab.has_text(css(".paper"), "white and lies flat")
+  tab.click("Wind to the next splice")
+  wait(3s)
+  expect tab.value("Wind by hand") == "319" and tab.has_text(css(".paper"), "brown and crazed")
+  tab.click("Wind to the next splice")
+  wait(3s)
+  expect tab.has_text(css(".paper"), "That's the whole tape, with 2 splices.")
+  tab.click("Look at splice 2")
+  wait(3s)
+  expect tab.is_visible("Splice 2") and tab.count(css(".patch-brittle")) == 1
+}
+
+test "taking hold of the slider interrupts the winding" {
+  tab = open_page()
+  tab.click("Wind to the next splice")
+  wait(200ms)
+  tab.type("Wind by hand", "400")
+  wait(3s)
+  expect tab.value("Wind by hand") == "400" and tab.texts(css(".pins button")) == ["1", "2"]
+}
+
+test "the magnetic viewer shows the tracks that are in use" {
+  tab = open_page()
+  tab.click("Magnetic viewer")
+  expect tab.is_visible("Nothing is recorded at the middle of the viewer.")
+  tab.type("Wind by hand", "100")
+  expect tab.is_visible("The powder shows 2 separate recordings here: tracks 1–2, tracks 3–4.")
+  tab.type("Wind by hand", "190")
+  expect tab.is_visible("The powder shows one recording here, on tracks 3–4.")
+}
