@@ -1,5 +1,6 @@
 // The inspection bench, where the reel is wound by hand.
 import ./rules/reels { Reels }
+import ./rules/repair { Method, RepairStep }
 import ./session
 
 // A splice is under the magnifier when it's within this many steps of the middle.
@@ -9,12 +10,18 @@ const splice_reach = 14
 pub var bench = Reels(session.find.tape.length)
 pub var inspected_to: Size = 0
 
+// These two are about the splice that's in view, so winding clears them.
+pub var repair_step: RepairStep? = none
+pub var objection: Text? = none
+
 pub live splice_in_view =
   session.deck.tape.splices.find_where(splice => (splice.at - @bench.place()).abs() <= splice_reach)
 
 fn turn_winder(place: Int) {
   @bench.wind_to(place)
   @inspected_to = max(@inspected_to, @bench.place())
+  @repair_step = none
+  @objection = none
 }
 
 pub fn wind_by_hand(place: Int) {
@@ -36,4 +43,27 @@ pub action glide_to(place: Size) {
 pub fn next_stop() -> Size {
   ahead = session.deck.tape.splices.filter(splice => splice.at > @bench.place() + splice_reach)
   ahead.map(splice => splice.at).min() else @bench.length
+}
+
+pub fn show_snapped_splice() {
+  wind_by_hand(session.deck.reels.place())
+  session.go_to(:inspect)
+}
+
+pub fn begin_repair() {
+  splice = session.deck.tape.splices[@splice_in_view else return]
+  wind_by_hand(splice.at)
+  if splice.joint.is_weak {
+    @repair_step = :clean
+  } else {
+    @objection = "This one is holding, so leave it be. Every repair is a chance to harm the tape."
+  }
+}
+
+pub fn try_method(method: Method) {
+  step = @repair_step else return
+  @objection = method.objection
+  if method.objection is not none { return }
+  if step.next() is none and @splice_in_view is some(index) { session.renew_splice(index) }
+  @repair_step = step.next()
 }

@@ -34,6 +34,8 @@ task stop_when_hidden {
   }
 }
 
+pub fn renew_splice(index: Size) { @deck.renew_splice(index) }
+
 pub fn lead_tape_to(part: Part) -> Bool { @deck.lead_tape_to(part) }
 
 pub fn set_speed(speed: Speed) { @deck.set_speed(speed) }

@@ -16,3 +16,7 @@
 .crack { fill: none; stroke: #3a2008; stroke-width: 2.5 }
 .glue { fill: #3b2f12; fill-opacity: 0.8; stroke: #d9b95c }
 .crease { fill: none; stroke: #e2c3a4; stroke-width: 5; opacity: 0.6 }
+
+.bare-ends path { stroke: #2c160a; transition: translate 0.5s }
+.bare-ends:not(.butted) :first-child { translate: -34px }
+.bare-ends:not(.butted) :last-child { translate: 34px }

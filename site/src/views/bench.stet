@@ -2,6 +2,7 @@
 import ../rules/geometry { track_count }
 import ../rules/recording { leader_size }
 import ../rules/reels { Reels }
+import ../rules/repair { RepairStep }
 import ../rules/shelf { Find }
 import ../rules/speech
 import ../rules/tape { Joint, Tape, tear_size }
@@ -15,7 +16,7 @@ const half_height = track_height * track_count / 2
 
 const viewer_radius = 112
 
-pub view Bench(find: Find, tape: Tape, reels: Reels, has_viewer: Bool) {
+pub view Bench(find: Find, tape: Tape, reels: Reels, has_viewer: Bool, repair: RepairStep?) {
   <svg class="bench" viewBox="0 0 720 430" role="img" aria-label="The tape, under a magnifier">
     <Materials/>
     <rect width="720" height="430" rx="14" fill="#27403a"/>
@@ -26,6 +27,7 @@ pub view Bench(find: Find, tape: Tape, reels: Reels, has_viewer: Bool) {
       <g transform="scale(-1 1) translate({-reels.place() * step_width} 0)">
         <Enlargement find={find} tape={tape}/>
       </g>
+      if repair is some(step) and step != :clean { <SplicingBlock is_butted={step == :join}/> }
       if has_viewer { <Viewer tape={tape} place={reels.place()}/> }
     </g>
   </svg>
@@ -115,6 +117,14 @@ view SplicePicture(joint: Joint) {
       }
     }
   }
+}
+
+view SplicingBlock(is_butted: Bool) {
+  <rect x="-190" y="-104" width="380" height="208" rx="8" fill="url(#steel)"/>
+  <g class="bare-ends" class.butted={is_butted}>
+    <path class="oxide" d="M-360 -80H-36L36 80H-360z"/>
+    <path class="oxide" d="M360 -80H-36L36 80H360z"/>
+  </g>
 }
 
 // Iron powder gathers where the tape is magnetized, so each recording shows as a band of bars.

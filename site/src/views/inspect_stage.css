@@ -6,3 +6,4 @@
 .viewer-note { margin: 0; color: var(--paper) }
 .scribble { padding: 0.5rem 0.8rem; border: 1px solid #c9b68c; background: #e9dab4; font: 700 1rem var(--font-typed); rotate: -0.6deg }
 .scribble small { display: block; font: 0.72rem var(--font-sans); letter-spacing: 0.1em; text-transform: uppercase }
+.tape-note { min-height: 9rem }

@@ -4,9 +4,9 @@ import ../inspection
 import ../rules/geometry { all_tracks }
 import ../rules/recording { leader_size }
 import ../rules/speech
-import ../rules/tape { Joint }
 import ../session
 import ./bench { Bench }
+import ./splice_card { SpliceCard }
 
 pub view InspectStage() {
   var has_viewer = false
@@ -17,7 +17,8 @@ pub view InspectStage() {
         find={session.find}
         tape={session.deck.tape}
         reels={inspection.bench}
-        has_viewer={@has_viewer}
+        has_viewer={@has_viewer and inspection.repair_step is none}
+        repair={inspection.repair_step}
       />
       <Winder/>
       <label>
@@ -30,12 +31,11 @@ pub view InspectStage() {
       <h2>"Inspect the reel"</h2>
       <p class="scribble"><small>"On the box"</small>{session.find.carton.scribble}</p>
       if inspection.splice_in_view is some(index) {
-        <h3>"Splice {index + 1}"</h3>
-        <p>{appearance(session.deck.tape.splices[index].joint)}</p>
+        <SpliceCard index={index} joint={session.deck.tape.splices[index].joint}/>
       } else {
-        <p>{tape_note()}</p>
+        <p class="tape-note">{tape_note()}</p>
       }
-      <Onward/>
+      if inspection.repair_step is none { <Onward/> }
     </section>
   </div>
 }
@@ -83,16 +83,6 @@ view Onward() {
       "Go on to threading"
     </button>
   </div>
-}
-
-table appearance(joint: Joint) -> Str {
-  :firm     => "The patch is white and lies flat. The two ends meet, and stay put when you flex them."
-  :yellowed => "The patch has yellowed with age, but it's flat and dry, and flexes with the tape."
-  :brittle  => "The patch is brown and crazed. It crackles when you flex it, and sheds a little dust."
-  :lifting  => "One corner of the patch has curled up, and more comes away when you flex it."
-  :oozing   => "Glue has crept out round the patch, and the two ends have slid apart."
-  :snapped  => "The tape is in two pieces, and the end that whipped round the reel is badly creased."
-  :renewed  => "Your new splice is flat and clean, and will go through the machine."
 }
 
 fn tape_note() -> Text {

@@ -91,6 +91,11 @@ view Ribbon(deck: Deck, held_end: Point?) {
   <path class="ribbon" d={tape_path.taut_path(deck.reels, passed)}/>
   if not deck.threading.is_done() {
     <path class="ribbon" d={tape_path.slack_path(deck.reels, passed, end)}/>
+    // After a snap there's tape on both reels, and it's joined up again once that's repaired.
+    if deck.tape.splices.any(splice => splice.has_torn) {
+      tail = if deck.tape.is_in_two() { tape_path.resting_end(4) } else { end }
+      <path class="ribbon" d={tape_path.tail_path(deck.reels, tail)}/>
+    }
   }
 }
 

@@ -2,6 +2,7 @@
 import ../rules/threading { Part, path }
 import ../session
 import ./machine { Machine }
+import ./snap_notice { SnapNotice }
 import ./tape_path { Point }
 
 // How near the end of the tape has to come to a part for it to catch.
@@ -27,6 +28,7 @@ fn objection(part: Part) -> Str {
 pub view ThreadStage() {
   var held_end: Point? = none
   var mistake: Part? = none
+  live can_thread = not session.deck.threading.is_done() and not session.deck.tape.is_in_two()
 
   fn lead_to(part: Part) {
     @mistake = if session.lead_tape_to(part) { none } else { some(part) }
@@ -55,7 +57,7 @@ pub view ThreadStage() {
         on.pointerup={@held_end = none}
         on.pointercancel={@held_end = none}
       >
-        if not session.deck.threading.is_done() {
+        if @can_thread {
           end = @held_end else tape_path.resting_end(session.deck.threading.passed)
           <circle
             class="tape-end"
@@ -68,14 +70,14 @@ pub view ThreadStage() {
           />
         }
       </Machine>
-      if not session.deck.threading.is_done() {
+      if @can_thread {
         for part in Part.all { <PartButton part={part} on.click={lead_to(part)}/> }
       }
     </div>
     <section class="paper light stack">
       <h2>"Thread the machine"</h2>
       <p>"Drag the loose end of the tape along its path, or press each part in turn."</p>
-      <Steps/>
+      if session.deck.tape.is_in_two() { <SnapNotice/> } else { <Steps/> }
       <div role="status">
         if @mistake is some(part) { <p class="alert warning">{objection(part)}</p> }
         if session.deck.threading.is_done() { <p class="alert success">"The tape is threaded."</p> }

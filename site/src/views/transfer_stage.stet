@@ -3,6 +3,7 @@ import ../session
 import ./controls { Controls }
 import ./machine { Machine }
 import ./monitor { Monitor }
+import ./snap_notice { SnapNotice }
 import ./transport { Counter, Transport }
 
 pub view TransferStage() {
@@ -12,6 +13,10 @@ pub view TransferStage() {
       <Counter/>
       <Transport/>
     </div>
-    <div class="column"><Monitor/><Controls/></div>
+    <div class="column">
+      <Monitor/>
+      <Controls/>
+      if session.deck.tape.is_in_two() { <SnapNotice/> }
+    </div>
   </div>
 }

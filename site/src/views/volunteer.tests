@@ -17,6 +17,14 @@ pub fn thread(tab: BrowserTab) {
   tab.click("Start the transfer")
 }
 
+// Repairs the splice that's under the magnifier.
+pub fn repair(tab: BrowserTab) {
+  tab.click("Repair this splice")
+  tab.click("Swab it off with alcohol")
+  tab.click("Butt them together")
+  tab.click("Splicing tape, on the shiny back")
+}
+
 // How much tape the page says is on the left reel and on the right one.
 pub fn wound(tab: BrowserTab) -> (Int, Int) {
   numbers = tab.texts(css(".counter b")).filter_map(text => text.to_int())
