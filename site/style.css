@@ -35,6 +35,9 @@ h1, h2, h3 { font-family: var(--font-heading) }
   color: var(--ink);
   box-shadow: 0 8px 20px #0007;
 }
+.paper button:not(.primary) { border: 1px solid #c2ad80; background: #fffaf0 }
+.paper button:not(.primary):hover:enabled { background: #fbe7b8 }
+.paper h3 { font-size: 1.15rem }
 .paper h2 { font-size: 1.45rem }
 
 .steps { display: grid; gap: 0.2rem; margin: 0; padding: 0; list-style: none; counter-reset: step }

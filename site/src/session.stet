@@ -3,6 +3,7 @@ import ./rules/captions
 import ./rules/deck { Deck, Motion }
 import ./rules/geometry { Track }
 import ./rules/shelf { Carton }
+import ./rules/survey { survey }
 import ./rules/tape { Speed }
 import ./rules/threading { Part }
 
@@ -19,6 +20,7 @@ pub var find = Carton.net_loft.open(0)
 pub var deck = Deck(@find.tape)
 pub var stage = Stage.inspect
 
+pub live outcomes = survey(@deck.tape, @deck.passes)
 pub live caption = captions.caption(@deck.tape, try @deck.current_pass())
 
 // The tape never runs where it can't be seen.

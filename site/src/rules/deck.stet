@@ -11,6 +11,9 @@ pub type Motion = stopped | playing | recording | winding(counter: Size)
 
 const winding_steps_a_second = 300
 
+// Cueing stops this many steps short of the first word.
+const run_up = 8
+
 pub type Deck {
   pub readonly tape: Tape,
   pub readonly reels: Reels,
@@ -66,6 +69,21 @@ pub fn Deck.current_pass(self) -> Pass? {
 pub fn Deck.sounding_spot(self) -> Int? {
   if not @is_sounding() { return none }
   if @reels.side == :a { @reels.place() - 1 } else { @reels.place() }
+}
+
+// The counter's reading just before the nearest passage behind the head, of those that have been
+// heard and are on the chosen tracks.
+pub fn Deck.cue_point(self) -> Size? {
+  known = @tape.passages.filter(passage => {
+    @setup().picks_up(passage.band) and @passes.any(pass => pass.meets(passage))
+  })
+
+  starts = known.map(passage => @reels.side.span(passage.span, @tape.length).from)
+  starts
+    .map(start => max(0, start - run_up))
+    .filter(point => point < @reels.take_up)
+    .max()
+    .map(point => Size(point))
 }
 
 pub fn Deck.set_speed(edit self, speed: Speed) { @speed = speed }

@@ -24,6 +24,10 @@ pub fn Pass.leads_into(self, next: Pass) -> Bool {
   @setup == next.setup and @is_recording == next.is_recording and @end() == next.start()
 }
 
+pub fn Pass.meets(self, passage: Passage) -> Bool {
+  @span.overlaps(passage.span) and @setup.picks_up(passage.band)
+}
+
 pub fn Pass.hears(self, tape: Tape, passage: Passage, spot: Int) -> Bool {
   @span.has(spot) and is_heard(tape, passage, @setup, spot)
 }

@@ -3,6 +3,7 @@ import ../session
 import ./controls { Controls }
 import ./machine { Machine }
 import ./monitor { Monitor }
+import ./progress { Progress }
 import ./snap_notice { SnapNotice }
 import ./transport { Counter, Transport }
 
@@ -19,4 +20,5 @@ pub view TransferStage() {
       if session.deck.tape.is_in_two() { <SnapNotice/> }
     </div>
   </div>
+  <Progress/>
 }

@@ -6,6 +6,9 @@ import ../session
 pub view Transport() {
   <div class="transport" role="group" aria-label="Transport">
     <MotionKey motion={:winding(0)}><Icon name={icons.rewind}/>"Rewind"</MotionKey>
+    <MotionKey motion={:winding(session.deck.cue_point() else session.deck.reels.take_up)}>
+      <Icon name={icons.skip_back}/>"Cue"
+    </MotionKey>
     <MotionKey motion={:playing}><Icon name={icons.play}/>"Listen"</MotionKey>
     <MotionKey motion={:recording}><Icon name={icons.circle}/>"Record"</MotionKey>
     <button class="key" disabled={session.deck.motion == :stopped} on.click={session.stop()}>

@@ -1,5 +1,5 @@
 // The steps that page tests share.
-import test_tabs { BrowserTab, css, open_tab }
+import test_tabs { BrowserTab, css, open_tab, wait }
 
 // Ten frames a second is plenty for a test, and keeps a whole transfer quick.
 pub fn open_page() -> BrowserTab {
@@ -23,6 +23,22 @@ pub fn repair(tab: BrowserTab) {
   tab.click("Swab it off with alcohol")
   tab.click("Butt them together")
   tab.click("Splicing tape, on the shiny back")
+}
+
+// The first reel, repaired and threaded.
+pub fn at_the_machine() -> BrowserTab {
+  tab = open_page()
+  tab.type("Wind by hand", "319")
+  repair(tab)
+  thread(tab)
+  tab
+}
+
+// Presses a key, and stops the tape after this long if it hasn't stopped by itself.
+pub fn run(tab: BrowserTab, key: Str, time: Duration) {
+  tab.click(key)
+  wait(time)
+  if tab.is_enabled("Stop") { tab.click("Stop") }
 }
 
 // How much tape the page says is on the left reel and on the right one.

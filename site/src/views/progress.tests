@@ -1,0 +1,45 @@
+import test_tabs { BrowserTab, css, wait }
+import ./volunteer { at_the_machine, run, wound }
+
+with test_tabs
+
+// Where each captured stretch is drawn, as its two counter readings and its top and bottom tracks.
+fn captured(tab: BrowserTab) -> List<Text> {
+  tape = tab.bounding_box(css(".tape"))
+  tab.bounding_boxes(css(".tape .fate-captured")).map(box => {
+    from = ((box.x - tape.x) / tape.width * 592.0).round()
+    to = ((box.x + box.width - tape.x) / tape.width * 592.0).round()
+    top = ((box.y - tape.y) / tape.height * 4.0).round() + 1.0
+    bottom = ((box.y + box.height - tape.y) / tape.height * 4.0).round()
+    "{from.to_fixed(0)}-{to.to_fixed(0)} on {top.to_fixed(0)}-{bottom.to_fixed(0)}"
+  })
+}
+
+test "the strip draws what was captured, and turns end for end and top for bottom with the reel" {
+  tab = at_the_machine()
+  tab.click("3¾ ips")
+  run(tab, "Record", 13s)
+  expect tab.is_visible("2 of 6 passages preserved")
+  expect captured(tab) == ["48-180 on 1-2", "216-374 on 1-2"]
+  expect not tab.is_visible(css(".tape .fate-unheard")) and tab.count(css(".tape .fate-heard")) == 0
+  tab.click("Flip reel")
+  wait(1s)
+  expect captured(tab) == ["412-544 on 3-4", "218-376 on 3-4"]
+}
+
+test "pressing the strip winds the tape to that point" {
+  tab = at_the_machine()
+  tab.click(css(".tape"))
+  wait(2s)
+  expect wound(tab) == (296, 296)
+}
+
+test "Cue goes back to just before each passage that's been heard" {
+  tab = at_the_machine()
+  expect tab.is_disabled("Cue")
+  run(tab, "Listen", 5s)
+  run(tab, "Cue", 2s)
+  expect wound(tab).1 == 208
+  run(tab, "Cue", 2s)
+  expect wound(tab).1 == 40 and tab.is_disabled("Cue")
+}

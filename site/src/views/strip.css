@@ -1,0 +1,23 @@
+.strip { display: grid; grid-template-columns: 1.3rem minmax(0, 1fr); height: var(--strip-height, 6rem) }
+.numbers, .tape { display: grid; grid-template-rows: repeat(4, 1fr) }
+.numbers { align-items: center; font-size: 0.78rem; line-height: 1; color: #a8997f }
+.numbers .on { font-weight: 700; color: var(--amber) }
+
+.tape { position: relative; border-radius: 3px; background: #3d2414 }
+.lane + .lane { border-top: 1px solid #0005 }
+.lane.on { background: #683c1e }
+.splice { position: absolute; inset-block: 0; border-left: 2px dotted #fff7 }
+.patch { position: absolute; border-block: 2px solid transparent }
+
+/* Each fate has its own texture, so that color isn't the only way to tell them apart. */
+.fate { background-clip: padding-box !important }
+.fate-captured { background: #62c98a }
+.fate-replayed { background: repeating-linear-gradient(90deg, #62c98a 0 3px, #2f6fd0 3px 8px) }
+.fate-garbled { background: repeating-linear-gradient(135deg, #f0b04a 0 5px, #a86a14 5px 8px) }
+.fate-heard { background: #b3a68f }
+.fate-torn { background: repeating-conic-gradient(#e5483a 0 25%, #47100b 0 50%) 0 0 / 8px 8px }
+.fate-unheard { background: radial-gradient(#c9a98a 1px, #2a190e 1.5px) 0 0 / 6px 6px }
+
+.legend { display: flex; flex-wrap: wrap; gap: 0.2rem 1rem; margin: 0; padding: 0; list-style: none; font-size: 0.8rem; color: #c3b49a }
+.legend li { display: flex; align-items: center; gap: 0.35rem; margin: 0 }
+.legend .fate { width: 1.3rem; height: 0.8rem; border-radius: 2px }

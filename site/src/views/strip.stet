@@ -1,0 +1,78 @@
+// The whole tape laid out flat, with each stretch of speech colored by what has become of it.
+import ../rules/geometry { Band, Side, Span, all_tracks }
+import ../rules/playback { Switches }
+import ../rules/survey { Fate, Outcome }
+import ../rules/tape { Tape }
+
+pub fn percent(steps: Int, length: Size) -> F64 { (100.0 * F64(steps) / F64(length)).round_to(2) }
+
+// `children` is drawn over the tape, and the other attributes go to the tape too.
+pub view Strip(
+  tape: Tape,
+  outcomes: List<Outcome>,
+  side: Side,
+  switches: Switches? = none,
+  children: view(),
+  ...div,
+) {
+  <div class="strip">
+    <div class="numbers" aria-hidden="true">
+      for track in all_tracks {
+        <span class.on={switches?.has(track) else false}>"{track}"</span>
+      }
+    </div>
+    <div class="tape" ...>
+      for track in all_tracks {
+        <div class="lane" class.on={switches?.has(track) else false}></div>
+      }
+      for outcome in outcomes {
+        for i, stretch in outcome.stretches() key i {
+          <Patch
+            class="fate fate-{stretch.fate.name}"
+            span={side.span(stretch.span, tape.length)}
+            band={side.band(outcome.passage.band)}
+            length={tape.length}
+          />
+        }
+      }
+      for i, splice in tape.splices key i {
+        <div
+          class="splice"
+          style.left="{percent(side.position(splice.at, tape.length), tape.length)}%"
+        ></div>
+      }
+      children()
+    </div>
+  </div>
+}
+
+// A box over part of the tape, which is given as the machine finds it.
+pub view Patch(span: Span, band: Band, length: Size, children: view() = view() {}, ...div) {
+  <div
+    class="patch"
+    style.left="{percent(span.from, length)}%"
+    style.width="{percent(span.size(), length)}%"
+    style.top="{(band.top - 1) * 25}%"
+    style.height="{(band.bottom - band.top + 1) * 25}%"
+    ...
+  >
+    children()
+  </div>
+}
+
+table meaning(fate: Fate) -> Str {
+  :captured => "Captured"
+  :replayed => "Needlessly played again"
+  :garbled  => "Recorded garbled"
+  :heard    => "Only listened to"
+  :unheard  => "Never played"
+  :torn     => "Torn"
+}
+
+pub view Legend(fates: List<Fate>) {
+  <ul class="legend">
+    for fate in fates {
+      <li><span class="fate fate-{fate.name}"></span>{meaning(fate)}</li>
+    }
+  </ul>
+}
