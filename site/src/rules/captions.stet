@@ -4,11 +4,11 @@ import ./speech { letter_index }
 import ./survey { Pass }
 import ./tape { Passage, Speed, Tape }
 
-// A caption stays up for this many letters' time after its last word.
-const lingering_letters = 15
+// A caption stays up for this many letters' time after its last word, which bridges a pause.
+const lingering_letters = 20
 
-// The pace is in quarters of the true speed, so 4 is right and 8 is twice too fast.
-pub data Voice { speaker: Text, is_backward: Bool, pace: Size }
+// The index is the passage's. The pace is in quarters of its true speed, so 4 is right.
+pub data Voice { index: Size, speaker: Text, is_backward: Bool, pace: Size }
 
 // `voice` is a position in the caption's voices, and `time` is how far into the pass the word
 // began.
@@ -24,6 +24,7 @@ pub fn caption(tape: Tape, pass: Pass) -> Caption? {
     if not is_heard(tape, passage, pass.setup, spot) { continue }
     found.words.append(words_heard(tape, passage, pass, found.voices.size))
     found.voices.push(Voice {
+      index,
       speaker: passage.speaker,
       is_backward: has_fault(tape, index, pass.setup, spot, :backward),
       pace: pace(pass.setup.speed, passage.speed),

@@ -22,9 +22,9 @@ test "two voices' words are shuffled together" {
     == "[backward, mixed] We mended xis nets ta daily tfel"
 }
 
-test "a caption stays for a second after its last word" {
-  expect shown(listened(:a, :medium, [2], 0, 89)) == "[] We mended nets daily"
-  expect shown(listened(:a, :medium, [2], 0, 90)) == "silence"
+test "a caption stays for a moment after its last word" {
+  expect shown(listened(:a, :medium, [2], 0, 99)) == "[] We mended nets daily"
+  expect shown(listened(:a, :medium, [2], 0, 100)) == "silence"
 }
 
 test "torn words are left out" {

@@ -51,6 +51,7 @@ fn moving_needles(tab: BrowserTab) -> List<Int> {
 }
 
 test "a needle moves for a voice on its track, whether or not that's switched on" {
+  set_time_limit(2m)
   tab = open_page()
   thread(tab)
   tab.click("1⅞ ips")

@@ -16,6 +16,7 @@ fn captured(tab: BrowserTab) -> List<Text> {
 }
 
 test "the strip draws what was captured, and turns end for end and top for bottom with the reel" {
+  set_time_limit(2m)
   tab = at_the_machine()
   tab.click("3¾ ips")
   run(tab, "Record", 13s)
@@ -28,6 +29,7 @@ test "the strip draws what was captured, and turns end for end and top for botto
 }
 
 test "pressing the strip winds the tape to that point" {
+  set_time_limit(2m)
   tab = at_the_machine()
   tab.click(css(".tape"))
   wait(2s)

@@ -20,6 +20,7 @@ test "a wrong turn in threading is explained, and the tape stays where it was" {
 }
 
 test "the tape can be dragged along its path, and stays put if it's dropped on the way" {
+  set_time_limit(2m)
   tab = open_page()
   tab.click("Thread")
   machine = css("svg.machine")

@@ -1,5 +1,6 @@
 // The machine and its controls, where the reel is listened to and copied.
 import ../session
+import ./coach { Coach }
 import ./controls { Controls }
 import ./machine { Machine }
 import ./monitor { Monitor }
@@ -14,10 +15,10 @@ pub view TransferStage() {
       <Counter/>
       <Transport/>
     </div>
-    <div class="column">
+    <div class="column desk">
       <Monitor/>
       <Controls/>
-      if session.deck.tape.is_in_two() { <SnapNotice/> }
+      if session.deck.tape.is_in_two() { <SnapNotice/> } else { <Coach/> }
     </div>
   </div>
   <Progress/>

@@ -1,0 +1,48 @@
+import test_tabs { BrowserTab, css, wait }
+import ./volunteer { at_the_machine, run }
+
+with test_tabs
+
+fn says(tab: BrowserTab, words: Str) -> Bool { tab.has_text(css(".coach"), words) }
+
+test "doing as the note says transfers the whole of the first reel" {
+  tab = at_the_machine()
+  expect says(tab, "Press Listen")
+  run(tab, "Listen", 2s)
+  expect says(tab, "too fast")
+  tab.click("3¾ ips")
+  run(tab, "Listen", 1s)
+  expect says(tab, "you're only listening")
+  run(tab, "Cue", 1s)
+  tab.click("Record")
+  wait(2s)
+  expect says(tab, "Clear, and recording")
+  wait(20s)
+  expect says(tab, "end of this side")
+  tab.click("Flip reel")
+  run(tab, "Record", 21s)
+  expect says(tab, "Every passage is preserved") and tab.is_visible("6 of 6 passages preserved")
+}
+
+test "the note catches a late start, a needless replay and the wrong tracks" {
+  tab = at_the_machine()
+  tab.click("3¾ ips")
+  run(tab, "Listen", 3s)
+  run(tab, "Record", 1s)
+  expect says(tab, "you missed the start")
+  run(tab, "Cue", 1s)
+  run(tab, "Record", 5s)
+  expect says(tab, "carry on from here")
+  run(tab, "Cue", 1s)
+  run(tab, "Listen", 1s)
+  expect says(tab, "You have this passage already")
+  tab.click("Track 4")
+  run(tab, "Listen", 500ms)
+  expect says(tab, "more than one voice")
+  tab.click("Track 1")
+  tab.click("Track 2")
+  run(tab, "Listen", 500ms)
+  expect says(tab, "It's backward")
+  tab.click("Track 4")
+  expect says(tab, "Every track is switched off")
+}

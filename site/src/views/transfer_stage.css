@@ -1,0 +1,1 @@
+.desk { align-self: stretch; grid-template-rows: auto auto 1fr }
