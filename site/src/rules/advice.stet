@@ -1,6 +1,7 @@
 // What an old hand at the archive would say, looking over the learner's shoulder.
 import ./captions { Caption }
 import ./deck { Deck }
+import ./report { grade }
 import ./survey { Outcome }
 
 pub table Advice | words: Str {
@@ -26,9 +27,10 @@ pub table Advice | words: Str {
 
 pub fn advise(deck: Deck, outcomes: [Outcome], caption: Caption?) -> Advice {
   if not deck.is_ready() { return :thread }
-  if outcomes.all(outcome => outcome.is_preserved) { return :finished }
-  if outcomes.all(outcome => outcome.fates.all(fate => fate.is_captured or fate == :torn)) {
-    return :salvaged
+  match grade(outcomes) {
+    :complete | :archival => return :finished
+    :damaged => return :salvaged
+    :unfinished => {}
   }
 
   if deck.motion is :winding(_) { return :winding }

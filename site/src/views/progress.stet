@@ -23,6 +23,7 @@ pub view Progress() {
       outcomes={session.outcomes}
       side={reels.side}
       switches={session.deck.switches}
+      role="presentation"
       title="Press to wind to this point"
       on.click={wind_to_pointer(event)}
     >

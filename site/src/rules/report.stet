@@ -1,0 +1,128 @@
+// The figures and sentences that go with the map.
+import ./playback { Fault, setup_for }
+import ./speech { letter_index }
+import ./survey { Fate, Outcome, Pass, faults_in, passes_needed }
+import ./tape { Passage, Tape }
+
+// Speech is timed in sixtieths of a second, since a spot is a whole number of those at any speed.
+pub const ticks_a_second = 60
+
+// A slow hand on the Stop key isn't held against anyone.
+const forgiven_replay = 2 * ticks_a_second
+
+fn ticks(passage: Passage, spots: Int) -> Int {
+  spots * ticks_a_second / passage.speed.steps_a_second()
+}
+
+// This rounds up, so that a sliver that's missing never reads as nothing.
+pub fn seconds_text(time: Int) -> Text {
+  tenths = (time * 10).ceil_div(ticks_a_second)
+  "{tenths / 10}.{tenths % 10} s"
+}
+
+pub fn time_of(outcomes: [Outcome], is_counted: fn(Fate) -> Bool) -> Int {
+  outcomes.sum(outcome => ticks(outcome.passage, outcome.fates.count(fate => is_counted(fate))))
+}
+
+// These go from worst to best.
+pub table Grade | label: Str        | detail: Str {
+  unfinished    | "Unfinished"      | "Some of the recording is still only on the tape."
+  damaged       | "Words lost"      | "A splice snapped, and some words can never be recovered."
+  complete      | "Complete"        | "Everything is safe, though the tape was played more than it had to be."
+  archival      | "Archive quality" | "Everything is safe, and the tape was spared needless wear."
+}
+
+pub fn grade(outcomes: [Outcome]) -> Grade {
+  claim (result is :complete | :archival) == every outcome in outcomes { outcome.is_preserved }
+
+  if outcomes.all(outcome => outcome.is_preserved) {
+    if time_of(outcomes, fate => fate == :replayed) <= forgiven_replay {
+      :archival
+    } else {
+      :complete
+    }
+  } else if outcomes.all(outcome => outcome.fates.all(fate => fate.is_captured or fate == :torn)) {
+    :damaged
+  } else {
+    :unfinished
+  }
+}
+
+// The passage's words, with a dot for each letter that wasn't wholly captured.
+pub fn transcript(outcome: Outcome) -> Text {
+  passage = outcome.passage
+  var is_missing = List.filled(passage.words.size, false)
+  for offset, fate in outcome.fates {
+    if not fate.is_captured {
+      is_missing[letter_index(passage, passage.span.from + offset)] = true
+    }
+  }
+
+  var text = ""
+  for i, letter in passage.words.bytes {
+    text += if is_missing[i] and letter != ' ' { "·" } else { "{Char(letter)}" }
+  }
+
+  text
+}
+
+// Why a passage isn't preserved, or else whether it was played again.
+pub fn finding(tape: Tape, passes: [Pass], outcome: Outcome) -> Text {
+  if outcome.is_preserved {
+    replayed = time_of([outcome], fate => fate == :replayed)
+    return if replayed == 0 {
+      "Preserved"
+    } else {
+      "Preserved, then {seconds_text(replayed)} played again"
+    }
+  }
+
+  var reasons = List<Text>()
+  if outcome.fates.has(:torn) { reasons.push("torn") }
+  if outcome.fates.has(:garbled) {
+    faults = passes
+      .filter(pass => pass.is_recording)
+      .flat_map(pass => faults_in(tape, pass, outcome.index))
+    reasons.push("recorded {fault_list(faults)}")
+  }
+
+  if outcome.fates.has(:heard) { reasons.push("only listened to") }
+  if outcome.fates.has(:unheard) { reasons.push("never played") }
+  is_uniform = outcome.fates.all(fate => fate == outcome.fates[0])
+  "Missed: " + reasons.map(reason => if is_uniform { reason } else { "partly {reason}" }).join(", ")
+}
+
+fn fault_list(faults: [Fault]) -> Text {
+  Fault.all.filter(fault => faults.has(fault)).map(fault => fault.label).join(" and ")
+}
+
+pub fn remedy(passage: Passage, length: Size) -> Text {
+  setup = setup_for(passage)
+  span = setup.side.span(passage.span, length)
+  tracks = setup.side.band(passage.band).label()
+  "With side {setup.side.label} up, record {tracks} alone at {setup.speed.label} ips, from {span.from} to {span.to} on the right reel's counter."
+}
+
+// What the pass with this index did for the transfer.
+pub fn effect(tape: Tape, passes: [Pass], at: Size) -> Text {
+  pass = passes[at]
+  var gained = 0, replayed = 0, faults = List<Fault>()
+  for index, passage in tape.passages {
+    if not pass.meets(passage) { continue }
+    was_safe = passes_needed(tape, passes[..at], index) is not none
+    if not was_safe { faults.append(faults_in(tape, pass, index)) }
+    for spot in passage.span.from..passage.span.to {
+      if was_safe and pass.hears(tape, passage, spot) { replayed += ticks(passage, 1) }
+      if pass.captures(tape, index, spot)
+          and not passes[..at].any(earlier => earlier.captures(tape, index, spot)) {
+        gained += ticks(passage, 1)
+      }
+    }
+  }
+
+  var effects = List<Text>()
+  if gained > 0 { effects.push("captured {seconds_text(gained)}") }
+  if not faults.is_empty() { effects.push("sounded {fault_list(faults)}") }
+  if replayed > 0 { effects.push("played {seconds_text(replayed)} again") }
+  if effects.is_empty() { "captured nothing new" } else { effects.join(", ") }
+}
