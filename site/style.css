@@ -40,6 +40,21 @@ h1, h2, h3 { font-family: var(--font-heading) }
 .paper h3 { font-size: 1.15rem }
 .paper h2 { font-size: 1.45rem }
 
+.stamp {
+  display: inline-block;
+  padding: 0.1em 0.5em;
+  border: 0.14em double;
+  border-radius: 0.2em;
+  color: #8a5a10;
+  font-family: var(--font-typed);
+  font-weight: 700;
+  letter-spacing: 0.04em;
+  text-transform: uppercase;
+  rotate: -2deg;
+}
+.grade-archival, .grade-complete { color: #22703f }
+.grade-damaged { color: #a3321f }
+
 .steps { display: grid; gap: 0.2rem; margin: 0; padding: 0; list-style: none; counter-reset: step }
 .steps li { display: flex; gap: 0.7rem; margin: 0; padding: 0.4rem 0.6rem; border-radius: 6px; color: #6b5c47 }
 .steps li::before { counter-increment: step; content: counter(step); flex: 0 0 1em; font-weight: 700 }

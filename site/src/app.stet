@@ -1,6 +1,7 @@
 import widgets/tabs
 import ./session { Stage }
 import ./views/inspect_stage { InspectStage }
+import ./views/map_stage { MapStage }
 import ./views/thread_stage { ThreadStage }
 import ./views/transfer_stage { TransferStage }
 
@@ -28,6 +29,7 @@ view Workbench() {
         :inspect => <InspectStage/>
         :thread => <ThreadStage/>
         :transfer => <TransferStage/>
+        :map => <MapStage/>
       }
     </tabs.Panel>
   </main>

@@ -2,6 +2,7 @@
 import ./rules/captions
 import ./rules/deck { Deck, Motion }
 import ./rules/geometry { Track }
+import ./rules/report
 import ./rules/shelf { Carton }
 import ./rules/survey { survey }
 import ./rules/tape { Speed }
@@ -14,6 +15,7 @@ pub table Stage | label: Str {
   inspect       | "Inspect"
   thread        | "Thread"
   transfer      | "Transfer"
+  map           | "Map"
 }
 
 pub var find = Carton.net_loft.open(0)
@@ -21,6 +23,8 @@ pub var deck = Deck(@find.tape)
 pub var stage = Stage.inspect
 
 pub live outcomes = survey(@deck.tape, @deck.passes)
+pub live preserved_count = @outcomes.count(outcome => outcome.is_preserved)
+pub live grade = report.grade(@outcomes)
 pub live caption = captions.caption(@deck.tape, try @deck.current_pass())
 
 // The tape never runs where it can't be seen.

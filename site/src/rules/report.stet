@@ -41,7 +41,7 @@ pub fn grade(outcomes: [Outcome]) -> Grade {
     } else {
       :complete
     }
-  } else if outcomes.all(outcome => outcome.fates.all(fate => fate.is_captured or fate == :torn)) {
+  } else if not outcomes.any(outcome => outcome.has_more_to_capture()) {
     :damaged
   } else {
     :unfinished
@@ -86,7 +86,7 @@ pub fn finding(tape: Tape, passes: [Pass], outcome: Outcome) -> Text {
     reasons.push("recorded {fault_list(faults)}")
   }
 
-  if outcome.fates.has(:heard) { reasons.push("only listened to") }
+  if outcome.fates.has(:heard) { reasons.push("heard but not recorded") }
   if outcome.fates.has(:unheard) { reasons.push("never played") }
   is_uniform = outcome.fates.all(fate => fate == outcome.fates[0])
   "Missed: " + reasons.map(reason => if is_uniform { reason } else { "partly {reason}" }).join(", ")

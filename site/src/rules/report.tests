@@ -38,7 +38,7 @@ test "a finding says why a passage was missed" {
   passes = [recorded(:a, :fast, [1, 2], 0, 140), listened(:a, :fast, [3], 0, 200)]
   expect survey(sample_tape(), passes).map(outcome => finding(sample_tape(), passes, outcome)) == [
     "Missed: recorded too fast",
-    "Missed: only listened to",
+    "Missed: heard but not recorded",
     "Missed: partly recorded mixed, partly never played",
     "Missed: partly recorded too fast and mixed, partly never played",
   ]

@@ -133,6 +133,10 @@ pub fn survey(tape: Tape, passes: [Pass]) -> List<Outcome> {
   List.filled_by(tape.passages.size, index => outcome_of(tape, passes, index))
 }
 
+pub fn Outcome.has_more_to_capture(self) -> Bool {
+  @fates.any(fate => not fate.is_captured and fate != :torn)
+}
+
 // A stretch of a passage whose spots all had the same fate.
 pub data Stretch { span: Span, fate: Fate }
 

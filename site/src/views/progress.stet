@@ -9,11 +9,10 @@ fn wind_to_pointer(event: PointerEvent) {
 
 pub view Progress() {
   reels = session.deck.reels
-  preserved = session.outcomes.count(outcome => outcome.is_preserved)
 
   <section class="progress" class.flipping={session.flip.running} aria-label="What you've heard">
     <header>
-      <h2>"{preserved} of {session.outcomes.size} passages preserved"</h2>
+      <h2>"{session.preserved_count} of {session.outcomes.size} passages preserved"</h2>
       <Legend fates={[:captured, :garbled, :heard, :replayed]}/>
     </header>
     <Strip

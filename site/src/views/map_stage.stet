@@ -1,0 +1,94 @@
+// The map of the whole reel: what was captured, missed or needlessly played again.
+import ../rules/geometry { Side }
+import ../rules/report { seconds_text, time_of }
+import ../session
+import ./pass_log { PassLog }
+import ./passages { Passages }
+import ./strip { Legend, Patch, Strip }
+
+pub view MapStage() {
+  if session.deck.passes.any(pass => pass.is_recording) {
+    <div class="report">
+      <Summary/>
+      <TapeMap/>
+      <Passages/>
+      <PassLog/>
+    </div>
+  } else {
+    <div class="blank paper light stack">
+      <h2>"There's nothing to map yet"</h2>
+      <p>
+        "Record a pass, and this will show the whole reel, with what you captured and what you missed."
+      </p>
+      <button class="primary" on.click={session.go_to(:transfer)}>"Go to the machine"</button>
+    </div>
+  }
+}
+
+view Summary() {
+  outcomes = session.outcomes
+
+  <section class="summary paper light">
+    <div>
+      <h2 class="stamp grade-{session.grade.name}">{session.grade.label}</h2>
+      <p>{session.grade.detail}</p>
+    </div>
+    <dl>
+      <Figure label="Passages preserved" amount="{session.preserved_count} of {outcomes.size}"/>
+      <Figure label="Captured" amount={seconds_text(time_of(outcomes, fate => fate.is_captured))}/>
+      <Figure
+        label="Missed"
+        amount={seconds_text(time_of(outcomes, fate => not fate.is_captured))}
+      />
+      <Figure
+        label="Played again"
+        amount={seconds_text(time_of(outcomes, fate => fate == :replayed))}
+      />
+    </dl>
+    if session.grade == :unfinished {
+      <button class="primary" on.click={session.go_to(:transfer)}>"Back to the machine"</button>
+    }
+  </section>
+}
+
+view Figure(label: Str, amount: Str) {
+  <div><dt>{label}</dt><dd>{amount}</dd></div>
+}
+
+view TapeMap() {
+  var side = session.deck.reels.side
+  live length = session.deck.tape.length
+
+  <section class="map">
+    <header>
+      <h2>"Map of the tape"</h2>
+      <div class="segmented" role="group" aria-label="Draw the map with">
+        for choice in Side.all {
+          <button aria-pressed={@side == choice} on.click={@side = choice}>
+            "Side {choice.label} up"
+          </button>
+        }
+      </div>
+    </header>
+    <Strip tape={session.deck.tape} outcomes={session.outcomes} side={@side}>
+      for outcome in session.outcomes {
+        passage = outcome.passage
+        <Patch
+          class="tag"
+          span={@side.span(passage.span, @length)}
+          band={@side.band(passage.band)}
+          length={@length}
+        >
+          <span>
+            if passage.side == @side { "{outcome.index + 1} ▶" } else { "◀ {outcome.index + 1}" }
+            <i>" at {passage.speed.label}"</i>
+          </span>
+        </Patch>
+      }
+    </Strip>
+    <div class="ruler" aria-hidden="true">
+      for quarter in 0..=4 { <span>"{@length * quarter / 4}"</span> }
+    </div>
+    <Legend fates={[:captured, :replayed, :garbled, :heard, :unheard, :torn]}/>
+  </section>
+}

@@ -1,0 +1,55 @@
+import test_tabs { css }
+import ./volunteer { at_the_machine, run }
+
+with test_tabs
+
+test "there's no map until something has been recorded" {
+  tab = at_the_machine()
+  run(tab, "Listen", 2s)
+  tab.click("Map")
+  expect tab.is_visible("There's nothing to map yet")
+}
+
+test "the map reports what was captured, missed and played again" {
+  set_time_limit(3m)
+  tab = at_the_machine()
+  tab.click("3¾ ips")
+  run(tab, "Record", 21s)
+  tab.click("Flip reel")
+  tab.click("7½ ips")
+  run(tab, "Record", 11s)
+  tab.click("Flip reel")
+  run(tab, "Listen", 11s)
+  tab.click("Map")
+
+  // Edith says 211 letters and Tom says 212, at 15 a second.
+  expect tab.texts(css(".summary h2, .summary dd"))
+    == ["Unfinished", "3 of 6", "14.1 s", "14.2 s", "14.1 s"]
+  expect tab.texts(css(".finding")) == [
+    "Preserved, then 4.4 s played again",
+    "Preserved, then 5.3 s played again",
+    "Preserved, then 4.4 s played again",
+    "Missed: recorded too fast",
+    "Missed: recorded too fast",
+    "Missed: recorded too fast",
+  ]
+
+  expect tab.texts(css(".words"))[2]
+    == "When the Petrel was lost, one net washed in. It had my knot in it."
+  expect tab.texts(css(".words"))[4].starts_with("····· ······ ····")
+  expect tab.count(css(".tape .fate-replayed")) == 3 and tab.count(css(".tape .fate-garbled")) == 3
+  expect tab.texts(css("tbody td")).chunks(7).map(cells => cells.join("|")) == [
+    "1|Recorded|A|3¾ ips|1 + 2|0 to 592|captured 14.1 s",
+    "2|Recorded|B|7½ ips|1 + 2|0 to 592|sounded too fast",
+    "3|Listened|A|7½ ips|1 + 2|0 to 592|played 14.1 s again",
+  ]
+
+  expect tab.texts(css(".tag"))[2..4] == ["3 ▶ at 3¾", "◀ 4 at 3¾"]
+  tab.click("Side B up")
+  expect tab.texts(css(".tag"))[2..4] == ["◀ 3 at 3¾", "4 ▶ at 3¾"]
+  tab.click("How to capture passage 4")
+  expect tab.has_text(
+    css("details"),
+    "side B up, record tracks 1–2 alone at 3¾ ips, from 48 to 198",
+  )
+}
