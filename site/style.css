@@ -21,6 +21,8 @@ h1, h2, h3 { font-family: var(--font-heading) }
 .top h1 { margin: 0 auto 0 0; font-size: 1.35rem; color: var(--paper) }
 
 .stages { margin-bottom: 0.9rem }
+.stage-number { width: 1.35rem; border-radius: 50%; background: #ffffff1c; font-size: 0.78rem; line-height: 1.35rem; text-align: center }
+[aria-selected="true"] > .stage-number { background: var(--amber); color: var(--ink) }
 
 /* Each stage has a picture on the left, and its controls or notes on the right. */
 .stage { display: grid; grid-template-columns: minmax(0, 7fr) minmax(0, 5fr); gap: 1.25rem; align-items: start }

@@ -1,15 +1,36 @@
+import icons { Icon }
+import widgets/dialog
 import widgets/tabs
+import ./archive
 import ./session { Stage }
 import ./views/inspect_stage { InspectStage }
 import ./views/map_stage { MapStage }
+import ./views/shelf_screen { ShelfScreen }
 import ./views/thread_stage { ThreadStage }
 import ./views/transfer_stage { TransferStage }
 
 view Page() {
   <div class="room dark">
-    <header class="top"><h1>"Playing an Old Tape Reel"</h1></header>
-    <Workbench/>
+    <Masthead/>
+    if archive.is_at_shelf { <ShelfScreen/> } else { <Workbench/> }
+    <dialog.ConfirmDialog/>
   </div>
+}
+
+view Masthead() {
+  <header class="top">
+    if archive.is_at_shelf {
+      <h1>"Playing an Old Tape Reel"</h1>
+    } else {
+      <button class="ghost" on.click={archive.go_to_shelf()}>
+        <Icon name={icons.arrow_left}/>"Shelf"
+      </button>
+      <h1>{session.find.carton.title}</h1>
+      <button class="ghost" aria-label="Start over" on.click={archive.start_over()}>
+        <Icon name={icons.rotate_ccw}/><span class="wide-only">"Start over"</span>
+      </button>
+    }
+  </header>
 }
 
 view Workbench() {
@@ -22,7 +43,9 @@ view Workbench() {
       selected={session.stage}
       on.select={session.go_to(value)}
     >
-      view label(stage) { {stage.label} }
+      view label(stage) {
+        <span class="stage-number" aria-hidden="true">"{Int(stage) + 1}"</span>{stage.label}
+      }
     </tabs.Tabs>
     <tabs.Panel id="stages">
       match session.stage {

@@ -29,6 +29,12 @@ pub fn wind_by_hand(place: Int) {
   turn_winder(place)
 }
 
+pub fn start_over() {
+  @bench = Reels(session.find.tape.length)
+  @inspected_to = 0
+  wind_by_hand(0)
+}
+
 pub action glide_to(place: Size) {
   restart if running
 

@@ -3,7 +3,7 @@ import ./rules/captions
 import ./rules/deck { Deck, Motion }
 import ./rules/geometry { Track }
 import ./rules/report
-import ./rules/shelf { Carton }
+import ./rules/shelf { Carton, Find }
 import ./rules/survey { survey }
 import ./rules/tape { Speed }
 import ./rules/threading { Part }
@@ -26,6 +26,16 @@ pub live outcomes = survey(@deck.tape, @deck.passes)
 pub live preserved_count = @outcomes.count(outcome => outcome.is_preserved)
 pub live grade = report.grade(@outcomes)
 pub live caption = captions.caption(@deck.tape, try @deck.current_pass())
+
+pub fn load(take next: Find) {
+  @deck = Deck(next.tape)
+  @find = next
+  @stage = :inspect
+}
+
+pub fn has_unfinished_work() -> Bool {
+  @grade == :unfinished and (not @deck.passes.is_empty() or @deck.tape != @find.tape)
+}
 
 // The tape never runs where it can't be seen.
 pub fn go_to(next: Stage) {

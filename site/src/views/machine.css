@@ -1,4 +1,4 @@
-.machine { display: block; width: 100%; filter: drop-shadow(0 10px 18px #0008); user-select: none }
+.machine { display: block; width: 100%; border-radius: 2.5% / 3.75%; box-shadow: 0 10px 20px #0008; user-select: none }
 .engraved { font: 600 12px var(--font-sans); letter-spacing: 0.22em; fill: #b8c4bf }
 .sticker { font: 700 32px var(--font-typed); text-anchor: middle; fill: #3a2a1a }
 .ribbon { fill: none; stroke: #d0803f; stroke-width: 3.5; stroke-linecap: round }

@@ -1,4 +1,5 @@
 // The map of the whole reel: what was captured, missed or needlessly played again.
+import ../archive
 import ../rules/geometry { Side }
 import ../rules/report { seconds_text, time_of }
 import ../session
@@ -47,6 +48,8 @@ view Summary() {
     </dl>
     if session.grade == :unfinished {
       <button class="primary" on.click={session.go_to(:transfer)}>"Back to the machine"</button>
+    } else {
+      <button class="primary" on.click={archive.go_to_shelf()}>"Choose another box"</button>
     }
   </section>
 }

@@ -5,8 +5,11 @@ import test_tabs { BrowserTab, css, open_tab, wait }
 pub fn open_page() -> BrowserTab {
   tab = open_tab("/")
   tab.set_frame_rate(10)
+  open_box(tab, "The net loft")
   tab
 }
+
+pub fn open_box(tab: BrowserTab, title: Str) { tab.click(css(".carton strong", text: title)) }
 
 pub fn thread(tab: BrowserTab) {
   tab.click("Thread")

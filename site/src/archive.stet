@@ -1,0 +1,75 @@
+// The shelf: which box is open, and the best grade that each has been given.
+import json { Json }
+import storage
+import widgets/dialog
+import ./inspection
+import ./rules/report { Grade }
+import ./rules/shelf { Carton, Find }
+import ./session
+
+data Stamp { carton: Carton, grade: Grade }
+Stamp is Json
+
+live stamps = storage.slot("stamps", List<Stamp>())
+
+pub var is_at_shelf = true
+
+// The box whose reel is on the machine.
+var open_carton: Carton? = none
+
+pub fn best_grade(carton: Carton) -> Grade? {
+  @stamps.value.first_where(stamp => stamp.carton == carton)?.grade
+}
+
+task stamp_finished_reel {
+  restart on session.grade
+
+  (carton, grade) = (session.find.carton, session.grade)
+  if grade == :unfinished { return }
+  @stamps.change(saved => {
+    saved.retain(stamp => stamp.carton != carton or Int(stamp.grade) > Int(grade))
+    if not saved.any(stamp => stamp.carton == carton) { saved.push(Stamp { carton, grade }) }
+  })
+}
+
+pub fn go_to_shelf() {
+  session.stop()
+  @is_at_shelf = true
+}
+
+pub fn is_under_way(carton: Carton) -> Bool {
+  @open_carton == carton and session.grade == :unfinished
+}
+
+pub fn choose(carton: Carton) {
+  if is_under_way(carton) {
+    @is_at_shelf = false
+  } else {
+    begin(carton.open(Random.below(1_000_000_000)))
+  }
+}
+
+// This keeps the same reel, even if it came from the unmarked box.
+pub fn start_over() { begin(session.find) }
+
+action begin(find: Find) {
+  skip if running
+
+  session.stop()
+  if session.has_unfinished_work() {
+    is_sure = await dialog.confirm(
+      "Give up this transfer?",
+      detail: "Your repairs and passes on “{session.find.carton.title}” will be forgotten.",
+      accept: "Give it up",
+      decline: "Keep it",
+      is_destructive: true,
+    )
+
+    if not is_sure { return }
+  }
+
+  session.load(find)
+  inspection.start_over()
+  @open_carton = find.carton
+  @is_at_shelf = false
+}

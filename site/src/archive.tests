@@ -1,0 +1,86 @@
+import test_tabs { BrowserTab, css, open_tab, wait }
+import ./views/volunteer { at_the_machine, open_box, repair, run, thread, wound }
+
+with test_tabs
+
+fn stamps_shown(tab: BrowserTab) -> List<Text> { tab.texts(css(".carton .stamp")) }
+
+fn record_both_sides(tab: BrowserTab) {
+  tab.click("3¾ ips")
+  run(tab, "Record", 21s)
+  tab.click("Flip reel")
+  run(tab, "Record", 21s)
+}
+
+test "a box keeps its best grade, even after a reload and a worse try" {
+  tab = at_the_machine()
+  record_both_sides(tab)
+  tab.reload()
+  expect stamps_shown(tab) == ["Archive quality"]
+
+  open_box(tab, "The net loft")
+  thread(tab)
+  run(tab, "Wind on", 3s)
+  tab.click("Take it to the bench")
+  repair(tab)
+  thread(tab)
+  run(tab, "Rewind", 3s)
+  record_both_sides(tab)
+  expect tab.is_visible("4 of 6 passages preserved")
+    and tab.has_text(css(".coach"), "all that the tear left")
+  tab.click("Shelf")
+  expect stamps_shown(tab) == ["Archive quality"]
+}
+
+test "a transfer waits on the machine, and isn't given up without a question" {
+  tab = at_the_machine()
+  tab.click("Record")
+  wait(2s)
+  before = wound(tab)
+  tab.click("Shelf")
+  expect stamps_shown(tab) == ["On the machine"]
+  open_box(tab, "The flood")
+  tab.click("Keep it")
+  wait(5s)
+  open_box(tab, "The net loft")
+  expect wound(tab) == before
+
+  tab.click("Start over")
+  tab.click("Give it up")
+  expect tab.value("Wind by hand") == "0" and tab.count(css(".pins button")) == 0
+  tab.click("Transfer")
+  expect wound(tab) == (592, 0) and tab.is_disabled("Record")
+}
+
+test "a reel that was stored tail out plays forward once it's flipped and rewound" {
+  tab = open_tab("/")
+  tab.set_frame_rate(10)
+  open_box(tab, "The flood")
+  expect tab.has_text(css(".paper"), "This leader is red")
+  for splice in 1..=3 {
+    tab.click("Wind to the next splice")
+    wait(2s)
+    if splice != 2 { repair(tab) }
+  }
+
+  thread(tab)
+  run(tab, "Listen", 2s)
+  expect tab.texts(css(".lamps .lit")) == ["backward", "too fast"]
+  tab.click("Flip reel")
+  run(tab, "Rewind", 6s)
+  run(tab, "Record", 22s)
+  expect tab.is_visible("3 of 4 passages preserved")
+  run(tab, "Cue", 2s)
+  tab.click("3¾ ips")
+  run(tab, "Record", 8s)
+  tab.click("Shelf")
+  expect stamps_shown(tab) == ["Archive quality"]
+}
+
+test "starting over keeps the unmarked box's reel" {
+  tab = open_tab("/")
+  open_box(tab, "Unmarked box")
+  length = tab.attribute("Wind by hand", "max")
+  tab.click("Start over")
+  expect length is not none and tab.attribute("Wind by hand", "max") == length
+}

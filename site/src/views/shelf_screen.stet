@@ -1,0 +1,53 @@
+// The first screen, with the boxes to choose from.
+import ../archive
+import ../rules/deck { Deck }
+import ../rules/shelf { Carton }
+import ../rules/threading
+import ./machine { Machine }
+
+const showpiece = playing_deck()
+
+fn playing_deck() -> Deck {
+  var deck = Deck(Carton.net_loft.open(0).tape)
+  for part in threading.path { _ = deck.lead_tape_to(part) }
+  deck.start(:playing)
+  deck.run(200)
+  deck
+}
+
+pub view ShelfScreen() {
+  <main>
+    <section class="hero">
+      <div class="stack">
+        <p class="kicker">"The Marrow Quay oral history project"</p>
+        <h2>"These are the only copies, and nobody wrote down how to play them."</h2>
+        <p>
+          "Mend the splices, thread the machine, and work out each reel's direction, speeds and tracks. "
+          "A passage is preserved only once you've recorded it "
+          <b>"alone, forward and at its own speed."</b>
+        </p>
+        <p class="muted">
+          "Never touched a tape? Start with the first box. The town and its people are invented."
+        </p>
+      </div>
+      <div class="showpiece"><Machine deck={showpiece}/></div>
+    </section>
+    <ul class="shelf" aria-label="Boxes">
+      for carton in Carton.all { <li><CartonButton carton={carton}/></li> }
+    </ul>
+  </main>
+}
+
+view CartonButton(carton: Carton) {
+  <button class="carton plain light carton-{carton.name}" on.click={archive.choose(carton)}>
+    <span class="lid">
+      <span class="number">"{Int(carton) + 1}"</span>
+      if archive.is_under_way(carton) {
+        <span class="stamp">"On the machine"</span>
+      } else if archive.best_grade(carton) is some(grade) {
+        <span class="stamp grade-{grade.name}">{grade.label}</span>
+      }
+    </span>
+    <span class="label"><strong>{carton.title}</strong><small>{carton.lesson}</small></span>
+  </button>
+}
