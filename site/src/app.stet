@@ -2,6 +2,7 @@ import icons { Icon }
 import widgets/dialog
 import widgets/tabs
 import ./archive
+import ./loudspeaker
 import ./session { Stage }
 import ./views/inspect_stage { InspectStage }
 import ./views/map_stage { MapStage }
@@ -28,6 +29,15 @@ view Masthead() {
       <h1>{session.find.carton.title}</h1>
       <button class="ghost" aria-label="Start over" on.click={archive.start_over()}>
         <Icon name={icons.rotate_ccw}/><span class="wide-only">"Start over"</span>
+      </button>
+      <button
+        class="ghost"
+        aria-label="Sound"
+        aria-pressed={not loudspeaker.is_muted}
+        on.click={loudspeaker.toggle_muting()}
+      >
+        <Icon name={if loudspeaker.is_muted { icons.volume_x } else { icons.volume_2 }}/>
+        <span class="wide-only">"Sound"</span>
       </button>
     }
   </header>

@@ -1,5 +1,5 @@
-import test_tabs { BrowserTab, css, open_tab, wait }
-import ./views/volunteer { at_the_machine, open_box, repair, run, thread, wound }
+import test_tabs { BrowserTab, css, wait }
+import ./views/volunteer { at_the_machine, open_box, open_page, repair, run, thread, wound }
 
 with test_tabs
 
@@ -53,9 +53,7 @@ test "a transfer waits on the machine, and isn't given up without a question" {
 }
 
 test "a reel that was stored tail out plays forward once it's flipped and rewound" {
-  tab = open_tab("/")
-  tab.set_frame_rate(10)
-  open_box(tab, "The flood")
+  tab = open_page(box: "The flood")
   expect tab.has_text(css(".paper"), "This leader is red")
   for splice in 1..=3 {
     tab.click("Wind to the next splice")
@@ -78,8 +76,7 @@ test "a reel that was stored tail out plays forward once it's flipped and rewoun
 }
 
 test "starting over keeps the unmarked box's reel" {
-  tab = open_tab("/")
-  open_box(tab, "Unmarked box")
+  tab = open_page(box: "Unmarked box")
   length = tab.attribute("Wind by hand", "max")
   tab.click("Start over")
   expect length is not none and tab.attribute("Wind by hand", "max") == length

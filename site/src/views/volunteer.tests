@@ -1,11 +1,12 @@
 // The steps that page tests share.
 import test_tabs { BrowserTab, css, open_tab, wait }
 
-// Ten frames a second is plenty for a test, and keeps a whole transfer quick.
-pub fn open_page() -> BrowserTab {
+// A whole transfer is quick at ten frames a second, and without sound it doesn't need Chromium.
+pub fn open_page(box: Str = "The net loft") -> BrowserTab {
   tab = open_tab("/")
   tab.set_frame_rate(10)
-  open_box(tab, "The net loft")
+  open_box(tab, box)
+  tab.click("Sound")
   tab
 }
 
