@@ -1,9 +1,12 @@
 import icons { Icon }
 import widgets/dialog
+import widgets/shortcuts
 import widgets/tabs
 import ./archive
+import ./keyboard
 import ./loudspeaker
 import ./session { Stage }
+import ./views/handbook { Handbook }
 import ./views/inspect_stage { InspectStage }
 import ./views/map_stage { MapStage }
 import ./views/shelf_screen { ShelfScreen }
@@ -11,7 +14,14 @@ import ./views/thread_stage { ThreadStage }
 import ./views/transfer_stage { TransferStage }
 
 view Page() {
-  <div class="room dark">
+  var listener = shortcuts.Listener()
+
+  fn hear_key(event: KeyEvent) {
+    if archive.is_at_shelf or session.stage != :transfer { return }
+    if @listener.press(event, keyboard.commands) is some(press) { keyboard.carry_out(press) }
+  }
+
+  <div class="room dark" on.keydown={hear_key(event)}>
     <Masthead/>
     if archive.is_at_shelf { <ShelfScreen/> } else { <Workbench/> }
     <dialog.ConfirmDialog/>
@@ -40,7 +50,22 @@ view Masthead() {
         <span class="wide-only">"Sound"</span>
       </button>
     }
+    <HandbookButton/>
   </header>
+}
+
+view HandbookButton() {
+  var is_open = false
+
+  fn open() {
+    session.stop()
+    @is_open = true
+  }
+
+  <button class="ghost" aria-label="Handbook" on.click={open()}>
+    <Icon name={icons.book_open}/><span class="wide-only">"Handbook"</span>
+  </button>
+  if @is_open { <Handbook on.close={@is_open = false}/> }
 }
 
 view Workbench() {

@@ -1,0 +1,39 @@
+import test_tabs { css, wait }
+import ./views/volunteer { at_the_machine, wound }
+
+with test_tabs
+
+test "a whole reel can be transferred from the keyboard" {
+  tab = at_the_machine()
+  for key in ["v", "v", "2", "l"] { tab.press(key) }
+  wait(3s)
+  tab.press("c")
+  wait(1s)
+  expect wound(tab).1 == 40
+    and tab.texts(css(".controls [aria-pressed=true]")) == ["Track 1", "3¾ ips"]
+  tab.press("r")
+  wait(20s)
+  for key in ["f", "r"] { tab.press(key) }
+  wait(21s)
+  expect tab.is_visible("6 of 6 passages preserved")
+  tab.press("b")
+  wait(3s)
+  expect wound(tab) == (592, 0)
+  tab.press("w")
+  wait(1s)
+  tab.press("s")
+  expect tab.is_disabled("Stop") and 0 < wound(tab).1 < 592
+}
+
+test "the keys do nothing away from the machine, and the handbook stops the tape" {
+  tab = at_the_machine()
+  tab.press("l")
+  tab.click("Handbook")
+  tab.press("r")
+  tab.click("Close")
+  tab.click("Inspect")
+  tab.press("r")
+  wait(2s)
+  tab.click("Transfer")
+  expect wound(tab) == (592, 0)
+}
