@@ -18,7 +18,7 @@ h1, h2, h3 { font-family: var(--font-heading) }
 
 .room { max-width: 76rem; margin: auto; padding: 0 1.25rem 2rem; background: none }
 .top { display: flex; align-items: center; gap: 0.5rem; padding: 0.7rem 0 }
-.top h1 { margin: 0 auto 0 0; font-size: 1.35rem; color: var(--paper) }
+.top h1 { margin: 0 auto 0 0; font-size: 1.35rem; color: var(--paper); outline: none }
 
 .stages { margin-bottom: 0.9rem }
 .stage-number { width: 1.35rem; border-radius: 50%; background: #ffffff1c; font-size: 0.78rem; line-height: 1.35rem; text-align: center }

@@ -36,7 +36,7 @@ view Masthead() {
       <button class="ghost" on.click={archive.go_to_shelf()}>
         <Icon name={icons.arrow_left}/>"Shelf"
       </button>
-      <h1>{session.find.carton.title}</h1>
+      <h1 tabindex="-1" autofocus>{session.find.carton.title}</h1>
       <button class="ghost" aria-label="Start over" on.click={archive.start_over()}>
         <Icon name={icons.rotate_ccw}/><span class="wide-only">"Start over"</span>
       </button>

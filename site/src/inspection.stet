@@ -17,6 +17,8 @@ pub var objection: Text? = none
 pub live splice_in_view =
   session.deck.tape.splices.find_where(splice => (splice.at - @bench.place()).abs() <= splice_reach)
 
+pub live has_unseen_splices = session.deck.tape.splices.any(splice => splice.at > @inspected_to)
+
 fn turn_winder(place: Int) {
   @bench.wind_to(place)
   @inspected_to = max(@inspected_to, @bench.place())

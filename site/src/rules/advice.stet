@@ -19,7 +19,7 @@ pub table Advice | words: Str {
   came_in_late   | "Clear, but you missed the start of this passage. Press Cue, and record it again."
   capturing      | "Clear, and recording. Let it run, and watch the lamps in case the speed changes."
   paused         | "That was clear. Press Record to carry on from here."
-  end_of_side    | "That's the end of this side. Rewind for other tracks, or flip the reel for voices that run the other way."
+  end_of_side    | "The tape is at the end of this side. Rewind to play this side, or flip the reel to play the other."
   begin          | "Press Listen to find out what's here. The speed and tracks are just as the last volunteer left them."
   ready          | "Listen to check your settings. When they're right, Cue or Rewind, and then Record."
   silence        | "There's nothing on these tracks just here. If another needle moves, there's a voice on that track."
@@ -43,12 +43,12 @@ pub fn advise(deck: Deck, outcomes: [Outcome], caption: Caption?) -> Advice {
 // One thing is put right at a time, beginning with the one that hides the others.
 fn advise_on(caption: Caption, deck: Deck, outcomes: [Outcome]) -> Advice {
   if caption.faults.has(:mixed) { return :mixed }
+  outcome = outcomes[caption.voices[0].index]
+  if outcome.fates.has(:replayed) { return :again }
   if caption.faults.has(:backward) { return :backward }
   if caption.faults.has(:too_fast) { return :too_fast }
   if caption.faults.has(:too_slow) { return :too_slow }
 
-  outcome = outcomes[caption.voices[0].index]
-  if outcome.fates.has(:replayed) { return :again }
   if has_gap_behind(outcome, deck) {
     return if deck.passes.last()?.is_recording else false { :came_in_late } else { :only_hearing }
   }

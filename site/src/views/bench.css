@@ -4,6 +4,9 @@
 .oxide { fill: #7b4322 }
 .leader { fill: var(--head-leader) }
 .leader.tail { fill: var(--tail-leader) }
+.sheen { fill: url(#sheen) }
+.bench .printed { font-size: 22px; letter-spacing: 0.4em; text-anchor: middle; fill: #0009; stroke: none }
+.bench .note { font: italic 16px var(--font-heading); fill: #c5d6cf; stroke: none }
 .fluid { fill: #b9b4a6 }
 
 .cut { stroke: #2c160a; stroke-width: 1.5 }

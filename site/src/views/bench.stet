@@ -19,9 +19,16 @@ const viewer_radius = 112
 pub view Bench(find: Find, tape: Tape, reels: Reels, has_viewer: Bool, repair: RepairStep?) {
   <svg class="bench" viewBox="0 0 720 430" role="img" aria-label="The tape, under a magnifier">
     <Materials/>
+    <linearGradient id="sheen" x2="0" y2="1">
+      <stop offset="0" stop-color="#fff" stop-opacity="0.04"/>
+      <stop offset="0.25" stop-color="#fff" stop-opacity="0.2"/>
+      <stop offset="0.6" stop-color="#000" stop-opacity="0"/>
+      <stop offset="1" stop-color="#000" stop-opacity="0.3"/>
+    </linearGradient>
     <rect width="720" height="430" rx="14" fill="#27403a"/>
     <path d="M342 152L0 205V395H720V205L378 152z" fill="#fff" opacity="0.07"/>
     <Winders reels={reels}/>
+    <text class="note" x="18" y="418">"The tape between the guides, enlarged"</text>
     <g transform="translate(360 300)">
       // The tape that's still to come is on the left, as it is on the winders.
       <g transform="scale(-1 1) translate({-reels.place() * step_width} 0)">
@@ -69,6 +76,10 @@ view Enlargement(find: Find, tape: Tape) {
     from={tape.length - leader_size}
     steps={60 + leader_size}
   />
+  <Length class="sheen" from={-60} steps={tape.length + 120}/>
+  for place in [0, tape.length] {
+    <text class="printed" transform="translate({place * step_width} 7) scale(-1 1)">"LEADER"</text>
+  }
   for i, splice in tape.splices key i {
     <g transform="translate({splice.at * step_width} 0)">
       if splice.has_torn { <Creases/> }

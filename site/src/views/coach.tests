@@ -46,3 +46,13 @@ test "the note catches a late start, a needless replay and the wrong tracks" {
   tab.click("Track 4")
   expect says(tab, "Every track is switched off")
 }
+
+test "the note doesn't ask for a flip to get a passage that's already safe" {
+  tab = at_the_machine()
+  tab.click("3¾ ips")
+  run(tab, "Record", 6500ms)
+  for key in ["Flip reel", "Track 1", "Track 2", "Track 4"] { tab.click(key) }
+  run(tab, "Listen", 2s)
+  expect tab.texts(css(".lamps .lit")) == ["backward"]
+    and says(tab, "You have this passage already")
+}

@@ -58,7 +58,8 @@ view Flipping() {
           for track in all_tracks {
             voice = side.track(track)
             <span class="voice-{voice}">
-              "{track}  {names[voice - 1]}  " if (voice % 2 == 1) == (side == :a) { "▶ ▶ ▶" } else { "◀ ◀ ◀" }
+              "{track}  {names[voice - 1]}  "
+              if (voice % 2 == 1) == (side == :a) { "▶ ▶ ▶" } else { "◀ ◀ ◀" }
             </span>
           }
         </div>

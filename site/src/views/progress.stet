@@ -13,7 +13,7 @@ pub view Progress() {
   <section class="progress" class.flipping={session.flip.running} aria-label="What you've heard">
     <header>
       <h2>"{session.preserved_count} of {session.outcomes.size} passages preserved"</h2>
-      <Legend fates={[:captured, :garbled, :heard, :replayed]}/>
+      <Legend fates={[:captured, :garbled, :heard, :replayed, :torn]}/>
     </header>
     <Strip
       class="heard-so-far"

@@ -21,6 +21,9 @@ pub view SpliceCard(index: Size, joint: Joint) {
     } else {
       <p>{appearance(joint)}</p>
       if joint != :renewed {
+        <p class="muted">
+          "Will it hold? Age alone is no fault, but a crack, a curl or stray glue is."
+        </p>
         <div><button on.click={inspection.begin_repair()}>"Repair this splice"</button></div>
       }
     }

@@ -1,4 +1,5 @@
 // Threading: the tape is led round the machine by dragging its end, or by pressing each part.
+import ../inspection
 import ../rules/threading { Part, path }
 import ../session
 import ./machine { Machine }
@@ -82,6 +83,9 @@ pub view ThreadStage() {
         if @mistake is some(part) { <p class="alert warning">{objection(part)}</p> }
         if session.deck.threading.is_done() { <p class="alert success">"The tape is threaded."</p> }
       </div>
+      if inspection.has_unseen_splices {
+        <p class="alert warning">"There are splices on this reel that you haven't looked at."</p>
+      }
       if session.deck.is_ready() {
         <button class="primary" autofocus on.click={session.go_to(:transfer)}>
           "Start the transfer"

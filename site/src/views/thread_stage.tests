@@ -41,3 +41,14 @@ test "the tape can be dragged along its path, and stays put if it's dropped on t
   tab.pointer_up()
   expect tab.is_visible("The tape is threaded.")
 }
+
+test "there's a warning until every splice has been seen" {
+  warning = "There are splices on this reel that you haven't looked at."
+  tab = open_page()
+  for (place, is_warned) in [("130", true), ("319", false)] {
+    tab.click("Inspect")
+    tab.type("Wind by hand", place)
+    tab.click("Thread")
+    expect tab.is_visible(warning) == is_warned
+  }
+}
