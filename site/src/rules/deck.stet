@@ -134,6 +134,12 @@ fn Deck.destination(self, motion: Motion) -> Size {
 pub fn Deck.run(edit self, steps: Size) {
   claim @tape.passages == old @tape.passages
 
+  // A tape with no weak splices plays for just as many steps as it's given, or to its end.
+  claim if old @is_sounding() and is_sound(old @tape) {
+    @reels.take_up == min(old @reels.take_up + steps, @tape.length)
+      and @reels.side == old @reels.side
+  }
+
   // The log gains just the tape that has played, with the settings that it played at.
   claim every setup: Setup {
     every spot: Size {
@@ -146,7 +152,7 @@ pub fn Deck.run(edit self, steps: Size) {
   }
 
   // A tape whose weak splices have all been repaired comes to no harm.
-  claim if every splice in old @tape.splices { not splice.joint.is_weak } { @tape == old @tape }
+  claim if is_sound(old @tape) { @tape == old @tape }
   claim every index in 0..@tape.passages.size {
     if is_preserved(old @tape, old @passes, index) { is_preserved(@tape, @passes, index) }
   }
@@ -176,6 +182,10 @@ pub fn Deck.run(edit self, steps: Size) {
 }
 
 fn between(one: Size, other: Size) -> Span { Span { from: min(one, other), to: max(one, other) } }
+
+spec fn is_sound(tape: Tape) -> Bool {
+  every splice in tape.splices { not splice.joint.is_weak }
+}
 
 spec fn was_recorded(passes: [Pass], setup: Setup, spot: Int) -> Bool {
   any pass in passes {

@@ -1,6 +1,6 @@
 // What the head makes of a tape, for each way of setting up the machine.
 import ./geometry { Band, Side, Track, all_tracks, track_count }
-import ./tape { Passage, Speed, Tape }
+import ./tape { Passage, Speed, Tape, tear_size }
 
 // The head reads four tracks. Each has a switch, and those that are on are mixed into one signal.
 pub data Switches { are_on: [Bool; track_count] }
@@ -87,7 +87,7 @@ pub spec fn plays_as_spoken(tape: Tape, index: Size, setup: Setup, spot: Int) ->
 
   passage = tape.passages[index]
   is_intact = every splice in tape.splices {
-    not splice.has_torn or spot < splice.at or spot >= splice.at + 24
+    not splice.has_torn or spot < splice.at or spot >= splice.at + tear_size
   }
 
   is_alone = every i, other in tape.passages { reaches_head(other, setup, spot) == (i == index) }
