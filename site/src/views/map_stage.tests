@@ -1,5 +1,5 @@
 import test_tabs { css }
-import ./volunteer { at_the_machine, run }
+import ./volunteer { at_the_machine, run, wound }
 
 with test_tabs
 
@@ -52,4 +52,18 @@ test "the map reports what was captured, missed and played again" {
     css("details"),
     "side B up, record tracks 1–2 alone at 3¾ ips, from 48 to 198",
   )
+}
+
+test "on side B, the map's labels and the log's counter turn over too" {
+  set_time_limit(2m)
+  tab = at_the_machine()
+  run(tab, "Wind on", 3s)
+  tab.click("Flip reel")
+  tab.click("3¾ ips")
+  run(tab, "Record", 7s)
+  counter = wound(tab).1
+  tab.click("Map")
+  expect tab.texts(css("tbody td"))
+    == ["1", "Recorded", "B", "3¾ ips", "1 + 2", "0 to {counter}", "captured 5.0 s"]
+  expect tab.bounding_boxes(css(".tag"))[3] == tab.bounding_box(css(".tape .fate-captured"))
 }

@@ -15,6 +15,14 @@ fn captured(tab: BrowserTab) -> List<Text> {
   })
 }
 
+// The counter readings at which these upright lines are drawn.
+fn lines(tab: BrowserTab, selector: Str) -> List<Int> {
+  tape = tab.bounding_box(css(".tape"))
+  tab.bounding_boxes(css(selector)).map(box => {
+    ((box.x + box.width / 2.0 - tape.x) / tape.width * 592.0).round().to_int_clamped()
+  })
+}
+
 test "the strip draws what was captured, and turns end for end and top for bottom with the reel" {
   set_time_limit(2m)
   tab = at_the_machine()
@@ -26,6 +34,7 @@ test "the strip draws what was captured, and turns end for end and top for botto
   tab.click("Flip reel")
   wait(1s)
   expect captured(tab) == ["412-544 on 3-4", "218-376 on 3-4"]
+  expect lines(tab, ".tape .splice") == [462, 273] and lines(tab, ".tape .head") == [wound(tab).1]
 }
 
 test "pressing the strip winds the tape to that point" {
@@ -44,4 +53,17 @@ test "Cue goes back to just before each passage that's been heard" {
   expect wound(tab).1 == 208
   run(tab, "Cue", 2s)
   expect wound(tab).1 == 40 and tab.is_disabled("Cue")
+}
+
+test "Cue finds the start of a passage on side B among the tracks that are switched on" {
+  tab = at_the_machine()
+  tab.click("Track 4")
+  run(tab, "Listen", 2s)
+  tab.click("Flip reel")
+  run(tab, "Cue", 2s)
+  expect wound(tab).1 == 412 - 8
+  tab.click("Track 4")
+  run(tab, "Wind on", 2s)
+  run(tab, "Cue", 2s)
+  expect wound(tab).1 == 394 - 8
 }

@@ -6,7 +6,7 @@
 .tape { position: relative; border-radius: 3px; background: #3d2414 }
 .lane + .lane { border-top: 1px solid #0005 }
 .lane.on { background: #683c1e }
-.splice { position: absolute; inset-block: 0; border-left: 2px dotted #fff7 }
+.splice { position: absolute; inset-block: 0; translate: -50%; border-left: 2px dotted #fff7 }
 .patch { position: absolute; border-block: 2px solid transparent }
 
 /* Each fate has its own texture, so that color isn't the only way to tell them apart. */

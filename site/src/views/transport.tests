@@ -15,6 +15,8 @@ test "the tape moves at the chosen speed, and a flip swaps the reels" {
   tab = open_page()
   thread(tab)
   expect wound(tab) == (592, 0)
+  expect tab.attribute(css(".supply .pack"), "r") == "136"
+    and tab.attribute(css(".take-up .pack"), "r") == "46"
   tab.click("1⅞ ips")
   tab.click("Listen")
   wait(10s)
