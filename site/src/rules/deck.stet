@@ -181,7 +181,13 @@ pub fn Deck.run(edit self, steps: Size) {
   if end != goal or counter == destination { @motion = :stopped }
 }
 
-fn between(one: Size, other: Size) -> Span { Span { from: min(one, other), to: max(one, other) } }
+fn between(one: Size, other: Size) -> Span {
+  claim every spot: Size {
+    result.has(spot) == (one <= spot < other or other <= spot < one)
+  }
+
+  Span { from: min(one, other), to: max(one, other) }
+}
 
 spec fn is_sound(tape: Tape) -> Bool {
   every splice in tape.splices { not splice.joint.is_weak }
