@@ -54,6 +54,29 @@ test "the map reports what was captured, missed and played again" {
   )
 }
 
+test "each needless play counts in the summary, the passage's line and the box's stamp" {
+  set_time_limit(3m)
+  tab = at_the_machine()
+  tab.click("3¾ ips")
+  run(tab, "Record", 21s)
+  for _ in 0..5 {
+    run(tab, "Rewind", 3s)
+    run(tab, "Listen", 3.3s)
+    expect wound(tab).1 == 99
+  }
+
+  tab.click("Flip reel")
+  run(tab, "Rewind", 3s)
+  run(tab, "Record", 21s)
+  tab.click("Map")
+  expect tab.texts(css("tbody td")).count(cell => cell == "played 1.7 s again") == 5
+  expect tab.texts(css(".summary h2, .summary dd"))
+    == ["Complete", "6 of 6", "28.2 s", "0.0 s", "8.5 s"]
+  expect tab.texts(css(".finding"))[..2] == ["Preserved, then 8.5 s played again", "Preserved"]
+  tab.click("Shelf")
+  expect tab.texts(css(".carton .stamp")) == ["Complete"]
+}
+
 test "on side B, the map's labels and the log's counter turn over too" {
   set_time_limit(2m)
   tab = at_the_machine()

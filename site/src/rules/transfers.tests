@@ -1,0 +1,99 @@
+// Transfers of the shelf's reels, worked on the deck to the exact step, and what the map says of
+// them. On The net loft, passage 1 lies from 48 to 180, and a second is 30 steps.
+import ./deck { Deck, Motion }
+import ./report { effect, finding, grade, seconds_text, time_of }
+import ./samples { threaded }
+import ./shelf { Carton }
+import ./survey { survey }
+
+// The reel is repaired and threaded, with side A up and tracks 1 and 2 on, at 3¾ ips.
+fn ready(carton: Carton) -> Deck {
+  tape = carton.open(0).tape
+  var deck = threaded(tape)
+  for index, splice in tape.splices {
+    if splice.joint.is_weak { deck.renew_splice(index) }
+  }
+
+  deck.set_speed(:medium)
+  deck
+}
+
+// The positions are on the right reel's counter.
+fn play(edit deck: Deck, motion: Motion, from: Size, to: Size) {
+  deck.start(:winding(from))
+  deck.run(deck.tape.length)
+  deck.start(motion)
+  deck.run(to - from)
+  deck.stop()
+}
+
+fn record_side(edit deck: Deck) { play(edit deck, :recording, 0, 592) }
+
+// Records side A, listens from 0 to each of these positions, and records side B.
+fn both_sides(listens: [Size]) -> Deck {
+  var deck = ready(:net_loft)
+  record_side(edit deck)
+  for end in listens { play(edit deck, :playing, 0, end) }
+  deck.flip()
+  record_side(edit deck)
+  deck
+}
+
+// The grade, the passages preserved, and the times captured, missed and played again.
+fn summary(deck: Deck) -> List<Text> {
+  outcomes = survey(deck.tape, deck.passes)
+  [
+    grade(outcomes).label,
+    "{outcomes.count(outcome => outcome.is_preserved)} of {outcomes.size}",
+    seconds_text(time_of(outcomes, fate => fate.is_captured)),
+    seconds_text(time_of(outcomes, fate => not fate.is_captured)),
+    seconds_text(time_of(outcomes, fate => fate == :replayed)),
+  ]
+}
+
+fn findings(deck: Deck) -> List<Text> {
+  survey(deck.tape, deck.passes).map(outcome => finding(deck.tape, deck.passes, outcome))
+}
+
+fn effects(deck: Deck) -> List<Text> {
+  List.filled_by(deck.passes.size, at => effect(deck.tape, deck.passes, at))
+}
+
+test "words that are played again count each time" {
+  deck = both_sides([99, 99, 99, 99, 99])
+  expect summary(deck) == ["Complete", "6 of 6", "28.2 s", "0.0 s", "8.5 s"]
+  expect findings(deck)[0] == "Preserved, then 8.5 s played again"
+}
+
+test "recording a safe side again counts each time, for each passage" {
+  var deck = ready(:net_loft)
+  for _ in 0..3 { record_side(edit deck) }
+  expect summary(deck) == ["Unfinished", "3 of 6", "14.1 s", "14.2 s", "28.2 s"]
+  expect findings(deck)[..3] == [
+    "Preserved, then 8.8 s played again",
+    "Preserved, then 10.6 s played again",
+    "Preserved, then 8.8 s played again",
+  ]
+}
+
+test "exactly two seconds in all earns the top grade, and one step more doesn't" {
+  expect summary(both_sides([78, 78])) == ["Archive quality", "6 of 6", "28.2 s", "0.0 s", "2.0 s"]
+  expect summary(both_sides([78, 79])) == ["Complete", "6 of 6", "28.2 s", "0.0 s", "2.1 s"]
+}
+
+test "needless plays are added up before they're rounded" {
+  var deck = ready(:net_loft)
+  record_side(edit deck)
+  for _ in 0..3 { play(edit deck, :playing, 0, 49) }
+  expect effects(deck)[1..] == ["played 0.1 s again", "played 0.1 s again", "played 0.1 s again"]
+  expect summary(deck) == ["Unfinished", "3 of 6", "14.1 s", "14.2 s", "0.1 s"]
+}
+
+test "listening is free until the passage is safe, however often" {
+  var deck = ready(:net_loft)
+  for _ in 0..5 { play(edit deck, :playing, 0, 99) }
+  record_side(edit deck)
+  deck.flip()
+  record_side(edit deck)
+  expect summary(deck) == ["Archive quality", "6 of 6", "28.2 s", "0.0 s", "0.0 s"]
+}
