@@ -2,6 +2,7 @@
 // flips by really reversing that grid, so it has none of the arithmetic that could be off by one.
 import ./deck { Deck, Motion }
 import ./geometry { Track }
+import ./report { replay_time }
 import ./samples { sample_tape, threaded }
 import ./survey { Fate, survey }
 import ./tape { Speed, Tape }
@@ -14,6 +15,8 @@ data Model {
   tracks: List<List<Cell?>>,
   speeds: List<Speed>,
   fates: List<List<Fate>>,
+  // For each passage, the sixtieths of a second of it that were needlessly played.
+  wear: List<Int>,
   head: Int = 0,
   is_flipped: Bool = false,
   speed: Speed = :fast,
@@ -35,7 +38,8 @@ fn Model.new(tape: Tape) -> Model {
   }
 
   fates = tape.passages.map(passage => List.filled(passage.span.size(), Fate.unheard))
-  Model { tracks, speeds: tape.passages.map(passage => passage.speed), fates }
+  speeds = tape.passages.map(passage => passage.speed)
+  Model { tracks, speeds, fates, wear: List.filled(tape.passages.size, 0) }
 }
 
 fn Model.flip(edit self) {
@@ -69,6 +73,7 @@ fn Model.play(edit self, steps: Int, is_recording: Bool) {
     }
 
     for cell in cells {
+      if @were_safe[cell.passage] { @wear[cell.passage] += [4, 2, 1][Int(@speeds[cell.passage])] }
       is_clear = cells.size == 1 and cell.is_forward and @speeds[cell.passage] == @speed
       @mark(cell, if not is_recording { :heard } else if is_clear { :captured } else { :garbled })
     }
@@ -116,13 +121,18 @@ fn run(edit deck: Deck, motion: Motion, steps: Size) {
 test "the deck and its map agree with a plain model" (moves: List<Move>) {
   var deck = threaded(sample_tape()), model = Model(sample_tape())
 
-  // Random moves seldom finish a passage, so they're made again after some that do.
+  // Random moves seldom finish a passage or repeat one, so they take turns with some that do.
   finishing: List<Move> = [:wind_to(0), :speed(:medium), :record(200), :flip, :record(200)]
-  for move in moves + finishing + moves {
-    make(edit deck, move)
-    model.make(move)
-    expect deck.reels.take_up == model.head
-  }
+  for round in [moves, finishing, moves, finishing] {
+    for move in round {
+      make(edit deck, move)
+      model.make(move)
+      expect deck.reels.take_up == model.head
+    }
 
-  expect survey(deck.tape, deck.passes).map(outcome => outcome.fates) == model.fates
+    outcomes = survey(deck.tape, deck.passes)
+    expect outcomes.map(outcome => outcome.fates) == model.fates
+    expect outcomes.map(outcome => replay_time([outcome])) == model.wear
+    expect replay_time(outcomes) == model.wear.sum()
+  }
 }

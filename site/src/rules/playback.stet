@@ -94,7 +94,7 @@ pub spec fn plays_as_spoken(tape: Tape, index: Size, setup: Setup, spot: Int) ->
   is_intact and is_alone and setup.side == passage.side and setup.speed == passage.speed
 }
 
-spec fn reaches_head(passage: Passage, setup: Setup, spot: Int) -> Bool {
+pub spec fn reaches_head(passage: Passage, setup: Setup, spot: Int) -> Bool {
   passage.span.from <= spot < passage.span.to and any track: Track {
     passage.band.top <= track <= passage.band.bottom
       and setup.switches.are_on[if setup.side == :a { track - 1 } else { 4 - track }]

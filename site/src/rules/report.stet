@@ -1,7 +1,9 @@
 // The figures and sentences that go with the map.
 import ./playback { Fault, setup_for }
 import ./speech { letter_index }
-import ./survey { Fate, Outcome, Pass, faults_in, passes_needed }
+import ./survey {
+  Fate, Outcome, Pass, faults_in, is_preserved, needless_plays, passes_needed, survey,
+}
 import ./tape { Passage, Tape }
 
 // Speech is timed in sixtieths of a second, since a spot is a whole number of those at any speed.
@@ -24,6 +26,8 @@ pub fn time_of(outcomes: [Outcome], is_counted: fn(Fate) -> Bool) -> Int {
   outcomes.sum(outcome => ticks(outcome.passage, outcome.fates.count(fate => is_counted(fate))))
 }
 
+pub fn replay_time(outcomes: [Outcome]) -> Int { time_of(outcomes, fate => fate == :replayed) }
+
 // These go from worst to best.
 pub table Grade | label: Str        | detail: Str {
   unfinished    | "Unfinished"      | "Some of the recording is still only on the tape."
@@ -36,16 +40,38 @@ pub fn grade(outcomes: [Outcome]) -> Grade {
   claim (result is :complete | :archival) == every outcome in outcomes { outcome.is_preserved }
 
   if outcomes.all(outcome => outcome.is_preserved) {
-    if time_of(outcomes, fate => fate == :replayed) <= forgiven_replay {
-      :archival
-    } else {
-      :complete
-    }
+    if replay_time(outcomes) <= forgiven_replay { :archival } else { :complete }
   } else if not outcomes.any(outcome => outcome.has_more_to_capture()) {
     :damaged
   } else {
     :unfinished
   }
+}
+
+// In sixtieths of a second. A spot of tape lasts for 4 of those at 1⅞ ips, 2 at 3¾ and 1 at 7½.
+spec fn needless_time(tape: Tape, passes: [Pass], index: Size) -> Int {
+  require index < tape.passages.size
+
+  plays = needless_plays(tape, passes, index)
+  match tape.passages[index].speed {
+    :slow => 4 * plays
+    :medium => 2 * plays
+    :fast => plays
+  }
+}
+
+// Every needless play counts: in its passage's time, in the reel's, and against the top grade.
+pub proof fn no_replay_is_free(tape: Tape, passes: [Pass]) {
+  spec outcomes = survey(tape, passes)
+  spec total = range_list(0, tape.passages.size).sum(index => needless_time(tape, passes, index))
+  claim every index, outcome in outcomes {
+    replay_time([outcome]) == needless_time(tape, passes, index)
+  }
+
+  claim replay_time(outcomes) == total
+  claim (grade(outcomes) == :archival)
+    == (total <= 2 * 60
+      and every index in 0..tape.passages.size { is_preserved(tape, passes, index) })
 }
 
 // The passage's words, with a dot for each letter that wasn't wholly captured.
@@ -69,7 +95,7 @@ pub fn transcript(outcome: Outcome) -> Text {
 // Why a passage isn't preserved, or else whether it was played again.
 pub fn finding(tape: Tape, passes: [Pass], outcome: Outcome) -> Text {
   if outcome.is_preserved {
-    replayed = time_of([outcome], fate => fate == :replayed)
+    replayed = replay_time([outcome])
     return if replayed == 0 {
       "Preserved"
     } else {

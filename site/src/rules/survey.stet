@@ -1,6 +1,6 @@
 // Judges a transfer. All of this is worked out from the tape and the list of passes.
 import ./geometry { Span }
-import ./playback { Fault, Setup, has_fault, is_clear, is_heard, plays_as_spoken }
+import ./playback { Fault, Setup, has_fault, is_clear, is_heard, plays_as_spoken, reaches_head }
 import ./tape { Passage, Tape }
 
 // One unbroken run of tape past the head, with nothing changed on the way.
@@ -54,6 +54,24 @@ pub spec fn is_preserved(tape: Tape, passes: [Pass], index: Size) -> Bool {
 
   span = tape.passages[index].span
   every spot in span.from..span.to { was_captured(tape, passes, index, spot) }
+}
+
+// How many spots of this passage were played by passes that began when all of it was safe. A spot
+// counts each time that it's played.
+pub spec fn needless_plays(tape: Tape, passes: [Pass], index: Size) -> Int {
+  require index < tape.passages.size
+
+  range_list(0, passes.size).sum(at => {
+    if is_preserved(tape, passes[..at], index) {
+      plays_in(passes[at], tape.passages[index])
+    } else {
+      0
+    }
+  })
+}
+
+spec fn plays_in(pass: Pass, passage: Passage) -> Int {
+  range_list(pass.span.from, pass.span.to).count(spot => reaches_head(passage, pass.setup, spot))
 }
 
 // How many of the passes it took to preserve this passage, or none if they didn't.

@@ -1,7 +1,7 @@
 // The map of the whole reel: what was captured, missed or needlessly played again.
 import ../archive
 import ../rules/geometry { Side }
-import ../rules/report { seconds_text, time_of }
+import ../rules/report { replay_time, seconds_text, time_of }
 import ../session
 import ./pass_log { PassLog }
 import ./passages { Passages }
@@ -41,10 +41,7 @@ view Summary() {
         label="Missed"
         amount={seconds_text(time_of(outcomes, fate => not fate.is_captured))}
       />
-      <Figure
-        label="Played again"
-        amount={seconds_text(time_of(outcomes, fate => fate == :replayed))}
-      />
+      <Figure label="Played again" amount={seconds_text(replay_time(outcomes))}/>
     </dl>
     if session.grade == :unfinished {
       <button class="primary" on.click={session.go_to(:transfer)}>"Back to the machine"</button>
