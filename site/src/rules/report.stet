@@ -26,7 +26,9 @@ pub fn time_of(outcomes: [Outcome], is_counted: fn(Fate) -> Bool) -> Int {
   outcomes.sum(outcome => ticks(outcome.passage, outcome.fates.count(fate => is_counted(fate))))
 }
 
-pub fn replay_time(outcomes: [Outcome]) -> Int { time_of(outcomes, fate => fate == :replayed) }
+pub fn replay_time(outcomes: [Outcome]) -> Int {
+  outcomes.sum(outcome => ticks(outcome.passage, outcome.replays))
+}
 
 // These go from worst to best.
 pub table Grade | label: Str        | detail: Str {

@@ -28,6 +28,24 @@ pub fn Pass.meets(self, passage: Passage) -> Bool {
   @span.overlaps(passage.span) and @setup.picks_up(passage.band)
 }
 
+// How many spots of this passage the pass plays.
+fn Pass.spots_of(self, passage: Passage) -> Int {
+  claim result == plays_in(self, passage)
+
+  if not @meets(passage) { return 0 }
+  proof count_is_overlap(passage, @setup, @span.from, @span.to)
+  min(@span.to, passage.span.to) - max(@span.from, passage.span.from)
+}
+
+proof fn count_is_overlap(passage: Passage, setup: Setup, from: Int, to: Int) {
+  decreases to - from
+  require setup.picks_up(passage.band)
+  claim range_list(from, to).count(spot => reaches_head(passage, setup, spot))
+    == max(0, min(to, passage.span.to) - max(from, passage.span.from))
+
+  if from < to { count_is_overlap(passage, setup, from, to - 1) }
+}
+
 pub fn Pass.hears(self, tape: Tape, passage: Passage, spot: Int) -> Bool {
   @span.has(spot) and is_heard(tape, passage, @setup, spot)
 }
@@ -78,11 +96,19 @@ spec fn plays_in(pass: Pass, passage: Passage) -> Int {
 pub fn passes_needed(tape: Tape, passes: [Pass], index: Size) -> Size? {
   require index < tape.passages.size
   claim (result is not none) == is_preserved(tape, passes, index)
-  claim if result is some(count) { count <= passes.size }
+  claim if result is some(count) {
+    count <= passes.size
+      and every at in 0..passes.size { is_preserved(tape, passes[..at], index) == (at >= count) }
+  }
 
   span = tape.passages[index].span
   var needed: Size = 0
   for spot in span.from..span.to {
+    invariant every at in 0..passes.size {
+      (at >= needed)
+        == every done in span.from..spot { was_captured(tape, passes[..at], index, done) }
+    }
+
     first = try passes.find_where(pass => pass.captures(tape, index, spot))
     needed = max(needed, first + 1)
   }
@@ -120,12 +146,20 @@ fn fate_at(tape: Tape, passes: [Pass], surplus: [Pass], index: Size, spot: Int) 
 }
 
 // What has become of a passage. There's a fate for each spot of its span.
-pub data Outcome { key index: Size, passage: Passage, is_preserved: Bool, fates: List<Fate> }
+pub data Outcome {
+  key index: Size,
+  passage: Passage,
+  is_preserved: Bool,
+  fates: List<Fate>,
+  // A fate doesn't say how often its spot was played again, so this counts a spot for each time.
+  replays: Int,
+}
 
 fn outcome_of(tape: Tape, passes: [Pass], index: Size) -> Outcome {
   require index < tape.passages.size
   claim result.index == index and result.passage == tape.passages[index]
   claim result.is_preserved == is_preserved(tape, passes, index)
+  claim result.replays == needless_plays(tape, passes, index)
   claim result.fates.size == result.passage.span.size()
   claim every offset, fate in result.fates {
     fate.is_captured == was_captured(tape, passes, index, result.passage.span.from + offset)
@@ -133,12 +167,20 @@ fn outcome_of(tape: Tape, passes: [Pass], index: Size) -> Outcome {
 
   passage = tape.passages[index]
   needed = passes_needed(tape, passes, index)
-  surplus = passes[(needed else passes.size)..]
+  first_surplus = needed else passes.size
+  surplus = passes[first_surplus..]
   fates = List.filled_by(passage.span.size(), offset => {
     fate_at(tape, passes, surplus, index, passage.span.from + offset)
   })
 
-  Outcome { index, passage, is_preserved: needed is not none, fates }
+  var replays = 0
+  for at in first_surplus..passes.size {
+    invariant replays == needless_plays(tape, passes[..at], index)
+
+    replays += passes[at].spots_of(passage)
+  }
+
+  Outcome { index, passage, is_preserved: needed is not none, fates, replays }
 }
 
 pub fn survey(tape: Tape, passes: [Pass]) -> List<Outcome> {
@@ -146,6 +188,7 @@ pub fn survey(tape: Tape, passes: [Pass]) -> List<Outcome> {
   claim every index, outcome in result {
     outcome.passage == tape.passages[index]
       and outcome.is_preserved == is_preserved(tape, passes, index)
+      and outcome.replays == needless_plays(tape, passes, index)
   }
 
   List.filled_by(tape.passages.size, index => outcome_of(tape, passes, index))
