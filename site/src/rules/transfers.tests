@@ -5,6 +5,7 @@ import ./report { effect, finding, grade, replay_time, seconds_text, time_of }
 import ./samples { threaded }
 import ./shelf { Carton }
 import ./survey { survey }
+import ./tape { Speed }
 
 // The reel is repaired and threaded, with side A up and tracks 1 and 2 on, at 3¾ ips.
 fn ready(carton: Carton) -> Deck {
@@ -25,6 +26,11 @@ fn play(edit deck: Deck, motion: Motion, from: Size, to: Size) {
   deck.start(motion)
   deck.run(to - from)
   deck.stop()
+}
+
+fn record_at(edit deck: Deck, speed: Speed, from: Size, to: Size) {
+  deck.set_speed(speed)
+  play(edit deck, :recording, from, to)
 }
 
 fn record_side(edit deck: Deck) { play(edit deck, :recording, 0, 592) }
@@ -96,4 +102,30 @@ test "listening is free until the passage is safe, however often" {
   deck.flip()
   record_side(edit deck)
   expect summary(deck) == ["Archive quality", "6 of 6", "28.2 s", "0.0 s", "0.0 s"]
+}
+
+test "a fault that was put right isn't blamed, though the log still tells of it" {
+  var deck = ready(:net_loft)
+  record_at(edit deck, :fast, 0, 90)
+  record_at(edit deck, :medium, 0, 120)
+  record_at(edit deck, :slow, 120, 135)
+  record_at(edit deck, :medium, 135, 225)
+  expect effects(deck)[0] == "sounded too fast"
+  expect findings(deck)[0] == "Missed: partly recorded too slow"
+}
+
+test "each fault on words that are still missing is named" {
+  var deck = ready(:net_loft)
+  record_at(edit deck, :fast, 0, 200)
+  record_at(edit deck, :slow, 0, 200)
+  expect findings(deck)[0] == "Missed: recorded too fast and too slow"
+}
+
+test "a mix isn't blamed once those words have been captured alone" {
+  var deck = ready(:market)
+  record_at(edit deck, :medium, 0, 120)
+  deck.toggle(2)
+  record_at(edit deck, :medium, 0, 120)
+  record_at(edit deck, :fast, 120, 200)
+  expect findings(deck)[0] == "Missed: partly recorded too fast"
 }

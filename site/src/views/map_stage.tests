@@ -77,6 +77,27 @@ test "each needless play counts in the summary, the passage's line and the box's
   expect tab.texts(css(".carton .stamp")) == ["Complete"]
 }
 
+test "a missed passage isn't blamed on a mistake that was put right" {
+  set_time_limit(2m)
+  tab = at_the_machine()
+  run(tab, "Record", 1.5s)
+  run(tab, "Rewind", 1s)
+  for (speed, time) in [("3¾ ips", 4s), ("1⅞ ips", 1s), ("3¾ ips", 3s)] {
+    tab.click(speed)
+    run(tab, "Record", time)
+  }
+
+  tab.click("Map")
+  expect tab.texts(css("tbody td")).chunks(7).map(cells => cells[5..].join("|")) == [
+    "0 to 90|sounded too fast",
+    "0 to 120|captured 2.4 s",
+    "120 to 135|sounded too slow",
+    "135 to 225|captured 1.8 s",
+  ]
+
+  expect tab.texts(css(".finding"))[0] == "Missed: partly recorded too slow"
+}
+
 test "on side B, the map's labels and the log's counter turn over too" {
   set_time_limit(2m)
   tab = at_the_machine()
