@@ -2,7 +2,8 @@
 // flips by really reversing that grid, so it has none of the arithmetic that could be off by one.
 import ./deck { Deck, Motion }
 import ./geometry { Track }
-import ./report { replay_time }
+import ./playback { Fault }
+import ./report { finding, replay_time }
 import ./samples { sample_tape, threaded }
 import ./survey { Fate, survey }
 import ./tape { Speed, Tape }
@@ -17,6 +18,8 @@ data Model {
   fates: List<List<Fate>>,
   // For each passage, the sixtieths of a second of it that were needlessly played.
   wear: List<Int>,
+  // What was wrong with each bad take of a cell.
+  bad_takes: List<(Cell, Fault)> = [],
   head: Int = 0,
   is_flipped: Bool = false,
   speed: Speed = :fast,
@@ -76,6 +79,7 @@ fn Model.play(edit self, steps: Int, is_recording: Bool) {
       if @were_safe[cell.passage] { @wear[cell.passage] += [4, 2, 1][Int(@speeds[cell.passage])] }
       is_clear = cells.size == 1 and cell.is_forward and @speeds[cell.passage] == @speed
       @mark(cell, if not is_recording { :heard } else if is_clear { :captured } else { :garbled })
+      if is_recording { @note_faults(cell, cells.size) }
     }
 
     @head += 1
@@ -88,6 +92,19 @@ fn Model.mark(edit self, cell: Cell, fate: Fate) {
   next = if @were_safe[cell.passage] { Fate.replayed } else { fate }
   edit fates = @fates[cell.passage]
   if Int(next) > Int(fates[cell.offset]) { fates[cell.offset] = next }
+}
+
+fn Model.note_faults(edit self, cell: Cell, voices: Size) {
+  if not cell.is_forward { @bad_takes.push((cell, :backward)) }
+  if Int(@speed) > Int(@speeds[cell.passage]) { @bad_takes.push((cell, :too_fast)) }
+  if Int(@speed) < Int(@speeds[cell.passage]) { @bad_takes.push((cell, :too_slow)) }
+  if voices > 1 { @bad_takes.push((cell, :mixed)) }
+}
+
+fn Model.is_to_blame(self, passage: Size, fault: Fault) -> Bool {
+  @bad_takes.any(((cell, had)) => {
+    cell.passage == passage and had == fault and not @fates[passage][cell.offset].is_captured
+  })
 }
 
 fn Model.make(edit self, move: Move) {
@@ -134,5 +151,10 @@ test "the deck and its map agree with a plain model" (moves: List<Move>) {
     expect outcomes.map(outcome => outcome.fates) == model.fates
     expect outcomes.map(outcome => replay_time([outcome])) == model.wear
     expect replay_time(outcomes) == model.wear.sum()
+    for outcome in outcomes {
+      line = finding(deck.tape, deck.passes, outcome)
+      expect Fault.all.filter(fault => line.contains(fault.label))
+        == Fault.all.filter(fault => model.is_to_blame(outcome.index, fault))
+    }
   }
 }

@@ -233,6 +233,30 @@ pub fn faults_in(tape: Tape, pass: Pass, index: Size) -> List<Fault> {
   faults
 }
 
+// The faults that recorded passes had on the parts of this passage that are still uncaptured.
+pub fn faults_to_blame(tape: Tape, passes: [Pass], index: Size) -> List<Fault> {
+  require index < tape.passages.size
+  spec span = tape.passages[index].span
+  claim every fault: Fault {
+    result.has(fault) == any spot in span.from..span.to {
+      not was_captured(tape, passes, index, spot) and was_garbled(tape, passes, index, spot, fault)
+    }
+  }
+
+  passes.filter(pass => pass.is_recording).flat_map(pass => faults_in(tape, pass, index))
+}
+
+spec fn was_garbled(tape: Tape, passes: [Pass], index: Size, spot: Int, fault: Fault) -> Bool {
+  require index < tape.passages.size
+
+  not tape.is_torn(spot) and any pass in passes {
+    pass.is_recording
+      and pass.span.from <= spot < pass.span.to
+      and reaches_head(tape.passages[index], pass.setup, spot)
+      and has_fault(tape, index, pass.setup, spot, fault)
+  }
+}
+
 // Nobody should put a reel away believing that a passage is safe when words are gone from it, or
 // when they only listened.
 pub proof fn no_false_comfort(tape: Tape, passes: [Pass], index: Size, spot: Size) {
