@@ -2,7 +2,7 @@
 import ./playback { Fault, setup_for }
 import ./speech { letter_index }
 import ./survey {
-  Fate, Outcome, Pass, faults_in, faults_to_blame, is_preserved, needless_plays, passes_needed, survey,
+  Fate, Outcome, Pass, faults_in, is_preserved, is_to_blame, needless_plays, passes_needed, survey,
 }
 import ./tape { Passage, Tape }
 
@@ -108,7 +108,8 @@ pub fn finding(tape: Tape, passes: [Pass], outcome: Outcome) -> Text {
   var reasons = List<Text>()
   if outcome.fates.has(:torn) { reasons.push("torn") }
   if outcome.fates.has(:garbled) {
-    reasons.push("recorded {fault_list(faults_to_blame(tape, passes, outcome.index))}")
+    faults = Fault.all.filter(fault => is_to_blame(tape, passes, outcome.index, fault))
+    reasons.push("recorded {fault_list(faults)}")
   }
 
   if outcome.fates.has(:heard) { reasons.push("heard but not recorded") }

@@ -56,6 +56,12 @@ pub fn Pass.captures(self, tape: Tape, index: Size, spot: Int) -> Bool {
   @is_recording and @span.has(spot) and is_clear(tape, index, @setup, spot)
 }
 
+fn Pass.has_fault_at(self, tape: Tape, index: Size, spot: Int, fault: Fault) -> Bool {
+  require index < tape.passages.size
+
+  @hears(tape, tape.passages[index], spot) and has_fault(tape, index, @setup, spot, fault)
+}
+
 spec fn was_captured(tape: Tape, passes: [Pass], index: Size, spot: Int) -> Bool {
   require index < tape.passages.size
 
@@ -223,7 +229,7 @@ pub fn faults_in(tape: Tape, pass: Pass, index: Size) -> List<Fault> {
   var faults = List<Fault>()
   for fault in Fault.all {
     for spot in passage.span.from..passage.span.to {
-      if pass.hears(tape, passage, spot) and has_fault(tape, index, pass.setup, spot, fault) {
+      if pass.has_fault_at(tape, index, spot, fault) {
         faults.push(fault)
         break
       }
@@ -233,17 +239,21 @@ pub fn faults_in(tape: Tape, pass: Pass, index: Size) -> List<Fault> {
   faults
 }
 
-// The faults that recorded passes had on the parts of this passage that are still uncaptured.
-pub fn faults_to_blame(tape: Tape, passes: [Pass], index: Size) -> List<Fault> {
+// Whether a recorded pass had this fault on a part of the passage that's still uncaptured.
+pub fn is_to_blame(tape: Tape, passes: [Pass], index: Size, fault: Fault) -> Bool {
   require index < tape.passages.size
-  spec span = tape.passages[index].span
-  claim every fault: Fault {
-    result.has(fault) == any spot in span.from..span.to {
-      not was_captured(tape, passes, index, spot) and was_garbled(tape, passes, index, spot, fault)
-    }
+  claim result == any spot in tape.passages[index].span.from..tape.passages[index].span.to {
+    not was_captured(tape, passes, index, spot) and was_garbled(tape, passes, index, spot, fault)
   }
 
-  passes.filter(pass => pass.is_recording).flat_map(pass => faults_in(tape, pass, index))
+  span = tape.passages[index].span
+  for spot in span.from..span.to {
+    is_garbled =
+      passes.any(pass => pass.is_recording and pass.has_fault_at(tape, index, spot, fault))
+    if is_garbled and not passes.any(pass => pass.captures(tape, index, spot)) { return true }
+  }
+
+  false
 }
 
 spec fn was_garbled(tape: Tape, passes: [Pass], index: Size, spot: Int, fault: Fault) -> Bool {
