@@ -40,6 +40,11 @@ pub table Joint | is_weak: Bool {
   renewed       | false
 }
 
+// The handbook's rule: age alone is no fault, but a crack, a curl or stray glue is.
+claim every joint: Joint {
+  joint.is_weak == (joint is :brittle | :lifting | :oozing | :snapped)
+}
+
 pub data Splice { at: Size, joint: Joint, has_torn: Bool = false }
 
 // The head reaches a splice from the start of side A, so that's the end that flails and tears.
@@ -55,9 +60,20 @@ pub type Tape {
   claim every i, one in @passages {
     every j, other in @passages { i == j or not one.collides_with(other) }
   }
+  // Nothing changes what was said, or brings back tape that was torn.
+  claim every method { @length == old @length and @passages == old @passages }
+  claim every method {
+    every spot: Int {
+      if old @is_torn(spot) { @is_torn(spot) }
+    }
+  }
 
 // Returns none if no real tape could be like this.
 pub fn Tape.of(length: Size, take passages: List<Passage>, take splices: List<Splice>) -> Tape? {
+  claim if result is some(tape) {
+    tape.length == length and tape.passages == passages and tape.splices == splices
+  }
+
   if not passages.all(passage => passage.span.from < passage.span.to <= length) { return none }
   if not splices.all(splice => splice.at + tear_size <= length) { return none }
   for i, one in passages {
@@ -69,9 +85,17 @@ pub fn Tape.of(length: Size, take passages: List<Passage>, take splices: List<Sp
   Tape { length, passages, splices }
 }
 
-pub fn Tape.is_torn(self, spot: Int) -> Bool { @splices.any(splice => splice.tears(spot)) }
+pub fn Tape.is_torn(self, spot: Int) -> Bool {
+  claim result == any splice in @splices { splice.has_torn and 0 <= spot - splice.at < tear_size }
 
-pub fn Tape.is_in_two(self) -> Bool { @splices.any(splice => splice.joint == :snapped) }
+  @splices.any(splice => splice.tears(spot))
+}
+
+pub fn Tape.is_in_two(self) -> Bool {
+  claim result == any splice in @splices { splice.joint == :snapped }
+
+  @splices.any(splice => splice.joint == :snapped)
+}
 
 // How far the head gets on its way to `goal`, since no weak splice survives being pulled past it.
 pub fn Tape.reach(self, goal: Size) -> Size {
@@ -92,6 +116,13 @@ pub fn Tape.reach(self, goal: Size) -> Size {
 
 // Breaks every weak splice at this place.
 pub fn Tape.snap(edit self, place: Size) {
+  claim snaps_only_at(old self, self, place)
+
+  // However many weak splices there are, no words are lost but those beside this place.
+  claim every spot: Int {
+    if not place <= spot < place + tear_size { @is_torn(spot) == old @is_torn(spot) }
+  }
+
   for edit splice in @splices {
     if splice.at == place and splice.joint.is_weak {
       splice.joint = :snapped
@@ -100,10 +131,28 @@ pub fn Tape.snap(edit self, place: Size) {
   }
 }
 
+// Each weak splice at this place is now broken and torn, and every other splice is as it was.
+pub spec fn snaps_only_at(before: Tape, after: Tape, place: Size) -> Bool {
+  after.splices.size == before.splices.size and every index, splice in before.splices {
+    if splice.at == place and splice.joint.is_weak {
+      after.splices[index] == Splice { at: place, joint: :snapped, has_torn: true }
+    } else {
+      after.splices[index] == splice
+    }
+  }
+}
+
 // A new splice joins the tape, but doesn't bring back what was torn.
 pub fn Tape.renew(edit self, index: Size) {
   require index < @splices.size
+  claim renews_only(old self, self, index)
   claim every spot: Size { @is_torn(spot) == old @is_torn(spot) }
 
   @splices[index].joint = :renewed
+}
+
+pub spec fn renews_only(before: Tape, after: Tape, index: Size) -> Bool {
+  after.splices.size == before.splices.size and every i, splice in before.splices {
+    after.splices[i] == if i == index { Splice { ..splice, joint: :renewed } } else { splice }
+  }
 }

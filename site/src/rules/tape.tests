@@ -15,3 +15,10 @@ test "a snap tears the tape beyond the splice, and a repair doesn't undo that" {
   expect not tape.is_in_two()
   expect [29, 30, 53, 54].map(spot => tape.is_torn(spot)) == [false, true, true, false]
 }
+
+test "a snap leaves the other weak splices, and their words, alone" {
+  splices = [Splice { at: 30, joint: :brittle }, Splice { at: 90, joint: :oozing }]
+  var tape = sample_tape(splices: splices)
+  tape.snap(30)
+  expect tape.splices == [Splice { at: 30, joint: :snapped, has_torn: true }, splices[1]]
+}
