@@ -3,8 +3,8 @@ import ./geometry { Band, Span, Track }
 import ./playback { Setup, Switches }
 import ./reels { Reels }
 import ./survey { Pass, is_preserved }
-import ./tape { Speed, Tape }
-import ./threading { Part, Threading }
+import ./tape { Speed, Tape, renews_only }
+import ./threading { Part, Threading, path }
 
 // Fast winding lifts the tape off the head, so it's silent and isn't a pass.
 pub type Motion = stopped | playing | recording | winding(counter: Size)
@@ -32,9 +32,24 @@ pub type Deck {
       @reels.place() <= splice.at and every pass in @passes { pass.span.to <= splice.at }
     }
   }
+  // These cover every control, including any that's added later. Only the motor adds to the log or
+  // tears the tape, and nothing at all loses the learner's work.
+  claim every method except [run] {
+    @passes == old @passes and @reels.place() == old @reels.place()
+  }
+  claim every method except [run, renew_splice] { @tape == old @tape }
+  claim every method { @tape.passages == old @tape.passages }
+  claim every method {
+    every index in 0..@tape.passages.size {
+      if is_preserved(old @tape, old @passes, index) { is_preserved(@tape, @passes, index) }
+    }
+  }
 
 // The speed and the switches are as the last volunteer left them.
 pub fn Deck.new(take tape: Tape) -> Deck {
+  claim result.tape == tape and result.passes.is_empty() and result.threading.passed == 0
+  claim result.reels.side == :a and result.reels.take_up == 0
+
   reels = Reels(tape.length)
   Deck {
     tape,
@@ -48,12 +63,22 @@ pub fn Deck.new(take tape: Tape) -> Deck {
 }
 
 pub fn Deck.setup(self) -> Setup {
+  claim result.side == @reels.side and result.speed == @speed and result.switches == @switches
+
   Setup { side: @reels.side, speed: @speed, switches: @switches }
 }
 
-pub fn Deck.is_ready(self) -> Bool { @threading.is_done() and not @tape.is_in_two() }
+pub fn Deck.is_ready(self) -> Bool {
+  claim result == (@threading.passed == path.size and not @tape.is_in_two())
 
-pub fn Deck.is_sounding(self) -> Bool { @motion == :playing or @motion == :recording }
+  @threading.is_done() and not @tape.is_in_two()
+}
+
+pub fn Deck.is_sounding(self) -> Bool {
+  claim result == (@motion is not :stopped | :winding(_))
+
+  @motion == :playing or @motion == :recording
+}
 
 pub fn Deck.steps_a_second(self) -> Int {
   if @motion is :winding(_) { winding_steps_a_second } else { @speed.steps_a_second() }
@@ -86,36 +111,68 @@ pub fn Deck.cue_point(self) -> Size? {
     .map(point => Size(point))
 }
 
-pub fn Deck.set_speed(edit self, speed: Speed) { @speed = speed }
+pub fn Deck.set_speed(edit self, speed: Speed) {
+  claim identical(self, Deck { ..old self, speed })
 
-pub fn Deck.toggle(edit self, track: Track) { @switches.toggle(track) }
+  @speed = speed
+}
+
+pub fn Deck.toggle(edit self, track: Track) {
+  claim identical(self, Deck { ..old self, switches: @switches })
+  claim every other: Track {
+    (@switches.has(other) != old @switches.has(other)) == (other == track)
+  }
+
+  @switches.toggle(track)
+}
 
 pub fn Deck.lead_tape_to(edit self, part: Part) -> Bool {
+  claim identical(self, Deck { ..old self, threading: @threading })
+  claim result == (path.get(old @threading.passed) == part and not @tape.is_in_two())
+  claim @threading.passed == old @threading.passed + (if result { 1 } else { 0 })
+
   not @tape.is_in_two() and @threading.lead_to(part)
 }
 
 pub fn Deck.renew_splice(edit self, index: Size) {
   require index < @tape.splices.size
+  claim identical(self, Deck { ..old self, tape: @tape })
+  claim renews_only(old @tape, @tape, index)
 
   @tape.renew(index)
 }
 
 // Whether there's a threaded tape, and room for it to move in this way.
 pub fn Deck.can_start(self, motion: Motion) -> Bool {
+  claim result
+    == (@is_ready() and match motion {
+      :stopped => false
+      :playing | :recording => @reels.supply > 0
+      :winding(counter) =>
+        counter < @reels.take_up or (counter > @reels.take_up and @reels.supply > 0)
+    })
+
   @is_ready() and @destination(motion) != @reels.take_up
 }
 
 pub fn Deck.start(edit self, motion: Motion) {
+  claim identical(self, Deck { ..old self, motion: @motion })
+  claim @motion == if old @can_start(motion) { motion } else { old @motion }
+
   if @can_start(motion) { @motion = motion }
 }
 
-pub fn Deck.stop(edit self) { @motion = :stopped }
+pub fn Deck.stop(edit self) {
+  claim identical(self, Deck { ..old self, motion: :stopped })
+
+  @motion = :stopped
+}
 
 pub fn Deck.can_flip(self) -> Bool { @is_ready() and @motion == :stopped }
 
 pub fn Deck.flip(edit self) {
   claim identical(self, Deck { ..old self, reels: @reels })
-  claim (@reels.side != old @reels.side) == old @can_flip()
+  claim (@reels.side != old @reels.side) == (@is_ready() and @motion == :stopped)
   claim @reels.place() == old @reels.place()
 
   if @can_flip() { @reels.flip() }
@@ -132,8 +189,6 @@ fn Deck.destination(self, motion: Motion) -> Size {
 
 // Runs the motor for this many steps. It stops sooner at its destination, or if a splice snaps.
 pub fn Deck.run(edit self, steps: Size) {
-  claim @tape.passages == old @tape.passages
-
   // A tape with no weak splices plays for just as many steps as it's given, or to its end.
   claim if old @is_sounding() and is_sound(old @tape) {
     @reels.take_up == min(old @reels.take_up + steps, @tape.length)
@@ -153,9 +208,6 @@ pub fn Deck.run(edit self, steps: Size) {
 
   // A tape whose weak splices have all been repaired comes to no harm.
   claim if is_sound(old @tape) { @tape == old @tape }
-  claim every index in 0..@tape.passages.size {
-    if is_preserved(old @tape, old @passes, index) { is_preserved(@tape, @passes, index) }
-  }
 
   (side, length, start) = (@reels.side, @reels.length, @reels.place())
   destination = @destination(@motion)

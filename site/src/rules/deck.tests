@@ -70,3 +70,11 @@ test "how the running is cut into frames makes no difference" (frames: List<u8>)
   whole.run(frames.sum(steps => Int(steps)))
   expect in_pieces == whole
 }
+
+test "a repair after a snap keeps what was recorded before it" {
+  var deck = threaded(sample_tape(splices: [Splice { at: 90, joint: :brittle }]))
+  deck.start(:recording)
+  deck.run(200)
+  deck.renew_splice(0)
+  expect deck.passes == [recorded(:a, :fast, [1, 2], 0, 90)] and deck.reels.take_up == 90
+}
