@@ -3,7 +3,7 @@ import ./geometry { Band, Span, Track }
 import ./playback { Setup, Switches }
 import ./reels { Reels }
 import ./survey { Pass, is_preserved }
-import ./tape { Speed, Tape, renews_only }
+import ./tape { Speed, Tape, renews_only, snaps_only_at }
 import ./threading { Part, Threading, path }
 
 // Fast winding lifts the tape off the head, so it's silent and isn't a pass.
@@ -189,6 +189,24 @@ fn Deck.destination(self, motion: Motion) -> Size {
 
 // Runs the motor for this many steps. It stops sooner at its destination, or if a splice snaps.
 pub fn Deck.run(edit self, steps: Size) {
+  spec is_snapping = any splice in old @tape.splices {
+    splice.joint.is_weak and splice.at < place_after(old self, steps)
+  }
+
+  claim @setup() == old @setup()
+
+  // Either the tape goes as far as it's sent, or the first weak splice on the way snaps.
+  claim if is_snapping {
+    snaps_only_at(old @tape, @tape, @reels.place()) and @tape.is_in_two() and @threading.passed == 0
+  } else {
+    @reels.place() == place_after(old self, steps)
+      and @tape == old @tape
+      and @threading == old @threading
+  }
+
+  // It keeps going for as long as it can.
+  claim @motion == if @can_start(old @motion) { old @motion } else { :stopped }
+
   // A tape with no weak splices plays for just as many steps as it's given, or to its end.
   claim if old @is_sounding() and is_sound(old @tape) {
     @reels.take_up == min(old @reels.take_up + steps, @tape.length)
@@ -206,8 +224,26 @@ pub fn Deck.run(edit self, steps: Size) {
     }
   }
 
+  // Winding is never logged, and playing starts a new pass unless it carries straight on.
+  claim if old @is_sounding() and @reels.place() != old @reels.place() {
+    is_logged(old @passes, @passes, Pass {
+      setup: @setup(),
+      span: between(old @reels.place(), @reels.place()),
+      is_recording: old @motion == :recording,
+    })
+  } else {
+    @passes == old @passes
+  }
+
   // A tape whose weak splices have all been repaired comes to no harm.
   claim if is_sound(old @tape) { @tape == old @tape }
+
+  // No pass has played the tape that a snap tears, so it can't spoil even part of a take.
+  claim every spot: Size {
+    if @tape.is_torn(spot) and not old @tape.is_torn(spot) {
+      every pass in @passes { not pass.span.has(spot) }
+    }
+  }
 
   (side, length, start) = (@reels.side, @reels.length, @reels.place())
   destination = @destination(@motion)
@@ -231,6 +267,33 @@ pub fn Deck.run(edit self, steps: Size) {
   }
 
   if end != goal or counter == destination { @motion = :stopped }
+}
+
+// Where the head would be after this many steps, if no splice gave way.
+spec fn place_after(deck: Deck, steps: Size) -> Int {
+  reels = deck.reels
+  wound = match deck.motion {
+    :stopped => 0
+    :playing | :recording => min(steps, reels.supply)
+    :winding(counter) if counter < reels.take_up => -min(steps, reels.take_up - counter)
+    :winding(counter) => min(min(steps, reels.supply), counter - reels.take_up)
+  }
+
+  if reels.side == :a { reels.take_up + wound } else { reels.supply - wound }
+}
+
+// `after` is `before` with this stretch of playing added, and with no earlier pass changed.
+spec fn is_logged(before: [Pass], after: [Pass], played: Pass) -> Bool {
+  last = before.last() else return after == [played]
+  is_alike = last.setup == played.setup and last.is_recording == played.is_recording
+  earlier = before[..before.size - 1]
+  if is_alike and played.setup.side == :a and last.span.to == played.span.from {
+    after == earlier + [Pass { ..last, span: Span { from: last.span.from, to: played.span.to } }]
+  } else if is_alike and played.setup.side == :b and last.span.from == played.span.to {
+    after == earlier + [Pass { ..last, span: Span { from: played.span.from, to: last.span.to } }]
+  } else {
+    after == before + [played]
+  }
 }
 
 fn between(one: Size, other: Size) -> Span {
