@@ -45,6 +45,8 @@ pub table Fault | label: Str {
 }
 
 pub fn is_heard(tape: Tape, passage: Passage, setup: Setup, spot: Int) -> Bool {
+  claim result == (reaches_head(passage, setup, spot) and not tape.is_torn(spot))
+
   passage.span.has(spot) and setup.picks_up(passage.band) and not tape.is_torn(spot)
 }
 
@@ -55,6 +57,7 @@ pub fn voices_at(tape: Tape, setup: Setup, spot: Int) -> List<Passage> {
 // Whether the passage with this index would have the fault, if it were heard at this spot.
 pub fn has_fault(tape: Tape, index: Size, setup: Setup, spot: Int, fault: Fault) -> Bool {
   require index < tape.passages.size
+  claim result == sounds(tape, index, setup, spot, fault)
 
   passage = tape.passages[index]
   match fault {
@@ -92,6 +95,21 @@ pub spec fn plays_as_spoken(tape: Tape, index: Size, setup: Setup, spot: Int) ->
 
   is_alone = every i, other in tape.passages { reaches_head(other, setup, spot) == (i == index) }
   is_intact and is_alone and setup.side == passage.side and setup.speed == passage.speed
+}
+
+// What each fault means, again without the code above.
+pub spec fn sounds(tape: Tape, index: Size, setup: Setup, spot: Int, fault: Fault) -> Bool {
+  require index < tape.passages.size
+
+  passage = tape.passages[index]
+  speeds = (setup.speed, passage.speed)
+  match fault {
+    :backward => (setup.side, passage.side) is (:a, :b) | (:b, :a)
+    :too_fast => speeds is (:fast, :medium) | (:fast, :slow) | (:medium, :slow)
+    :too_slow => speeds is (:slow, :medium) | (:slow, :fast) | (:medium, :fast)
+    :mixed => not tape.is_torn(spot)
+      and any i, other in tape.passages { i != index and reaches_head(other, setup, spot) }
+  }
 }
 
 pub spec fn reaches_head(passage: Passage, setup: Setup, spot: Int) -> Bool {

@@ -1,6 +1,8 @@
 // Judges a transfer. All of this is worked out from the tape and the list of passes.
 import ./geometry { Span }
-import ./playback { Fault, Setup, has_fault, is_clear, is_heard, plays_as_spoken, reaches_head }
+import ./playback {
+  Fault, Setup, has_fault, is_clear, is_heard, plays_as_spoken, reaches_head, sounds,
+}
 import ./tape { Passage, Tape }
 
 // One unbroken run of tape past the head, with nothing changed on the way.
@@ -62,7 +64,7 @@ fn Pass.has_fault_at(self, tape: Tape, index: Size, spot: Int, fault: Fault) -> 
   @hears(tape, tape.passages[index], spot) and has_fault(tape, index, @setup, spot, fault)
 }
 
-spec fn was_captured(tape: Tape, passes: [Pass], index: Size, spot: Int) -> Bool {
+pub spec fn was_captured(tape: Tape, passes: [Pass], index: Size, spot: Int) -> Bool {
   require index < tape.passages.size
 
   any pass in passes {
@@ -132,12 +134,39 @@ pub table Fate | is_captured: Bool {
   replayed     | true
 }
 
-// `surplus` has the passes that were made once the whole passage was already safe.
-fn fate_at(tape: Tape, passes: [Pass], surplus: [Pass], index: Size, spot: Int) -> Fate {
+// What each color on the map means. The first of these that's true of a spot is its fate.
+pub spec fn true_fate(tape: Tape, passes: [Pass], index: Size, spot: Int) -> Fate {
   require index < tape.passages.size
-  claim result.is_captured == was_captured(tape, passes, index, spot)
 
   passage = tape.passages[index]
+  if tape.is_torn(spot) { return :torn }
+  if any at, pass in passes {
+    plays(pass, passage, spot) and is_preserved(tape, passes[..at], index)
+  } {
+    return :replayed
+  }
+
+  if was_captured(tape, passes, index, spot) { return :captured }
+  if any pass in passes { plays(pass, passage, spot) and pass.is_recording } { return :garbled }
+  if any pass in passes { plays(pass, passage, spot) } { :heard } else { :unheard }
+}
+
+spec fn plays(pass: Pass, passage: Passage, spot: Int) -> Bool {
+  pass.span.from <= spot < pass.span.to and reaches_head(passage, pass.setup, spot)
+}
+
+// The passes from `first_surplus` on were made once the whole passage was already safe.
+fn fate_at(tape: Tape, passes: [Pass], first_surplus: Size, index: Size, spot: Int) -> Fate {
+  require index < tape.passages.size and first_surplus <= passes.size
+  proved require every at in 0..passes.size {
+    is_preserved(tape, passes[..at], index) == (at >= first_surplus)
+  }
+
+  claim result.is_captured == was_captured(tape, passes, index, spot)
+  claim result == true_fate(tape, passes, index, spot)
+
+  passage = tape.passages[index]
+  surplus = passes[first_surplus..]
   if passes.any(pass => pass.captures(tape, index, spot)) {
     if surplus.any(pass => pass.hears(tape, passage, spot)) { :replayed } else { :captured }
   } else if tape.is_torn(spot) {
@@ -171,12 +200,15 @@ fn outcome_of(tape: Tape, passes: [Pass], index: Size) -> Outcome {
     fate.is_captured == was_captured(tape, passes, index, result.passage.span.from + offset)
   }
 
+  claim every offset, fate in result.fates {
+    fate == true_fate(tape, passes, index, result.passage.span.from + offset)
+  }
+
   passage = tape.passages[index]
   needed = passes_needed(tape, passes, index)
   first_surplus = needed else passes.size
-  surplus = passes[first_surplus..]
   fates = List.filled_by(passage.span.size(), offset => {
-    fate_at(tape, passes, surplus, index, passage.span.from + offset)
+    fate_at(tape, passes, first_surplus, index, passage.span.from + offset)
   })
 
   var replays = 0
@@ -197,6 +229,14 @@ pub fn survey(tape: Tape, passes: [Pass]) -> List<Outcome> {
       and outcome.replays == needless_plays(tape, passes, index)
   }
 
+  claim every index, outcome in result {
+    outcome.index == index
+      and outcome.fates.size == outcome.passage.span.size()
+      and every offset, fate in outcome.fates {
+        fate == true_fate(tape, passes, index, outcome.passage.span.from + offset)
+      }
+  }
+
   List.filled_by(tape.passages.size, index => outcome_of(tape, passes, index))
 }
 
@@ -208,8 +248,31 @@ pub fn Outcome.has_more_to_capture(self) -> Bool {
 pub data Stretch { span: Span, fate: Fate }
 
 pub fn Outcome.stretches(self) -> List<Stretch> {
+  // Each spot of the passage is drawn in the color of its fate, and nothing else is drawn.
+  claim every offset in 0..@fates.size {
+    any stretch in result { stretch.span.has(@passage.span.from + offset) }
+  }
+
+  claim every stretch in result {
+    every spot in stretch.span.from..stretch.span.to {
+      @fates.get(spot - @passage.span.from) == stretch.fate
+    }
+  }
+
   var stretches = List<Stretch>()
   for offset, fate in @fates {
+    invariant if offset > 0 {
+      stretches.last() is some(last)
+        and last.fate == @fates[offset - 1]
+        and last.span.to == @passage.span.from + offset
+    }
+
+    invariant every stretch in stretches {
+      every spot in stretch.span.from..stretch.span.to {
+        @fates.get(spot - @passage.span.from) == stretch.fate
+      }
+    }
+
     spot = @passage.span.from + offset
     if offset > 0 and @fates[offset - 1] == fate {
       stretches[stretches.size - 1].span.to = spot + 1
@@ -263,7 +326,7 @@ spec fn was_garbled(tape: Tape, passes: [Pass], index: Size, spot: Int, fault: F
     pass.is_recording
       and pass.span.from <= spot < pass.span.to
       and reaches_head(tape.passages[index], pass.setup, spot)
-      and has_fault(tape, index, pass.setup, spot, fault)
+      and sounds(tape, index, pass.setup, spot, fault)
   }
 }
 
