@@ -26,6 +26,21 @@ pub table Advice | words: Str {
 }
 
 pub fn advise(deck: Deck, outcomes: [Outcome], caption: Caption?) -> Advice {
+  // Nobody is told to stop while there's more to capture, or to go on once there isn't.
+  claim (result is :finished | :salvaged) == (deck.is_ready() and grade(outcomes) != :unfinished)
+  claim if result == :finished {
+    every outcome in outcomes { outcome.is_preserved }
+  }
+
+  claim if result == :salvaged { grade(outcomes) == :damaged }
+
+  // Nor is anyone told that it's clear when it isn't, or that it's recording when it isn't.
+  claim if result is :only_hearing | :came_in_late | :capturing | :paused {
+    caption is some(heard) and heard.faults.is_empty()
+  }
+
+  claim if result == :capturing { deck.motion == :recording }
+
   if not deck.is_ready() { return :thread }
   match grade(outcomes) {
     :complete | :archival => return :finished

@@ -2,7 +2,8 @@
 import ./playback { Fault, setup_for }
 import ./speech { letter_index }
 import ./survey {
-  Fate, Outcome, Pass, faults_in, is_preserved, is_to_blame, needless_plays, passes_needed, survey,
+  Fate, Outcome, Pass, can_gain, faults_in, is_preserved, is_to_blame, needless_plays,
+  passes_needed, survey,
 }
 import ./tape { Passage, Tape }
 
@@ -47,6 +48,25 @@ pub fn grade(outcomes: [Outcome]) -> Grade {
     :damaged
   } else {
     :unfinished
+  }
+}
+
+// A reel is unfinished for just as long as there's something left that could be captured.
+pub proof fn unfinished_until_nothing_is_left(tape: Tape, passes: [Pass]) {
+  spec outcomes = survey(tape, passes)
+  claim every index, outcome in outcomes {
+    outcome.has_more_to_capture() == can_gain(tape, passes, index)
+  }
+
+  claim (grade(outcomes) == :unfinished)
+    == any index in 0..tape.passages.size { can_gain(tape, passes, index) }
+}
+
+// Nobody is told that words are gone for good unless a snap really tore some.
+pub proof fn no_false_alarm(tape: Tape, passes: [Pass]) {
+  require grade(survey(tape, passes)) == :damaged
+  claim any passage in tape.passages {
+    any spot in passage.span.from..passage.span.to { tape.is_torn(spot) }
   }
 }
 

@@ -22,6 +22,17 @@ test "the grade allows two seconds of replay, and no missing step" {
   expect grade(survey(torn, everything[1..])) == :unfinished
 }
 
+test "a passage that was only listened to, or was garbled, leaves the reel unfinished" {
+  for first in [listened(:a, :medium, [1, 2], 0, 70), recorded(:a, :fast, [1, 2], 0, 70)] {
+    expect grade(survey(sample_tape(), [first] + everything[1..])) == :unfinished
+  }
+}
+
+test "a tear where nobody speaks costs nothing" {
+  torn = sample_tape(splices: [Splice { at: 160, joint: :renewed, has_torn: true }])
+  expect grade(survey(torn, everything)) == :archival
+}
+
 test "speech is timed at its own speed, and a sliver isn't rounded away" {
   // The four passages have 101 letters, at 15 a second.
   expect time_of(survey(sample_tape(), everything), fate => fate.is_captured) == 404

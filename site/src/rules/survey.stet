@@ -74,6 +74,16 @@ pub spec fn was_captured(tape: Tape, passes: [Pass], index: Size, spot: Int) -> 
   }
 }
 
+// Whether some of this passage isn't captured, and is still there on the tape to be had.
+pub spec fn can_gain(tape: Tape, passes: [Pass], index: Size) -> Bool {
+  require index < tape.passages.size
+
+  span = tape.passages[index].span
+  any spot in span.from..span.to {
+    not tape.is_torn(spot) and not was_captured(tape, passes, index, spot)
+  }
+}
+
 // The pieces may come from several passes, since a digital copy can be joined without a seam.
 pub spec fn is_preserved(tape: Tape, passes: [Pass], index: Size) -> Bool {
   require index < tape.passages.size
@@ -241,6 +251,8 @@ pub fn survey(tape: Tape, passes: [Pass]) -> List<Outcome> {
 }
 
 pub fn Outcome.has_more_to_capture(self) -> Bool {
+  claim result == any fate in @fates { fate is :unheard | :heard | :garbled }
+
   @fates.any(fate => not fate.is_captured and fate != :torn)
 }
 
