@@ -3,7 +3,7 @@ import ./playback { Fault, setup_for }
 import ./speech { letter_index }
 import ./survey {
   Fate, Outcome, Pass, can_gain, faults_in, is_preserved, is_to_blame, needless_plays,
-  passes_needed, survey,
+  passes_needed, survey, was_captured,
 }
 import ./tape { Passage, Tape }
 
@@ -18,12 +18,22 @@ fn ticks(passage: Passage, spots: Int) -> Int {
 }
 
 // This rounds up, so that a sliver that's missing never reads as nothing.
+fn tenths_in(time: Int) -> Int {
+  claim 6 * (result - 1) < time <= 6 * result
+
+  (time * 10).ceil_div(ticks_a_second)
+}
+
 pub fn seconds_text(time: Int) -> Text {
-  tenths = (time * 10).ceil_div(ticks_a_second)
+  tenths = tenths_in(time)
   "{tenths / 10}.{tenths % 10} s"
 }
 
-pub fn time_of(outcomes: [Outcome], is_counted: fn(Fate) -> Bool) -> Int {
+pub fn captured_time(outcomes: [Outcome]) -> Int { time_of(outcomes, fate => fate.is_captured) }
+
+pub fn missed_time(outcomes: [Outcome]) -> Int { time_of(outcomes, fate => not fate.is_captured) }
+
+fn time_of(outcomes: [Outcome], is_counted: fn(Fate) -> Bool) -> Int {
   outcomes.sum(outcome => ticks(outcome.passage, outcome.fates.count(fate => is_counted(fate))))
 }
 
@@ -71,15 +81,47 @@ pub proof fn no_false_alarm(tape: Tape, passes: [Pass]) {
 }
 
 // In sixtieths of a second. A spot of tape lasts for 4 of those at 1⅞ ips, 2 at 3¾ and 1 at 7½.
+spec fn spoken_time(passage: Passage, spots: Int) -> Int {
+  match passage.speed {
+    :slow => 4 * spots
+    :medium => 2 * spots
+    :fast => spots
+  }
+}
+
 spec fn needless_time(tape: Tape, passes: [Pass], index: Size) -> Int {
   require index < tape.passages.size
 
-  plays = needless_plays(tape, passes, index)
-  match tape.passages[index].speed {
-    :slow => 4 * plays
-    :medium => 2 * plays
-    :fast => plays
+  spoken_time(tape.passages[index], needless_plays(tape, passes, index))
+}
+
+spec fn safe_time(tape: Tape, passes: [Pass], index: Size) -> Int {
+  require index < tape.passages.size
+
+  passage = tape.passages[index]
+  spoken_time(
+    passage,
+    range_list(0, passage.span.size())
+      .count(offset => was_captured(tape, passes, index, passage.span.from + offset)),
+  )
+}
+
+// Each moment of speech on the reel counts once, as either captured or missed.
+pub proof fn all_speech_is_accounted_for(tape: Tape, passes: [Pass]) {
+  spec outcomes = survey(tape, passes)
+  claim captured_time(outcomes)
+    == range_list(0, tape.passages.size).sum(index => safe_time(tape, passes, index))
+  claim captured_time(outcomes) + missed_time(outcomes)
+    == tape.passages.sum(passage => 4 * passage.words.size)
+
+  prove every outcome in outcomes {
+    ticks(outcome.passage, outcome.fates.count(fate => fate.is_captured))
+        + ticks(outcome.passage, outcome.fates.count(fate => not fate.is_captured))
+      == 4 * outcome.passage.words.size
   }
+
+  prove captured_time(outcomes) + missed_time(outcomes)
+    == outcomes.sum(outcome => 4 * outcome.passage.words.size)
 }
 
 // Every needless play counts: in its passage's time, in the reel's, and against the top grade.

@@ -35,7 +35,7 @@ test "a tear where nobody speaks costs nothing" {
 
 test "speech is timed at its own speed, and a sliver isn't rounded away" {
   // The four passages have 101 letters, at 15 a second.
-  expect time_of(survey(sample_tape(), everything), fate => fate.is_captured) == 404
+  expect captured_time(survey(sample_tape(), everything)) == 404
   expect [0, 1, 60, 404].map(seconds_text) == ["0.0 s", "0.1 s", "1.0 s", "6.8 s"]
 }
 

@@ -1,7 +1,7 @@
 // Transfers of the shelf's reels, worked on the deck to the exact step, and what the map says of
 // them. On The net loft, passage 1 lies from 48 to 180, and a second is 30 steps.
 import ./deck { Deck, Motion }
-import ./report { effect, finding, grade, replay_time, seconds_text, time_of }
+import ./report { captured_time, effect, finding, grade, missed_time, replay_time, seconds_text }
 import ./samples { threaded }
 import ./shelf { Carton }
 import ./survey { survey }
@@ -51,8 +51,8 @@ fn summary(deck: Deck) -> List<Text> {
   [
     grade(outcomes).label,
     "{outcomes.count(outcome => outcome.is_preserved)} of {outcomes.size}",
-    seconds_text(time_of(outcomes, fate => fate.is_captured)),
-    seconds_text(time_of(outcomes, fate => not fate.is_captured)),
+    seconds_text(captured_time(outcomes)),
+    seconds_text(missed_time(outcomes)),
     seconds_text(replay_time(outcomes)),
   ]
 }

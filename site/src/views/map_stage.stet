@@ -1,7 +1,7 @@
 // The map of the whole reel: what was captured, missed or needlessly played again.
 import ../archive
 import ../rules/geometry { Side }
-import ../rules/report { replay_time, seconds_text, time_of }
+import ../rules/report { captured_time, missed_time, replay_time, seconds_text }
 import ../session
 import ./pass_log { PassLog }
 import ./passages { Passages }
@@ -36,11 +36,8 @@ view Summary() {
     </div>
     <dl>
       <Figure label="Passages preserved" amount="{session.preserved_count} of {outcomes.size}"/>
-      <Figure label="Captured" amount={seconds_text(time_of(outcomes, fate => fate.is_captured))}/>
-      <Figure
-        label="Missed"
-        amount={seconds_text(time_of(outcomes, fate => not fate.is_captured))}
-      />
+      <Figure label="Captured" amount={seconds_text(captured_time(outcomes))}/>
+      <Figure label="Missed" amount={seconds_text(missed_time(outcomes))}/>
       <Figure label="Played again" amount={seconds_text(replay_time(outcomes))}/>
     </dl>
     if session.grade == :unfinished {
