@@ -1,5 +1,5 @@
 // Puts into writing what a pass has just played.
-import ./playback { Fault, has_fault, is_heard }
+import ./playback { Fault, Setup, has_fault, is_heard, plays_as_spoken, sounds }
 import ./speech { letter_index }
 import ./survey { Pass }
 import ./tape { Passage, Speed, Tape }
@@ -18,6 +18,23 @@ pub data Caption { voices: List<Voice>, faults: List<Fault>, words: List<Word> }
 
 // Returns none if the pass ends in silence.
 pub fn caption(tape: Tape, pass: Pass) -> Caption? {
+  claim (result is none) == (last_voiced_spot(tape, pass) is none)
+
+  // A fault's lamp is lit just when a voice has that fault.
+  claim if result is some(shown) and last_voiced_spot(tape, pass) is some(last) {
+    every fault: Fault {
+      shown.faults.has(fault) == any index, passage in tape.passages {
+        is_heard(tape, passage, pass.setup, last) and sounds(tape, index, pass.setup, last, fault)
+      }
+    }
+  }
+
+  // What's shown as clear is just what recording would preserve.
+  claim if result is some(shown) and last_voiced_spot(tape, pass) is some(last) {
+    shown.faults.is_empty()
+      == any index in 0..tape.passages.size { plays_as_spoken(tape, index, pass.setup, last) }
+  }
+
   spot = try last_voiced_spot(tape, pass)
   var found = Caption { voices: [], faults: [], words: [] }
   for index, passage in tape.passages {
@@ -29,24 +46,41 @@ pub fn caption(tape: Tape, pass: Pass) -> Caption? {
       is_backward: has_fault(tape, index, pass.setup, spot, :backward),
       pace: pace(pass.setup.speed, passage.speed),
     })
-
-    for fault in Fault.all {
-      if has_fault(tape, index, pass.setup, spot, fault) and not found.faults.has(fault) {
-        found.faults.push(fault)
-      }
-    }
   }
 
-  found.faults.sort_by(fault => Int(fault))
+  found.faults = Fault.all.filter(fault => any_voice_has(tape, pass.setup, spot, fault))
   found.words.sort_by(word => word.time)
   found
 }
 
+fn any_voice_has(tape: Tape, setup: Setup, spot: Int, fault: Fault) -> Bool {
+  for index, passage in tape.passages {
+    if is_heard(tape, passage, setup, spot) and has_fault(tape, index, setup, spot, fault) {
+      return true
+    }
+  }
+
+  false
+}
+
 pub fn pace(played: Speed, recorded: Speed) -> Size {
+  claim result * recorded.steps_a_second() == 4 * played.steps_a_second()
+
   4 * played.steps_a_letter / recorded.steps_a_letter
 }
 
 fn last_voiced_spot(tape: Tape, pass: Pass) -> Int? {
+  spec length = pass.span.size()
+  spec earliest = max(0, length - lingering_letters * pass.setup.speed.steps_a_letter)
+  claim match result {
+    some(found) => any at in earliest..length {
+      found == pass.spot_after(at)
+        and is_voiced(tape, pass, at)
+        and every later in at + 1..length { not is_voiced(tape, pass, later) }
+    }
+    none => every at in earliest..length { not is_voiced(tape, pass, at) }
+  }
+
   steps = pass.span.size()
   for time in reverse max(0, steps - lingering_letters * pass.setup.speed.steps_a_letter)..steps {
     spot = pass.spot_after(time)
@@ -54,6 +88,10 @@ fn last_voiced_spot(tape: Tape, pass: Pass) -> Int? {
   }
 
   none
+}
+
+spec fn is_voiced(tape: Tape, pass: Pass, time: Int) -> Bool {
+  any passage in tape.passages { is_heard(tape, passage, pass.setup, pass.spot_after(time)) }
 }
 
 // The letters come in the order in which they crossed the head.
