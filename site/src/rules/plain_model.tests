@@ -1,19 +1,21 @@
 // A plain model of the machine, to check the real one against. Its tape is a grid of cells, and it
 // flips by really reversing that grid, so it has none of the arithmetic that could be off by one.
-import ./deck { Deck, Motion }
 import ./geometry { Track }
 import ./playback { Fault }
-import ./report { finding, replay_time }
-import ./samples { sample_tape, threaded }
-import ./survey { Fate, survey }
-import ./tape { Speed, Tape }
+import ./report { Grade }
+import ./survey { Fate }
+import ./tape { Joint, Speed, Tape }
 
-type Move = listen(u8) | record(u8) | wind_to(u8) | flip | speed(Speed) | toggle(Track)
+// `repair` remakes one splice, whatever its state, and `mend` remakes those that have snapped.
+pub type Move = listen(u16) | record(u16) | wind_to(u16) | flip | speed(Speed) | toggle(Track) | repair(u8) | mend | thread
 
-data Cell { passage: Size, offset: Size, is_forward: Bool }
+pub data Cell { passage: Size, offset: Size, is_forward: Bool }
 
-data Model {
+pub data Model {
   tracks: List<List<Cell?>>,
+  // Before each column of cells, and after the last, the numbers of the splices that are there.
+  seams: List<List<Size>>,
+  joints: List<Joint>,
   speeds: List<Speed>,
   fates: List<List<Fate>>,
   // For each passage, the sixtieths of a second of it that were needlessly played.
@@ -22,6 +24,7 @@ data Model {
   bad_takes: List<(Cell, Fault)> = [],
   head: Int = 0,
   is_flipped: Bool = false,
+  is_threaded: Bool = true,
   speed: Speed = :fast,
   are_on: List<Bool> = [true, true, false, false],
   // Which passages were safe when this pass began, and how things stood when it last moved.
@@ -29,7 +32,7 @@ data Model {
   last_state: Text = "",
 }
 
-fn Model.new(tape: Tape) -> Model {
+pub fn Model.new(tape: Tape) -> Model {
   var tracks = List.filled(4, List<Cell?>.filled(tape.length, none))
   for index, passage in tape.passages {
     for track in passage.band.top..=passage.band.bottom {
@@ -40,12 +43,18 @@ fn Model.new(tape: Tape) -> Model {
     }
   }
 
+  var seams = List.filled(tape.length + 1, List<Size>())
+  for number, splice in tape.splices { seams[splice.at].push(number) }
+
+  joints = tape.splices.map(splice => splice.joint)
   fates = tape.passages.map(passage => List.filled(passage.span.size(), Fate.unheard))
   speeds = tape.passages.map(passage => passage.speed)
-  Model { tracks, speeds, fates, wear: List.filled(tape.passages.size, 0) }
+  Model { tracks, seams, joints, speeds, fates, wear: List.filled(tape.passages.size, 0) }
 }
 
 fn Model.flip(edit self) {
+  if not @is_threaded { return }
+  @seams.reverse()
   @tracks.reverse()
   for edit track in @tracks {
     track.reverse()
@@ -58,12 +67,37 @@ fn Model.flip(edit self) {
   @is_flipped = not @is_flipped
 }
 
+// Whether the tape survives being pulled one step. A weak splice that's at the head doesn't, unless
+// it's being taken back the way it came, and the next 24 columns of cells are wiped.
+fn Model.holds(edit self, is_onward: Bool) -> Bool {
+  if not @is_threaded { return false }
+  weak = @seams[@head].filter(number => @joints[number] is :brittle | :lifting | :oozing)
+  if weak.is_empty() or is_onward == @is_flipped { return true }
+
+  for number in weak { @joints[number] = :snapped }
+  for edit track in @tracks {
+    for step in 0..24 {
+      column = if is_onward { @head + step } else { @head - 1 - step }
+      if track[column].take() is some(cell) { @fates[cell.passage][cell.offset] = :torn }
+    }
+  }
+
+  @is_threaded = false
+  false
+}
+
+fn Model.wind_to(edit self, counter: Int) {
+  while @head < min(counter, @tracks[0].size) and @holds(true) { @head += 1 }
+  while @head > counter and @holds(false) { @head -= 1 }
+}
+
 fn Model.state(self, is_recording: Bool) -> Text {
   "{@head} {@is_flipped} {@speed.name} {is_recording} " + @are_on.map(is_on => "{is_on}").join(" ")
 }
 
 fn Model.play(edit self, steps: Int, is_recording: Bool) {
   for _ in 0..min(steps, @tracks[0].size - @head) {
+    if not @holds(true) { return }
     if @state(is_recording) != @last_state {
       @were_safe = @fates.map(fates => fates.all(fate => fate.is_captured))
     }
@@ -76,7 +110,7 @@ fn Model.play(edit self, steps: Int, is_recording: Bool) {
     }
 
     for cell in cells {
-      if @were_safe[cell.passage] { @wear[cell.passage] += [4, 2, 1][Int(@speeds[cell.passage])] }
+      if @were_safe[cell.passage] { @wear[cell.passage] += @cell_time(cell.passage) }
       is_clear = cells.size == 1 and cell.is_forward and @speeds[cell.passage] == @speed
       @mark(cell, if not is_recording { :heard } else if is_clear { :captured } else { :garbled })
       if is_recording { @note_faults(cell, cells.size) }
@@ -86,6 +120,8 @@ fn Model.play(edit self, steps: Int, is_recording: Bool) {
     @last_state = @state(is_recording)
   }
 }
+
+fn Model.cell_time(self, passage: Size) -> Int { [4, 2, 1][Int(@speeds[passage])] }
 
 // The fates are declared in an order in which a spot can only ever move on.
 fn Model.mark(edit self, cell: Cell, fate: Fate) {
@@ -101,60 +137,37 @@ fn Model.note_faults(edit self, cell: Cell, voices: Size) {
   if voices > 1 { @bad_takes.push((cell, :mixed)) }
 }
 
-fn Model.is_to_blame(self, passage: Size, fault: Fault) -> Bool {
+pub fn Model.is_to_blame(self, passage: Size, fault: Fault) -> Bool {
   @bad_takes.any(((cell, had)) => {
     cell.passage == passage and had == fault and not @fates[passage][cell.offset].is_captured
   })
 }
 
-fn Model.make(edit self, move: Move) {
+pub fn Model.time_with(self, wanted: [Fate]) -> Int {
+  var time = 0
+  for passage, fates in @fates {
+    time += fates.count(fate => wanted.has(fate)) * @cell_time(passage)
+  }
+
+  time
+}
+
+pub fn Model.grade(self) -> Grade {
+  if @time_with([:unheard, :heard, :garbled]) > 0 { return :unfinished }
+  if @time_with([:torn]) > 0 { return :damaged }
+  if @wear.sum() > 120 { :complete } else { :archival }
+}
+
+pub fn Model.make(edit self, move: Move) {
   match move {
     :listen(steps) => @play(steps, false)
     :record(steps) => @play(steps, true)
-    :wind_to(counter) => @head = min(Int(counter), @tracks[0].size)
+    :wind_to(counter) => @wind_to(counter)
     :flip => @flip()
     :speed(speed) => @speed = speed
     :toggle(track) => @are_on[track - 1] = not @are_on[track - 1]
-  }
-}
-
-fn make(edit deck: Deck, move: Move) {
-  match move {
-    :listen(steps) => run(edit deck, :playing, steps)
-    :record(steps) => run(edit deck, :recording, steps)
-    :wind_to(counter) => run(edit deck, :winding(counter), deck.tape.length)
-    :flip => deck.flip()
-    :speed(speed) => deck.set_speed(speed)
-    :toggle(track) => deck.toggle(track)
-  }
-}
-
-fn run(edit deck: Deck, motion: Motion, steps: Size) {
-  deck.start(motion)
-  deck.run(steps)
-  deck.stop()
-}
-
-test "the deck and its map agree with a plain model" (moves: List<Move>) {
-  var deck = threaded(sample_tape()), model = Model(sample_tape())
-
-  // Random moves seldom finish a passage or repeat one, so they take turns with some that do.
-  finishing: List<Move> = [:wind_to(0), :speed(:medium), :record(200), :flip, :record(200)]
-  for round in [moves, finishing, moves, finishing] {
-    for move in round {
-      make(edit deck, move)
-      model.make(move)
-      expect deck.reels.take_up == model.head
-    }
-
-    outcomes = survey(deck.tape, deck.passes)
-    expect outcomes.map(outcome => outcome.fates) == model.fates
-    expect outcomes.map(outcome => replay_time([outcome])) == model.wear
-    expect replay_time(outcomes) == model.wear.sum()
-    for outcome in outcomes {
-      line = finding(deck.tape, deck.passes, outcome)
-      expect Fault.all.filter(fault => line.contains(fault.label))
-        == Fault.all.filter(fault => model.is_to_blame(outcome.index, fault))
-    }
+    :repair(number) => if number < @joints.size { @joints[number] = :renewed }
+    :mend => @joints = @joints.map(joint => if joint == :snapped { Joint.renewed } else { joint })
+    :thread => @is_threaded = not @joints.has(:snapped)
   }
 }
