@@ -7,9 +7,21 @@ import ./survey { Fate }
 import ./tape { Joint, Speed, Tape }
 
 // `repair` remakes one splice, whatever its state, and `mend` remakes those that have snapped.
-pub type Move = listen(u16) | record(u16) | wind_to(u16) | flip | speed(Speed) | toggle(Track) | repair(u8) | mend | thread
+pub type Move =
+  | listen(u16)
+  | record(u16)
+  | wind_to(u16)
+  | flip
+  | speed(Speed)
+  | toggle(Track)
+  | repair(u8)
+  | mend
+  | thread
 
 pub data Cell { passage: Size, offset: Size, is_forward: Bool }
+
+// What one pass did. The times are in sixtieths of a second.
+pub data Line { gained: Int = 0, replayed: Int = 0, faults: List<Fault> = [] }
 
 pub data Model {
   tracks: List<List<Cell?>>,
@@ -22,6 +34,7 @@ pub data Model {
   wear: List<Int>,
   // What was wrong with each bad take of a cell.
   bad_takes: List<(Cell, Fault)> = [],
+  log: List<Line> = [],
   head: Int = 0,
   is_flipped: Bool = false,
   is_threaded: Bool = true,
@@ -100,6 +113,7 @@ fn Model.play(edit self, steps: Int, is_recording: Bool) {
     if not @holds(true) { return }
     if @state(is_recording) != @last_state {
       @were_safe = @fates.map(fates => fates.all(fate => fate.is_captured))
+      @log.push(Line {})
     }
 
     var cells = List<Cell>()
@@ -112,8 +126,11 @@ fn Model.play(edit self, steps: Int, is_recording: Bool) {
     for cell in cells {
       if @were_safe[cell.passage] { @wear[cell.passage] += @cell_time(cell.passage) }
       is_clear = cells.size == 1 and cell.is_forward and @speeds[cell.passage] == @speed
+      @note_in_log(cell, cells.size, is_recording and is_clear)
       @mark(cell, if not is_recording { :heard } else if is_clear { :captured } else { :garbled })
-      if is_recording { @note_faults(cell, cells.size) }
+      if is_recording {
+        for fault in @faults_of(cell, cells.size) { @bad_takes.push((cell, fault)) }
+      }
     }
 
     @head += 1
@@ -130,12 +147,35 @@ fn Model.mark(edit self, cell: Cell, fate: Fate) {
   if Int(next) > Int(fates[cell.offset]) { fates[cell.offset] = next }
 }
 
-fn Model.note_faults(edit self, cell: Cell, voices: Size) {
-  if not cell.is_forward { @bad_takes.push((cell, :backward)) }
-  if Int(@speed) > Int(@speeds[cell.passage]) { @bad_takes.push((cell, :too_fast)) }
-  if Int(@speed) < Int(@speeds[cell.passage]) { @bad_takes.push((cell, :too_slow)) }
-  if voices > 1 { @bad_takes.push((cell, :mixed)) }
+fn Model.faults_of(self, cell: Cell, voices: Size) -> List<Fault> {
+  var faults = List<Fault>()
+  if not cell.is_forward { faults.push(:backward) }
+  if Int(@speed) > Int(@speeds[cell.passage]) { faults.push(:too_fast) }
+  if Int(@speed) < Int(@speeds[cell.passage]) { faults.push(:too_slow) }
+  if voices > 1 { faults.push(:mixed) }
+  faults
 }
+
+fn Model.note_in_log(edit self, cell: Cell, voices: Size, is_good_take: Bool) {
+  (time, faults) = (@cell_time(cell.passage), @faults_of(cell, voices))
+  edit line = @log[@log.size - 1]
+  if is_good_take and not @fates[cell.passage][cell.offset].is_captured { line.gained += time }
+  if @were_safe[cell.passage] { line.replayed += time }
+  for fault in faults {
+    if not line.faults.has(fault) { line.faults.push(fault) }
+  }
+}
+
+pub fn Line.words(self) -> Text {
+  faults = Fault.all.filter(fault => @faults.has(fault)).map(fault => fault.label)
+  var parts = List<Text>()
+  if @gained > 0 { parts.push("captured {seconds(@gained)}") }
+  if not faults.is_empty() { parts.push("sounded {faults.join(" and ")}") }
+  if @replayed > 0 { parts.push("played {seconds(@replayed)} again") }
+  if parts.is_empty() { "captured nothing new" } else { parts.join(", ") }
+}
+
+fn seconds(time: Int) -> Text { "{(F64((time + 5) / 6) / 10.0).to_fixed(1)} s" }
 
 pub fn Model.is_to_blame(self, passage: Size, fault: Fault) -> Bool {
   @bad_takes.any(((cell, had)) => {

@@ -198,7 +198,7 @@ pub fn effect(tape: Tape, passes: [Pass], at: Size) -> Text {
   for index, passage in tape.passages {
     if not pass.meets(passage) { continue }
     was_safe = passes_needed(tape, passes[..at], index) is not none
-    if not was_safe { faults.append(faults_in(tape, pass, index)) }
+    faults.append(faults_in(tape, pass, index))
     for spot in passage.span.from..passage.span.to {
       if was_safe and pass.hears(tape, passage, spot) { replayed += ticks(passage, 1) }
       if pass.captures(tape, index, spot)

@@ -2,7 +2,7 @@
 import ./deck { Deck, Motion }
 import ./plain_model { Model, Move }
 import ./playback { Fault }
-import ./report { captured_time, finding, grade, missed_time, replay_time }
+import ./report { captured_time, effect, finding, grade, missed_time, replay_time }
 import ./samples { sample_tape, threaded }
 import ./shelf { Carton }
 import ./survey { survey }
@@ -92,6 +92,8 @@ fn Session.compare_maps(self) {
   expect captured_time(outcomes) == @model.time_with([:captured, :replayed])
   expect missed_time(outcomes) == @model.time_with([:unheard, :heard, :garbled, :torn])
   expect grade(outcomes) == @model.grade()
+  expect List.filled_by(@deck.passes.size, at => effect(@deck.tape, @deck.passes, at))
+    == @model.log.map(line => line.words())
   for outcome in outcomes {
     line = finding(@deck.tape, @deck.passes, outcome)
     expect Fault.all.filter(fault => line.contains(fault.label))

@@ -129,3 +129,11 @@ test "a mix isn't blamed once those words have been captured alone" {
   record_at(edit deck, :fast, 120, 200)
   expect findings(deck)[0] == "Missed: partly recorded too fast"
 }
+
+test "the log tells of a pass's faults even when the passage was already safe" {
+  var deck = ready(:net_loft)
+  record_at(edit deck, :medium, 0, 200)
+  record_at(edit deck, :fast, 0, 78)
+  expect effects(deck) == ["captured 4.4 s", "sounded too fast, played 1.0 s again"]
+  expect findings(deck)[0] == "Preserved, then 1.0 s played again"
+}

@@ -41,7 +41,7 @@ test "the map reports what was captured, missed and played again" {
   expect tab.texts(css("tbody td")).chunks(7).map(cells => cells.join("|")) == [
     "1|Recorded|A|3¾ ips|1 + 2|0 to 592|captured 14.1 s",
     "2|Recorded|B|7½ ips|1 + 2|0 to 592|sounded too fast",
-    "3|Listened|A|7½ ips|1 + 2|0 to 592|played 14.1 s again",
+    "3|Listened|A|7½ ips|1 + 2|0 to 592|sounded too fast, played 14.1 s again",
   ]
 
   expect tab.texts(css(".tag"))[2..4] == ["3 ▶ at 3¾", "◀ 4 at 3¾"]
