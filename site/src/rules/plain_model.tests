@@ -4,7 +4,7 @@ import ./geometry { Track }
 import ./playback { Fault }
 import ./report { Grade }
 import ./survey { Fate }
-import ./tape { Joint, Speed, Tape }
+import ./tape { Joint, Passage, Speed, Tape }
 
 // `repair` remakes one splice, whatever its state, and `mend` remakes those that have snapped.
 pub type Move =
@@ -181,6 +181,41 @@ pub fn Model.is_to_blame(self, passage: Size, fault: Fault) -> Bool {
   @bad_takes.any(((cell, had)) => {
     cell.passage == passage and had == fault and not @fates[passage][cell.offset].is_captured
   })
+}
+
+pub fn Model.transcript(self, index: Size, passage: Passage) -> Text {
+  fates = if passage.side == :a { copy @fates[index] } else { @fates[index].reversed() }
+  var text = ""
+  for at, cells in fates.chunks(fates.size / passage.words.size) {
+    letter = Char(passage.words[at])
+    text += if letter == ' ' or cells.all(fate => fate.is_captured) { "{letter}" } else { "·" }
+  }
+
+  text
+}
+
+// Turns the grid until the passage runs forward, and reads off where it lies.
+pub fn Model.remedy(self, passage: Size) -> Text {
+  var model = copy self
+  if model.tracks.any(
+    track => track.any(cell => cell is some(it) and it.passage == passage and not it.is_forward)
+  ) {
+    model.flip()
+  }
+
+  tracks =
+    [1, 2, 3, 4].filter(track => model.tracks[track - 1].any(cell => cell?.passage == passage))
+  cells = model.tracks[tracks[0] - 1]
+  from = cells.find_where(cell => cell?.passage == passage) else panic("it's on this track")
+  to = from + @fates[passage].size
+  side = if model.is_flipped { "B" } else { "A" }
+  band = if tracks.size == 1 {
+    "track {tracks[0]}"
+  } else {
+    "tracks {tracks[0]}–{tracks[tracks.size - 1]}"
+  }
+
+  "With side {side} up, record {band} alone at {@speeds[passage].label} ips, from {from} to {to} on the right reel's counter."
 }
 
 pub fn Model.time_with(self, wanted: [Fate]) -> Int {

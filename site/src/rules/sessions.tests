@@ -2,10 +2,12 @@
 import ./deck { Deck, Motion }
 import ./plain_model { Model, Move }
 import ./playback { Fault }
-import ./report { captured_time, effect, finding, grade, missed_time, replay_time }
+import ./report {
+  captured_time, effect, finding, grade, missed_time, remedy, replay_time, transcript,
+}
 import ./samples { sample_tape, threaded }
 import ./shelf { Carton }
-import ./survey { survey }
+import ./survey { Fate, survey }
 import ./tape { Joint, Passage, Splice, Tape }
 import ./threading
 
@@ -84,6 +86,12 @@ fn Session.capture(edit self, passage: Passage) {
   @make([:wind_to(u16(span.from)), :record(u16(span.size()))])
 }
 
+const reasons: List<(Fate, Text)> = [
+  (:torn, "torn"),
+  (:heard, "heard but not recorded"),
+  (:unheard, "never played"),
+]
+
 fn Session.compare_maps(self) {
   outcomes = survey(@deck.tape, @deck.passes)
   expect outcomes.map(outcome => outcome.fates) == @model.fates
@@ -98,6 +106,11 @@ fn Session.compare_maps(self) {
     line = finding(@deck.tape, @deck.passes, outcome)
     expect Fault.all.filter(fault => line.contains(fault.label))
       == Fault.all.filter(fault => @model.is_to_blame(outcome.index, fault))
+
+    fates = @model.fates[outcome.index]
+    expect line.starts_with("Preserved") == fates.all(fate => fate.is_captured)
+    for (fate, words) in reasons { expect line.contains(words) == fates.has(fate) }
+    expect transcript(outcome) == @model.transcript(outcome.index, outcome.passage)
   }
 }
 
@@ -142,4 +155,10 @@ test "they agree on each titled reel that's transferred with no inspection" {
   var session = Session(each(Carton.net_loft, :flood, :market, :reused).open(0).tape)
   session.finish()
   expect session.model.grade() == :damaged
+}
+
+test "each remedy gives the place where the model finds that passage" (carton: Carton, seed: u32) {
+  tape = carton.open(seed).tape
+  model = Model(tape)
+  for index, passage in tape.passages { expect remedy(passage, tape.length) == model.remedy(index) }
 }

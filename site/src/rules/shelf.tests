@@ -28,7 +28,7 @@ test "each weak splice on a titled reel has words to lose" (carton: Carton) {
   expect weak.all(splice => tape.passages.any(passage => passage.span.has(splice.at)))
 }
 
-test "any reel can be transferred whole, with nothing played twice" (carton: Carton, seed: u16) {
+test "any reel can be transferred whole, with nothing played twice" (carton: Carton, seed: u32) {
   tape = carton.open(seed).tape
   var deck = threaded(tape)
   for index, splice in tape.splices {
