@@ -1,14 +1,11 @@
 // The shelf: which box is open, and the best grade that each has been given.
-import json { Json }
 import storage
 import widgets/dialog
 import ./inspection
 import ./rules/report { Grade }
 import ./rules/shelf { Carton, Find }
+import ./rules/stamps { Stamp, award, grade_on }
 import ./session
-
-data Stamp { carton: Carton, grade: Grade }
-Stamp is Json
 
 live stamps = storage.slot("stamps", List<Stamp>())
 
@@ -17,19 +14,14 @@ pub var is_at_shelf = true
 // The box whose reel is on the machine.
 var open_carton: Carton? = none
 
-pub fn best_grade(carton: Carton) -> Grade? {
-  @stamps.value.first_where(stamp => stamp.carton == carton)?.grade
-}
+pub fn best_grade(carton: Carton) -> Grade? { grade_on(@stamps.value, carton) }
 
 task stamp_finished_reel {
   restart on session.grade
 
   (carton, grade) = (session.find.carton, session.grade)
   if grade == :unfinished { return }
-  @stamps.change(saved => {
-    saved.retain(stamp => stamp.carton != carton or Int(stamp.grade) > Int(grade))
-    if not saved.any(stamp => stamp.carton == carton) { saved.push(Stamp { carton, grade }) }
-  })
+  @stamps.change(saved => award(edit saved, carton, grade))
 }
 
 pub fn go_to_shelf() {

@@ -81,3 +81,16 @@ test "starting over keeps the unmarked box's reel" {
   tab.click("Start over")
   expect length is not none and tab.attribute("Wind by hand", "max") == length
 }
+
+test "a better grade replaces a saved one, and a grade from another tab isn't lost" {
+  tab = at_the_machine()
+  tab.store(
+    :local,
+    "stamps",
+    `[{"carton":"net_loft","grade":"damaged"},{"carton":"market","grade":"complete"}]`,
+  )
+  record_both_sides(tab)
+  tab.reload()
+  expect stamps_shown(tab) == ["Archive quality", "Complete"]
+  expect tab.texts(css(".carton-market .stamp")) == ["Complete"]
+}
