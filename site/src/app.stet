@@ -13,6 +13,11 @@ import ./views/shelf_screen { ShelfScreen }
 import ./views/thread_stage { ThreadStage }
 import ./views/transfer_stage { TransferStage }
 
+// No handler puts another reel on the machine without asking, unless there's nothing to lose.
+claim before session.load(_) {
+  session.has_unfinished_work returned false or dialog.confirm returned true
+}
+
 view Page() {
   var listener = shortcuts.Listener()
 

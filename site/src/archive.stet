@@ -11,6 +11,8 @@ live stamps = storage.slot("stamps", List<Stamp>())
 
 pub var is_at_shelf = true
 
+tested claim session.deck.motion == :stopped or not @is_at_shelf
+
 // The box whose reel is on the machine.
 var open_carton: Carton? = none
 

@@ -94,3 +94,17 @@ test "a better grade replaces a saved one, and a grade from another tab isn't lo
   expect stamps_shown(tab) == ["Archive quality", "Complete"]
   expect tab.texts(css(".carton-market .stamp")) == ["Complete"]
 }
+
+test "a repair alone, or a pass alone, is work that isn't given up without a question" {
+  tab = open_page()
+  if each(true, false) {
+    tab.type("Wind by hand", "319")
+    repair(tab)
+  } else {
+    thread(tab)
+    run(tab, "Listen", 1s)
+  }
+
+  tab.click("Start over")
+  expect tab.is_visible("Give it up")
+}

@@ -22,6 +22,8 @@ pub var find = Carton.net_loft.open(0)
 pub var deck = Deck(@find.tape)
 pub var stage = Stage.inspect
 
+tested claim @deck.motion == :stopped or @stage == :transfer
+
 pub live outcomes = survey(@deck.tape, @deck.passes)
 pub live preserved_count = @outcomes.count(outcome => outcome.is_preserved)
 pub live grade = report.grade(@outcomes)

@@ -1,5 +1,5 @@
 import test_tabs { css }
-import ./volunteer { at_the_machine, run, wound }
+import ./volunteer { at_the_machine, open_page, repair, run, thread, wound }
 
 with test_tabs
 
@@ -110,4 +110,37 @@ test "on side B, the map's labels and the log's counter turn over too" {
   expect tab.texts(css("tbody td"))
     == ["1", "Recorded", "B", "3¾ ips", "1 + 2", "0 to {counter}", "captured 5.0 s"]
   expect tab.bounding_boxes(css(".tag"))[3] == tab.bounding_box(css(".tape .fate-captured"))
+}
+
+test "a snap costs only the words beside it, and the repair keeps what was recorded" {
+  set_time_limit(3m)
+  tab = open_page()
+  thread(tab)
+  tab.click("3¾ ips")
+  run(tab, "Record", 12s)
+  tab.click("Take it to the bench")
+  repair(tab)
+  thread(tab)
+  expect tab.is_visible("1 of 6 passages preserved")
+  run(tab, "Record", 10s)
+  tab.click("Flip reel")
+  run(tab, "Record", 21s)
+  tab.click("Map")
+
+  // The tear is 24 steps long, which is 0.8 s of passage 2 and 0.8 s of passage 5.
+  expect tab.texts(css(".summary h2, .summary dd"))
+    == ["Words lost", "4 of 6", "26.6 s", "1.6 s", "0.0 s"]
+  expect tab.texts(css(".finding")) == [
+    "Preserved",
+    "Missed: partly torn",
+    "Preserved",
+    "Preserved",
+    "Missed: partly torn",
+    "Preserved",
+  ]
+  expect tab.texts(css(".words"))[1]
+    == "Every family had its own knot. You could tell who h·· ······ · ·et in the dark."
+  expect tab.count(css(".tape .fate-torn")) == 2 and tab.count(css(".entry details")) == 0
+  tab.click("Shelf")
+  expect tab.texts(css(".carton .stamp")) == ["Words lost"]
 }
