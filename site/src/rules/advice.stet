@@ -41,6 +41,16 @@ pub fn advise(deck: Deck, outcomes: [Outcome], caption: Caption?) -> Advice {
 
   claim if result == :capturing { deck.motion == :recording }
 
+  // A fault is named only while its lamp is lit.
+  spec lit = caption?.faults else []
+  claim match result {
+    :mixed => lit.has(:mixed)
+    :backward => lit.has(:backward)
+    :too_fast => lit.has(:too_fast)
+    :too_slow => lit.has(:too_slow)
+    else => true
+  }
+
   if not deck.is_ready() { return :thread }
   match grade(outcomes) {
     :complete | :archival => return :finished

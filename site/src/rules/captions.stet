@@ -29,6 +29,16 @@ pub fn caption(tape: Tape, pass: Pass) -> Caption? {
     }
   }
 
+  // The gauge shows each voice's own direction and pace.
+  claim if result is some(shown) {
+    every voice in shown.voices {
+      tape.passages.get(voice.index) is some(passage)
+        and voice.speaker == passage.speaker
+        and voice.is_backward == (passage.side != pass.setup.side)
+        and voice.pace == pace(pass.setup.speed, passage.speed)
+    }
+  }
+
   // What's shown as clear is just what recording would preserve.
   claim if result is some(shown) and last_voiced_spot(tape, pass) is some(last) {
     shown.faults.is_empty()

@@ -78,3 +78,13 @@ test "a repair after a snap keeps what was recorded before it" {
   deck.renew_splice(0)
   expect deck.passes == [recorded(:a, :fast, [1, 2], 0, 90)] and deck.reels.take_up == 90
 }
+
+test "winding away ends the caption, and Cue doesn't give away a passage that's unheard" {
+  var deck = threaded(sample_tape())
+  deck.start(:playing)
+  deck.run(50)
+  expect deck.current_pass() == listened(:a, :fast, [1, 2], 0, 50)
+  deck.start(:winding(150))
+  deck.run(100)
+  expect deck.current_pass() is none and deck.cue_point() == 12
+}

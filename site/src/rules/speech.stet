@@ -39,6 +39,11 @@ pub fn timbre_at(passage: Passage, spot: Int) -> Timbre {
 
 // The passage that's on one of the tape's own tracks at this spot.
 pub fn passage_on(tape: Tape, track: Track, spot: Int) -> read Passage? {
+  claim (result is none)
+    == (tape.is_torn(spot) or every passage in tape.passages {
+      not passage.band.has(track) or not passage.span.has(spot)
+    })
+
   if tape.is_torn(spot) { return none }
   tape.passages.first_where(passage => passage.band.has(track) and passage.span.has(spot))
 }

@@ -19,6 +19,8 @@ pub fn Pass.end(self) -> Size {
 
 // The spot that crossed the head once this many others had.
 pub fn Pass.spot_after(self, steps: Int) -> Int {
+  claim @span.has(result) == (0 <= steps < @span.size())
+
   if @setup.side == :a { @span.from + steps } else { @span.to - 1 - steps }
 }
 
