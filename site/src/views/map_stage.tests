@@ -110,6 +110,8 @@ test "on side B, the map's labels and the log's counter turn over too" {
   expect tab.texts(css("tbody td"))
     == ["1", "Recorded", "B", "3¾ ips", "1 + 2", "0 to {counter}", "captured 5.0 s"]
   expect tab.bounding_boxes(css(".tag"))[3] == tab.bounding_box(css(".tape .fate-captured"))
+  tab.click("Side A up")
+  expect tab.bounding_boxes(css(".tag"))[3] == tab.bounding_box(css(".tape .fate-captured"))
 }
 
 test "a snap costs only the words beside it, and the repair keeps what was recorded" {

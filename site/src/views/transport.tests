@@ -1,5 +1,5 @@
 import test_tabs { css, wait }
-import ./volunteer { open_page, thread, wound }
+import ./volunteer { open_box, open_page, thread, wound }
 
 with test_tabs
 
@@ -44,4 +44,33 @@ test "the tape stops when the learner looks away" {
   tab.click("Thread")
   tab.click("Transfer")
   expect tab.is_disabled("Stop")
+}
+
+test "the tape stays where it was while another stage, the shelf or the handbook is up" {
+  tab = open_page()
+  thread(tab)
+  tab.click("Listen")
+  wait(1s)
+  before = wound(tab)
+  away = each("Inspect", "Thread", "Map", "Shelf", "Handbook")
+  tab.click(away)
+  wait(2s)
+  match away {
+    "Shelf" => open_box(tab, "The net loft")
+    "Handbook" => tab.click("Close")
+    else => tab.click("Transfer")
+  }
+
+  expect before.1 > 0 and wound(tab) == before and tab.is_disabled("Stop")
+}
+
+test "a slow frame moves the tape by only a quarter of a second" {
+  tab = open_page()
+  thread(tab)
+  tab.set_frame_rate(1)
+  tab.click("Listen")
+  wait(2s)
+  before = wound(tab).1
+  wait(3s)
+  expect wound(tab).1 == before + 3 * 15
 }
