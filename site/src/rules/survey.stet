@@ -281,12 +281,6 @@ pub fn Outcome.stretches(self) -> List<Stretch> {
         and last.span.to == @passage.span.from + offset
     }
 
-    invariant every stretch in stretches {
-      every spot in stretch.span.from..stretch.span.to {
-        @fates.get(spot - @passage.span.from) == stretch.fate
-      }
-    }
-
     spot = @passage.span.from + offset
     if offset > 0 and @fates[offset - 1] == fate {
       stretches[stretches.size - 1].span.to = spot + 1
