@@ -108,3 +108,17 @@ test "a repair alone, or a pass alone, is work that isn't given up without a que
   tab.click("Start over")
   expect tab.is_visible("Give it up")
 }
+
+test "a last take that runs on over safe passages costs the box its top stamp" {
+  tab = at_the_machine()
+  tab.click("3¾ ips")
+  run(tab, "Listen", 3s)
+  for _ in 0..3 {
+    run(tab, "Record", 21s)
+    tab.click("Flip reel")
+  }
+
+  // The third take finished passage 1, and then played 9.7 s of passages 2 and 3 again.
+  tab.click("Shelf")
+  expect stamps_shown(tab) == ["Complete"]
+}
