@@ -1,4 +1,5 @@
-import test_tabs { BrowserTab, css, wait }
+import test_tabs { BrowserTab, css, open_tab, wait }
+import ./rules/report { Grade }
 import ./views/volunteer { at_the_machine, open_box, open_page, repair, run, thread, wound }
 
 with test_tabs
@@ -110,6 +111,7 @@ test "a repair alone, or a pass alone, is work that isn't given up without a que
 }
 
 test "a last take that runs on over safe passages costs the box its top stamp" {
+  set_time_limit(2m)
   tab = at_the_machine()
   tab.click("3¾ ips")
   run(tab, "Listen", 3s)
@@ -121,4 +123,64 @@ test "a last take that runs on over safe passages costs the box its top stamp" {
   // The third take finished passage 1, and then played 9.7 s of passages 2 and 3 again.
   tab.click("Shelf")
   expect stamps_shown(tab) == ["Complete"]
+}
+
+fn listen_to_it_again(tab: BrowserTab) {
+  if tab.is_enabled("Rewind") { run(tab, "Rewind", 3s) }
+  run(tab, "Listen", 5s)
+}
+
+test "at each point, a box shows the better of its earlier grade and this transfer's" {
+  set_time_limit(3m)
+  earlier = each(none, some(Grade.damaged), some(Grade.complete), some(Grade.archival))
+  (tab, shelf) = (at_the_machine(), open_tab("/"))
+  tab.set_frame_rate(4)
+  if earlier is some(grade) {
+    shelf.store(:local, "stamps", `[{"carton":"net_loft","grade":"` + grade.name + `"}]`)
+  }
+
+  record_both_sides(tab)
+  expect stamps_shown(shelf) == ["Archive quality"]
+  listen_to_it_again(tab)
+  standing = if earlier == Grade.archival { "Archive quality" } else { "Complete" }
+  expect stamps_shown(shelf) == [standing]
+  tab.reload()
+  expect stamps_shown(tab) == [standing]
+}
+
+test "a top stamp stands for as long as one of two tabs' transfers deserves it" {
+  set_time_limit(3m)
+  tabs = [at_the_machine(), at_the_machine()]
+  for tab in tabs {
+    tab.set_frame_rate(4)
+    tab.click("3¾ ips")
+  }
+
+  for _ in 0..2 {
+    for tab in tabs { tab.click("Record") }
+    wait(21s)
+    for tab in tabs { tab.click("Flip reel") }
+  }
+
+  first = each(0, 1)
+  shelf = open_tab("/")
+  listen_to_it_again(tabs[first])
+  expect stamps_shown(shelf) == ["Archive quality"]
+  listen_to_it_again(tabs[1 - first])
+  expect stamps_shown(shelf) == ["Complete"]
+}
+
+test "a second transfer in the same tab can't cost the first its stamp" {
+  set_time_limit(2m)
+  tab = at_the_machine()
+  tab.set_frame_rate(4)
+  record_both_sides(tab)
+  tab.click("Start over")
+  tab.type("Wind by hand", "319")
+  repair(tab)
+  thread(tab)
+  record_both_sides(tab)
+  listen_to_it_again(tab)
+  tab.click("Shelf")
+  expect stamps_shown(tab) == ["Archive quality"]
 }

@@ -6,7 +6,7 @@ pub fn open_page(box: Str = "The net loft") -> BrowserTab {
   tab = open_tab("/")
   tab.set_frame_rate(10)
   open_box(tab, box)
-  tab.click("Sound")
+  if tab.attribute("Sound", "aria-pressed") == "true" { tab.click("Sound") }
   tab
 }
 
