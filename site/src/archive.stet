@@ -1,4 +1,5 @@
 // The shelf: which box is open, and the best grade that each has been given.
+import page
 import storage
 import widgets/dialog
 import ./inspection
@@ -16,14 +17,17 @@ tested claim session.deck.motion == :stopped or not @is_at_shelf
 // The box whose reel is on the machine.
 var open_carton: Carton? = none
 
+// This tells the transfer that's on the machine from every other, in any tab.
+var transfer_id = page.uuid()
+
 pub fn best_grade(carton: Carton) -> Grade? { grade_on(@stamps.value, carton) }
 
 task stamp_finished_reel {
   restart on session.grade
 
-  (carton, grade) = (session.find.carton, session.grade)
+  (carton, transfer, grade) = (session.find.carton, @transfer_id, session.grade)
   if grade == :unfinished { return }
-  @stamps.change(saved => award(edit saved, carton, grade))
+  @stamps.change(saved => award(edit saved, carton, transfer, grade))
 }
 
 pub fn go_to_shelf() {
@@ -65,5 +69,6 @@ action begin(find: Find) {
   session.load(find)
   inspection.start_over()
   @open_carton = find.carton
+  @transfer_id = page.uuid()
   @is_at_shelf = false
 }

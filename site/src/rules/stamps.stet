@@ -3,24 +3,42 @@ import json { Json }
 import ./report { Grade }
 import ./shelf { Carton }
 
-pub data Stamp { carton: Carton, grade: Grade }
+// Each finished transfer has a stamp of its own, since playing on can still lower its grade. Stamps
+// that were saved by earlier versions of the page name no transfer, and so never change.
+pub data Stamp { carton: Carton, grade: Grade, transfer: Text? = none }
 Stamp is Json
 
 pub fn grade_on(stamps: [Stamp], carton: Carton) -> Grade? {
-  stamps.first_where(stamp => stamp.carton == carton)?.grade
+  claim every stamp in stamps { stamp.carton != carton or rank(result) >= rank(stamp.grade) }
+  claim if result is some(best) {
+    any stamp in stamps { stamp.carton == carton and stamp.grade == best }
+  }
+
+  stamps.filter(stamp => stamp.carton == carton).max_by(stamp => Int(stamp.grade))?.grade
 }
 
-pub fn award(edit stamps: List<Stamp>, carton: Carton, grade: Grade) {
-  claim rank(grade_on(stamps, carton)) >= max(rank(grade_on(old stamps, carton)), rank(grade))
+pub fn award(edit stamps: List<Stamp>, carton: Carton, transfer: Text, grade: Grade) {
+  // The transfer is left with just this grade, and every other stamp stays as it was.
+  claim every stamp: Stamp {
+    stamps.has(stamp) == if stamp.carton == carton and stamp.transfer == transfer {
+      stamp.grade == grade
+    } else {
+      (old stamps).has(stamp)
+    }
+  }
 
-  // No box gets a grade that it didn't earn, and the other boxes keep theirs.
-  claim every stamp in stamps { (old stamps).has(stamp) or stamp == Stamp { carton, grade } }
+  // No box shows less than another transfer has earned it.
+  claim every stamp in old stamps {
+    stamp.transfer == transfer or rank(grade_on(stamps, stamp.carton)) >= rank(stamp.grade)
+  }
+
+  claim rank(grade_on(stamps, carton)) >= rank(grade)
   claim every other: Carton {
     other == carton or grade_on(stamps, other) == grade_on(old stamps, other)
   }
 
-  stamps.retain(stamp => stamp.carton != carton or Int(stamp.grade) > Int(grade))
-  if not stamps.any(stamp => stamp.carton == carton) { stamps.push(Stamp { carton, grade }) }
+  stamps.retain(stamp => stamp.carton != carton or stamp.transfer != transfer)
+  stamps.push(Stamp { carton, grade, transfer })
 }
 
 // The code goes by the order in which the grades are declared, and this doesn't.
