@@ -42,8 +42,9 @@ test "the tape can be dragged along its path, and stays put if it's dropped on t
   expect tab.is_visible("The tape is threaded.")
 }
 
+const warning = "There are splices on this reel that you haven't looked at."
+
 test "there's a warning until every splice has been seen" {
-  warning = "There are splices on this reel that you haven't looked at."
   tab = open_page()
   for (place, is_warned) in [("130", true), ("319", false)] {
     tab.click("Inspect")
@@ -51,4 +52,17 @@ test "there's a warning until every splice has been seen" {
     tab.click("Thread")
     expect tab.is_visible(warning) == is_warned
   }
+}
+
+test "the warning stays for a splice that was skipped, and goes for one that was shown" {
+  tab = open_page()
+  tab.type("Wind by hand", "592")
+  tab.click("Thread")
+  expect tab.is_visible(warning)
+
+  tab.click("Start over")
+  for place in ["130", "310"] { tab.type("Wind by hand", place) }
+  expect tab.is_visible("Splice 2")
+  tab.click("Thread")
+  expect not tab.is_visible(warning)
 }
