@@ -1,4 +1,4 @@
-import test_tabs { css, role }
+import test_tabs { css, role, wait }
 import ./volunteer { open_page }
 
 with test_tabs
@@ -65,4 +65,37 @@ test "the warning stays for a splice that was skipped, and goes for one that was
   expect tab.is_visible("Splice 2")
   tab.click("Thread")
   expect not tab.is_visible(warning)
+}
+
+// `near` is a way to stop by one of The net loft's two splices, which few random places would.
+// `leave` starts the winder, and goes to another stage while it turns.
+type Winding = to(Place) | near(Bool, Offset) | next | leave
+type Place = Int where 0 <= it <= 592
+type Offset = Int where -20 <= it <= 20
+type Windings = List<Winding> where it.size <= 6
+
+test "however it's wound, there's a warning until each splice's card has been up" (
+  windings: Windings,
+) {
+  set_time_limit(2m)
+  tab = open_page()
+  var cards = Set<Text>()
+  for winding in windings {
+    match winding {
+      :to(place) => tab.type("Wind by hand", "{place}")
+      :near(is_first, offset) =>
+        tab.type("Wind by hand", "{offset + (if is_first { 130 } else { 319 })}")
+      :next | :leave => if tab.is_enabled("Wind to the next splice") {
+        tab.click("Wind to the next splice")
+        if winding == :leave { tab.click("Thread") }
+        wait(2s)
+      }
+    }
+
+    for card in tab.texts(css(".splice h3")) { cards.add(card) }
+    tab.click("Thread")
+    expect tab.is_visible(warning) == (cards.size < 2)
+    tab.click("Inspect")
+    for card in tab.texts(css(".splice h3")) { cards.add(card) }
+  }
 }
