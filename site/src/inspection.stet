@@ -10,6 +10,9 @@ const splice_reach = 14
 pub var bench = Reels(session.find.tape.length)
 pub var inspected_to: Size = 0
 
+// The slider can jump past a splice, so how far the tape has been wound doesn't say what was seen.
+var seen_splices = Set<Size>()
+
 // These two are about the splice that's in view, so winding clears them.
 pub var repair_step: RepairStep? = none
 pub var objection: Text? = none
@@ -17,7 +20,9 @@ pub var objection: Text? = none
 pub live splice_in_view =
   session.deck.tape.splices.find_where(splice => (splice.at - @bench.place()).abs() <= splice_reach)
 
-pub live has_unseen_splices = session.deck.tape.splices.any(splice => splice.at > @inspected_to)
+pub live has_unseen_splices = @seen_splices.size < session.deck.tape.splices.size
+
+pub fn mark_seen(index: Size) { @seen_splices.add(index) }
 
 fn turn_winder(place: Int) {
   @bench.wind_to(place)
@@ -34,6 +39,7 @@ pub fn wind_by_hand(place: Int) {
 pub fn start_over() {
   @bench = Reels(session.find.tape.length)
   @inspected_to = 0
+  @seen_splices = Set()
   wind_by_hand(0)
 }
 

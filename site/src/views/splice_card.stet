@@ -14,6 +14,14 @@ table appearance(joint: Joint) -> Str {
 }
 
 pub view SpliceCard(index: Size, joint: Joint) {
+  // A splice that only flashes by, on the way to another, hasn't been looked at.
+  task note_that_it_was_seen {
+    run while not inspection.glide_to.running
+    restart on index
+
+    inspection.mark_seen(index)
+  }
+
   <div class="splice stack" tabindex="-1">
     <h3>"Splice {index + 1}"</h3>
     if inspection.repair_step is some(step) {

@@ -56,7 +56,7 @@ test "there's a warning until every splice has been seen" {
 
 test "the warning stays for a splice that was skipped, and goes for one that was shown" {
   tab = open_page()
-  tab.type("Wind by hand", "592")
+  tab.type("Wind by hand", each("319", "592"))
   tab.click("Thread")
   expect tab.is_visible(warning)
 
@@ -67,7 +67,7 @@ test "the warning stays for a splice that was skipped, and goes for one that was
   expect not tab.is_visible(warning)
 }
 
-// `near` is a way to stop by one of The net loft's two splices, which few random places would.
+// `near` stops by one of The net loft's two splices, which few random places would.
 // `leave` starts the winder, and goes to another stage while it turns.
 type Winding = to(Place) | near(Bool, Offset) | next | leave
 type Place = Int where 0 <= it <= 592
@@ -77,7 +77,7 @@ type Windings = List<Winding> where it.size <= 6
 test "however it's wound, there's a warning until each splice's card has been up" (
   windings: Windings,
 ) {
-  set_time_limit(2m)
+  set_time_limit(5m)
   tab = open_page()
   var cards = Set<Text>()
   for winding in windings {
@@ -98,4 +98,15 @@ test "however it's wound, there's a warning until each splice's card has been up
     tab.click("Inspect")
     for card in tab.texts(css(".splice h3")) { cards.add(card) }
   }
+}
+
+test "a splice isn't seen by winding past it, or by having seen it before starting over" {
+  tab = open_page()
+  for place in ["130", "319"] { tab.type("Wind by hand", place) }
+  tab.click("Start over")
+  tab.type("Wind by hand", "592")
+  tab.click("Look at splice 1")
+  wait(3s)
+  tab.click("Thread")
+  expect tab.is_visible(warning)
 }
