@@ -1,5 +1,5 @@
 import test_tabs { BrowserTab, css, wait }
-import ./volunteer { at_the_machine, run }
+import ./volunteer { at_the_machine, open_page, repair, run, thread, wound }
 
 with test_tabs
 
@@ -55,4 +55,35 @@ test "the note doesn't ask for a flip to get a passage that's already safe" {
   run(tab, "Listen", 2s)
   expect tab.texts(css(".lamps .lit")) == ["backward"]
     and says(tab, "You have this passage already")
+}
+
+test "Cue goes to the start of the passage that the note means, and not of the next" {
+  tab = at_the_machine()
+  tab.click("3¾ ips")
+  run(tab, "Listen", 9s)
+  run(tab, "Rewind", 2s)
+
+  // Passage 1 begins at 48, and passage 2 at 216.
+  run(tab, "Listen", 7100ms)
+  expect wound(tab).1 == 213 and says(tab, "Press Cue to go back to its start")
+  run(tab, "Cue", 2s)
+  expect wound(tab).1 == 40
+}
+
+// Walter's first passage lies from 48 to 340, and Davy's is mixed with it from 238 to 313.
+fn record_past_davy() -> BrowserTab {
+  tab = open_page(box: "Used twice")
+  tab.type("Wind by hand", "102")
+  repair(tab)
+  thread(tab)
+  run(tab, "Record", 5400ms)
+  expect wound(tab).1 == 324 and tab.texts(css(".speaker")) == ["Walter Penn"]
+  tab
+}
+
+test "Cue goes to the start of the passage that the note means, and not of one that interrupted it" {
+  tab = record_past_davy()
+  expect says(tab, "Press Cue, and record it again")
+  run(tab, "Cue", 2s)
+  expect wound(tab).1 == 40
 }
