@@ -20,11 +20,12 @@ pub fn grade_on(stamps: [Stamp], carton: Carton) -> Grade? {
 pub fn award(edit stamps: List<Stamp>, carton: Carton, transfer: Text, grade: Grade) {
   // The transfer is left with just this grade, and every other stamp stays as it was.
   claim every stamp: Stamp {
-    stamps.has(stamp) == if stamp.carton == carton and stamp.transfer == transfer {
-      stamp.grade == grade
-    } else {
-      (old stamps).has(stamp)
-    }
+    stamps.has(stamp)
+      == if stamp.carton == carton and stamp.transfer == transfer {
+        stamp.grade == grade
+      } else {
+        (old stamps).has(stamp)
+      }
   }
 
   // No box shows less than another transfer has earned it.
