@@ -1,4 +1,5 @@
 // The machine with a reel on it. Everything that a person does to the tape goes through here.
+import ./captions { caption }
 import ./geometry { Band, Span, Track }
 import ./playback { Setup, Switches }
 import ./reels { Reels }
@@ -103,6 +104,17 @@ pub fn Deck.sounding_spot(self) -> Int? {
 // The counter's reading just before the nearest passage behind the head, of those that have been
 // heard and are on the chosen tracks.
 pub fn Deck.cue_point(self) -> Size? {
+  // While the caption has one voice, the note speaks of that passage, so Cue has to go to its
+  // start.
+  claim if @motion is not :winding(_)
+      and @current_pass() is some(pass)
+      and caption(@tape, pass) is some(shown)
+      and shown.voices.size == 1 {
+    span = @tape.passages[shown.voices[0].index].span
+    start = if @reels.side == :a { span.from } else { @tape.length - span.to }
+    result is some(point) and start - run_up <= point <= start
+  }
+
   known = @tape.passages.filter(passage => {
     @setup().picks_up(passage.band) and @passes.any(pass => pass.meets(passage))
   })
