@@ -4,7 +4,7 @@ import ./geometry { Band, Span, Track }
 import ./playback { Setup, Switches }
 import ./reels { Reels }
 import ./survey { Pass, is_preserved }
-import ./tape { Speed, Tape, renews_only, snaps_only_at }
+import ./tape { Passage, Speed, Tape, renews_only, snaps_only_at }
 import ./threading { Part, Threading, path }
 
 // Fast winding lifts the tape off the head, so it's silent and isn't a pass.
@@ -101,11 +101,11 @@ pub fn Deck.sounding_spot(self) -> Int? {
   if @reels.side == :a { @reels.place() - 1 } else { @reels.place() }
 }
 
-// The counter's reading just before the nearest passage behind the head, of those that have been
-// heard and are on the chosen tracks.
+// The counter's reading just before the passage in the caption. If there isn't just one, it's
+// before the nearest passage behind the head, of those that have been heard and are on the chosen
+// tracks.
 pub fn Deck.cue_point(self) -> Size? {
-  // While the caption has one voice, the note speaks of that passage, so Cue has to go to its
-  // start.
+  // The note says that Cue goes to the start of the passage that's in the caption.
   claim if @motion is not :winding(_)
       and @current_pass() is some(pass)
       and caption(@tape, pass) is some(shown)
@@ -119,12 +119,21 @@ pub fn Deck.cue_point(self) -> Size? {
     @setup().picks_up(passage.band) and @passes.any(pass => pass.meets(passage))
   })
 
-  starts = known.map(passage => @reels.side.span(passage.span, @tape.length).from)
-  starts
-    .map(start => max(0, start - run_up))
-    .filter(point => point < @reels.take_up)
-    .max()
-    .map(point => Size(point))
+  points = known.map(passage => @point_before(passage)).filter(point => point < @reels.take_up)
+
+  // Winding ends the caption, and a second press mustn't then change where the tape is going.
+  if @motion is :winding(counter) and points.has(counter) { return counter }
+  if @current_pass() is some(pass)
+      and caption(@tape, pass) is some(shown)
+      and shown.voices.size == 1 {
+    return @point_before(@tape.passages[shown.voices[0].index])
+  }
+
+  points.max()
+}
+
+fn Deck.point_before(self, passage: Passage) -> Size {
+  Size(max(0, @reels.side.span(passage.span, @tape.length).from - run_up))
 }
 
 pub fn Deck.set_speed(edit self, speed: Speed) {

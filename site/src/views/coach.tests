@@ -87,3 +87,12 @@ test "Cue goes to the start of the passage that the note means, and not of one t
   run(tab, "Cue", 2s)
   expect wound(tab).1 == 40
 }
+
+test "pressing Cue twice goes to the same place as pressing it once" {
+  tab = record_past_davy()
+  tab.click("Cue")
+  wait(200ms)
+  expect 230 < wound(tab).1 < 324 and tab.attribute("Cue", "aria-pressed") == "true"
+  run(tab, "Cue", 2s)
+  expect wound(tab).1 == 40
+}
