@@ -96,3 +96,8 @@ test "pressing Cue twice goes to the same place as pressing it once" {
   run(tab, "Cue", 2s)
   expect wound(tab).1 == 40
 }
+
+test "the note doesn't blame the start of a passage for a gap in its middle" {
+  tab = record_past_davy()
+  expect not says(tab, "missed the start") and says(tab, "you missed part of this passage")
+}
