@@ -1,4 +1,5 @@
 import ./captions { caption }
+import ./deck { Motion }
 import ./samples { sample_tape, threaded }
 import ./survey { survey }
 import ./tape { Speed, Splice }
@@ -9,6 +10,10 @@ fn advice_after(steps: Size, speed: Speed, splices: List<Splice> = []) -> Advice
   deck.set_speed(speed)
   deck.start(:recording)
   deck.run(steps)
+  advice_on(deck)
+}
+
+fn advice_on(deck: Deck) -> Advice {
   pass = deck.current_pass() else panic("the tape has just played")
   advise(deck, survey(deck.tape, deck.passes), caption(deck.tape, pass))
 }
@@ -20,4 +25,23 @@ test "the note says which way the speed is wrong" {
 test "nobody is sent back for words that are torn" {
   torn = Splice { at: 20, joint: :renewed, has_torn: true }
   expect advice_after(50, :medium, splices: [torn]) == :capturing
+}
+
+// Ann's passage lies from 20 to 60. Each quarter of it is played in its own way.
+type Take = clear | too_fast | listened
+
+test "the note tells of a gap, or of a missed start, only if there is one" {
+  takes = List.filled_by(3, _ => each(Take.clear, :too_fast, :listened)) + [Take.clear]
+  var deck = threaded(sample_tape())
+  deck.start(:winding(20))
+  deck.run(20)
+  for way in takes {
+    deck.set_speed(if way == :too_fast { :fast } else { :medium })
+    deck.start(if way == :listened { Motion.playing } else { :recording })
+    deck.run(10)
+  }
+
+  words = advice_on(deck).words
+  expect words.contains("missed") == takes.any(way => way != :clear)
+  expect not words.contains("the start") or takes[0] != :clear
 }
