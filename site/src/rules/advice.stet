@@ -16,7 +16,7 @@ pub table Advice | words: Str {
   too_slow       | "That's too slow: it was recorded at a faster speed. Try one."
   again          | "You have this passage already, and each play wears the tape. Wind past it, or try other tracks."
   only_hearing   | "That's clear, but you're only listening. Press Cue to go back to its start, and then Record."
-  came_in_late   | "Clear, but you missed the start of this passage. Press Cue, and record it again."
+  left_a_gap     | "Clear, but you missed part of this passage. Press Cue, and record it again."
   capturing      | "Clear, and recording. Let it run, and watch the lamps in case the speed changes."
   paused         | "That was clear. Press Record to carry on from here."
   end_of_side    | "The tape is at the end of this side. Rewind to play this side, or flip the reel to play the other."
@@ -35,7 +35,7 @@ pub fn advise(deck: Deck, outcomes: [Outcome], caption: Caption?) -> Advice {
   claim if result == :salvaged { grade(outcomes) == :damaged }
 
   // Nor is anyone told that it's clear when it isn't, or that it's recording when it isn't.
-  claim if result is :only_hearing | :came_in_late | :capturing | :paused {
+  claim if result is :only_hearing | :left_a_gap | :capturing | :paused {
     caption is some(heard) and heard.faults.is_empty()
   }
 
@@ -75,7 +75,7 @@ fn advise_on(caption: Caption, deck: Deck, outcomes: [Outcome]) -> Advice {
   if caption.faults.has(:too_slow) { return :too_slow }
 
   if has_gap_behind(outcome, deck) {
-    return if deck.passes.last()?.is_recording else false { :came_in_late } else { :only_hearing }
+    return if deck.passes.last()?.is_recording else false { :left_a_gap } else { :only_hearing }
   }
 
   if deck.motion == :recording { :capturing } else { :paused }

@@ -29,7 +29,7 @@ test "the note catches a late start, a needless replay and the wrong tracks" {
   tab.click("3¾ ips")
   run(tab, "Listen", 3s)
   run(tab, "Record", 1s)
-  expect says(tab, "you missed the start")
+  expect says(tab, "you missed part of this passage")
   run(tab, "Cue", 1s)
   run(tab, "Record", 5s)
   expect says(tab, "carry on from here")
