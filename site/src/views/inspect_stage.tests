@@ -38,3 +38,15 @@ test "the magnetic viewer shows the tracks that are in use" {
   tab.type("Wind by hand", "190")
   expect tab.is_visible("The powder shows one recording here, on tracks 3–4.")
 }
+
+test "the slider's handle can be dragged away from a splice" {
+  set_time_limit(2m)
+  tab = open_page()
+  tab.type("Wind by hand", "130")
+  slider = tab.bounding_box("Wind by hand")
+  tab.point_at("Wind by hand", slider.width * 130.0 / 592.0, slider.height / 2.0)
+  tab.pointer_down()
+  tab.point_at("Wind by hand", slider.width - 1.0, slider.height / 2.0)
+  tab.pointer_up()
+  expect tab.value("Wind by hand") == "592"
+}
