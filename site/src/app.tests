@@ -14,6 +14,20 @@ test "every screen fits a phone" {
   }
 }
 
+test "no control lies over another, on any screen of a phone or a laptop" {
+  set_time_limit(3m)
+  tab = open_page(box: "Used twice")
+  tab.resize(each(360, 1280), 800)
+  for place in ["732", "102"] { tab.type("Wind by hand", place) }
+  for screen in ["Inspect", "Thread", "Transfer", "Map", "Shelf"] {
+    tab.click(screen)
+    controls = tab.bounding_boxes(css("main button, main input"))
+    for index, control in controls {
+      expect controls[..index].filter(other => other.overlaps(control)) == []
+    }
+  }
+}
+
 test "pressing things at random breaks nothing" {
   set_time_limit(3m)
   tab = if each(false, true) { at_the_machine() } else { open_page(box: "Unmarked box") }
