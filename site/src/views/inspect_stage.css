@@ -1,5 +1,5 @@
 .winder input { width: 100% }
-.pins { position: relative; height: 1.12.5rem; margin: 0 0.55rem }
+.pins { position: relative; height: 1.9rem; margin: 0 0.55rem }
 .pins button { position: absolute; translate: -50%; width: 1.8rem; padding: 0; border: 0; border-radius: 50% 50% 50% 50% / 40% 40% 60% 60%; background: var(--paper); color: var(--ink) }
 .pins .renewed { background: #8fcbff }
 
