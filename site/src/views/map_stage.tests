@@ -1,4 +1,4 @@
-import test_tabs { css }
+import test_tabs { BrowserTab, css }
 import ./volunteer { at_the_machine, open_page, repair, run, thread, wound }
 
 with test_tabs
@@ -145,4 +145,24 @@ test "a snap costs only the words beside it, and the repair keeps what was recor
   expect tab.count(css(".tape .fate-torn")) == 2 and tab.count(css(".entry details")) == 0
   tab.click("Shelf")
   expect tab.texts(css(".carton .stamp")) == ["Words lost"]
+}
+
+// The log's second line has three faults and a needless play.
+fn map_with_a_long_line() -> BrowserTab {
+  tab = at_the_machine()
+  tab.click("3¾ ips")
+  run(tab, "Record", 7s)
+  run(tab, "Rewind", 2s)
+  for key in ["Track 3", "Track 4", "7½ ips"] { tab.click(key) }
+  run(tab, "Record", 4s)
+  tab.click("Map")
+  tab
+}
+
+test "a long line of the log can be read to its end on a tablet" {
+  set_time_limit(2m)
+  tab = map_with_a_long_line()
+  tab.resize(820, 1180)
+  line = css("td", text: "sounded backward and too fast and mixed, played 4.4 s again")
+  expect not tab.overflows_horizontally(line)
 }
