@@ -166,3 +166,17 @@ test "a long line of the log can be read to its end on a tablet" {
   line = css("td", text: "sounded backward and too fast and mixed, played 4.4 s again")
   expect not tab.overflows_horizontally(line)
 }
+
+test "none of the map's words are cut off, at any width" {
+  set_time_limit(3m)
+  tab = map_with_a_long_line()
+  var cut_off_at = List<Int>()
+  for width in 360..=1320 by 40 {
+    tab.resize(width, 800)
+    if tab.overflows_horizontally(css(".report :is(h2, h3, p, dd, li, td), html")) {
+      cut_off_at.push(width)
+    }
+  }
+
+  expect cut_off_at == []
+}
