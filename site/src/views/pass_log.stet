@@ -25,7 +25,7 @@ const columns = [
   data_table.column("speed", "Speed", sortable: false, width: 110),
   data_table.column("tracks", "Tracks", sortable: false, width: 130),
   data_table.column("counter", "Counter", sortable: false, width: 130),
-  data_table.column("effect", "What it did", sortable: false),
+  data_table.column("effect", "What it did", sortable: false, cell_class: "wrap"),
 ]
 
 fn row(tape: Tape, passes: [Pass], at: Size) -> Row {
