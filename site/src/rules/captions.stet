@@ -29,6 +29,14 @@ pub fn caption(tape: Tape, pass: Pass) -> Caption? {
     }
   }
 
+  // The voices that are shown are just those that reached the head.
+  claim if result is some(shown) and last_voiced_spot(tape, pass) is some(last) {
+    every index, passage in tape.passages {
+      (any voice in shown.voices { voice.index == index })
+        == is_heard(tape, passage, pass.setup, last)
+    }
+  }
+
   // The gauge shows each voice's own direction and pace.
   claim if result is some(shown) {
     every voice in shown.voices {

@@ -87,8 +87,9 @@ pub fn Deck.steps_a_second(self) -> Int {
 
 // The last pass, unless the tape has been wound or a setting changed since.
 pub fn Deck.current_pass(self) -> Pass? {
-  claim if result is some(pass) {
-    @passes.last() == pass and pass.setup == @setup() and pass.end() == @reels.place()
+  claim every pass: Pass {
+    (result == pass)
+      == (@passes.last() == pass and pass.setup == @setup() and pass.end() == @reels.place())
   }
 
   last = try @passes.last()
