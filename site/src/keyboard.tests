@@ -1,4 +1,4 @@
-import test_tabs { css, wait }
+import test_tabs { BrowserTab, css, wait }
 import ./views/volunteer { at_the_machine, wound }
 
 with test_tabs
@@ -36,4 +36,34 @@ test "the keys do nothing away from the machine, and the handbook stops the tape
   wait(2s)
   tab.click("Transfer")
   expect wound(tab) == (592, 0)
+}
+
+fn hold(tab: BrowserTab, key: Str, repeats: Int) {
+  tab.key_down(key)
+  for _ in 0..repeats {
+    wait(100ms)
+    tab.key_repeat(key)
+  }
+
+  wait(100ms)
+  tab.key_up(key)
+}
+
+test "a held key switches a track, flips the reel or changes the speed just once" {
+  set_time_limit(2m)
+  tab = at_the_machine()
+  tab.click("3¾ ips")
+  tab.click("Record")
+  wait(2s)
+  expect wound(tab).1 == 60
+  hold(tab, "3", 9)
+  tab.click("Stop")
+  expect tab.attribute("Track 3", "aria-pressed") == "true"
+  hold(tab, "f", 3)
+  expect tab.has_text(css(".counter"), "Side B")
+  hold(tab, "v", 2)
+  expect tab.attribute("7½ ips", "aria-pressed") == "true"
+  tab.click("Map")
+  expect tab.texts(css("tbody td")).chunks(7).map(cells => cells[4..6].join("|"))
+    == ["1 + 2|0 to 60", "1 + 2 + 3|60 to 90"]
 }
