@@ -1,5 +1,5 @@
 import test_tabs { BrowserTab, css, wait }
-import ./views/volunteer { at_the_machine, wound }
+import ./views/volunteer { at_the_machine, run, wound }
 
 with test_tabs
 
@@ -66,4 +66,20 @@ test "a held key switches a track, flips the reel or changes the speed just once
   tab.click("Map")
   expect tab.texts(css("tbody td")).chunks(7).map(cells => cells[4..6].join("|"))
     == ["1 + 2|0 to 60", "1 + 2 + 3|60 to 90"]
+}
+
+test "no shortcut's repeat changes anything, even once there's something for it to do again" {
+  set_time_limit(2m)
+  key = commands[each(0..commands.size)].keys
+  tab = at_the_machine()
+  run(tab, "Listen", 2s)
+  tab.key_down(key)
+  tab.click(if tab.is_enabled("Stop") { "Stop" } else if key == "s" { "Listen" } else { "Track 4" })
+  before = tab.screen()
+  tab.key_repeat(key)
+  expect tab.screen() == before
+
+  tab.key_up(key)
+  tab.press(key)
+  expect tab.screen() != before
 }
