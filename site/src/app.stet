@@ -23,7 +23,10 @@ view Page() {
 
   fn hear_key(event: KeyEvent) {
     if archive.is_at_shelf or session.stage != :transfer { return }
-    if @listener.press(event, keyboard.commands) is some(press) { keyboard.carry_out(press) }
+
+    // The listener hears a held key's repeats too, so that the browser doesn't act on them.
+    press = @listener.press(event, keyboard.commands) else return
+    if not event.repeat { keyboard.carry_out(press) }
   }
 
   <div class="room dark" on.keydown={hear_key(event)}>
