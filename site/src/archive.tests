@@ -184,3 +184,15 @@ test "a second transfer in the same tab can't cost the first its stamp" {
   tab.click("Shelf")
   expect stamps_shown(tab) == ["Archive quality"]
 }
+
+test "listening to a finished reel again doesn't cost its box the stamp" {
+  set_time_limit(2m)
+  tab = at_the_machine()
+  record_both_sides(tab)
+  tab.click("Flip reel")
+  run(tab, "Listen", 21s)
+  tab.click("Shelf")
+  expect stamps_shown(tab) == ["Archive quality"]
+  tab.reload()
+  expect stamps_shown(tab) == ["Archive quality"]
+}
