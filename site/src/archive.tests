@@ -110,17 +110,27 @@ test "a repair alone, or a pass alone, is work that isn't given up without a que
   expect tab.is_visible("Give it up")
 }
 
-test "a last take that runs on over safe passages costs the box its top stamp" {
-  set_time_limit(2m)
+// All that's missing is the start of passage 1, and the tape is at the start of side A.
+fn before_the_last_take() -> BrowserTab {
   tab = at_the_machine()
+  tab.set_frame_rate(4)
   tab.click("3¾ ips")
   run(tab, "Listen", 3s)
-  for _ in 0..3 {
+  expect wound(tab).1 == 90
+  for _ in 0..2 {
     run(tab, "Record", 21s)
     tab.click("Flip reel")
   }
 
-  // The third take finished passage 1, and then played 9.7 s of passages 2 and 3 again.
+  tab
+}
+
+test "a last take that runs on over safe passages costs the box its top stamp" {
+  set_time_limit(2m)
+  tab = before_the_last_take()
+  run(tab, "Record", 21s)
+
+  // That take finished passage 1, and then played 9.7 s of passages 2 and 3 again.
   tab.click("Shelf")
   expect stamps_shown(tab) == ["Complete"]
 }
@@ -130,22 +140,28 @@ fn listen_to_it_again(tab: BrowserTab) {
   run(tab, "Listen", 5s)
 }
 
-test "at each point, a box shows the better of its earlier grade and this transfer's" {
-  set_time_limit(3m)
+test "a box shows the best grade that it has had with the tape stopped, wherever the stops come" {
+  set_time_limit(5m)
   earlier = each(none, some(Grade.damaged), some(Grade.complete), some(Grade.archival))
-  (tab, shelf) = (at_the_machine(), open_tab("/"))
-  tab.set_frame_rate(4)
+  (tab, shelf) = (before_the_last_take(), open_tab("/"))
   if earlier is some(grade) {
     shelf.store(:local, "stamps", `[{"carton":"net_loft","grade":"` + grade.name + `"}]`)
   }
 
-  record_both_sides(tab)
-  expect stamps_shown(shelf) == ["Archive quality"]
-  listen_to_it_again(tab)
-  standing = if earlier == Grade.archival { "Archive quality" } else { "Complete" }
-  expect stamps_shown(shelf) == [standing]
+  // The reel is finished at 90, and has had two seconds of needless play at 276.
+  var best = earlier
+  for time in [each(2s, 6700ms, 12s), 21s] {
+    standing = stamps_shown(shelf)
+    tab.click("Record")
+    always(() => tab.is_disabled("Stop") or stamps_shown(shelf) == standing, () => wait(time))
+    if tab.is_enabled("Stop") { tab.click("Stop") }
+    if 90 <= wound(tab).1 <= 276 { best = Grade.archival }
+    if wound(tab).1 > 276 and best != Grade.archival { best = Grade.complete }
+    expect stamps_shown(shelf).join(", ") == (best?.label else "")
+  }
+
   tab.reload()
-  expect stamps_shown(tab) == [standing]
+  expect stamps_shown(tab) == stamps_shown(shelf)
 }
 
 test "a top stamp stands for as long as one of two tabs' transfers deserves it" {

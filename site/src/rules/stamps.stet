@@ -33,6 +33,9 @@ pub fn award(edit stamps: List<Stamp>, carton: Carton, transfer: Text, grade: Gr
     stamp.transfer == transfer or rank(grade_on(stamps, stamp.carton)) >= rank(stamp.grade)
   }
 
+  // No box's stamp ever drops.
+  claim every box: Carton { rank(grade_on(stamps, box)) >= rank(grade_on(old stamps, box)) }
+
   claim rank(grade_on(stamps, carton)) >= rank(grade)
   claim every other: Carton {
     other == carton or grade_on(stamps, other) == grade_on(old stamps, other)
