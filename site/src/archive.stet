@@ -1,5 +1,4 @@
 // The shelf: which box is open, and the best grade that each has been given.
-import page
 import storage
 import widgets/dialog
 import ./inspection
@@ -17,17 +16,14 @@ tested claim session.deck.motion == :stopped or not @is_at_shelf
 // The box whose reel is on the machine.
 var open_carton: Carton? = none
 
-// This tells the transfer that's on the machine from every other, in any tab.
-var transfer_id = page.uuid()
-
 pub fn best_grade(carton: Carton) -> Grade? { grade_on(@stamps.value, carton) }
 
+// A grade can be reached and lost again while the tape runs, so only a stopped tape earns one.
 task stamp_finished_reel {
-  restart on session.grade
+  run while session.deck.motion == :stopped and session.grade != :unfinished
 
-  (carton, transfer, grade) = (session.find.carton, @transfer_id, session.grade)
-  if grade == :unfinished { return }
-  @stamps.change(saved => award(edit saved, carton, transfer, grade))
+  (carton, grade) = (session.find.carton, session.grade)
+  @stamps.change(saved => award(edit saved, carton, grade))
 }
 
 pub fn go_to_shelf() {
@@ -69,6 +65,5 @@ action begin(find: Find) {
   session.load(find)
   inspection.start_over()
   @open_carton = find.carton
-  @transfer_id = page.uuid()
   @is_at_shelf = false
 }

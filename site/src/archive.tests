@@ -164,7 +164,7 @@ test "a box shows the best grade that it has had with the tape stopped, wherever
   expect stamps_shown(tab) == stamps_shown(shelf)
 }
 
-test "a top stamp stands for as long as one of two tabs' transfers deserves it" {
+test "a top stamp stands when both of two tabs listen to the reel again" {
   set_time_limit(3m)
   tabs = [at_the_machine(), at_the_machine()]
   for tab in tabs {
@@ -183,7 +183,7 @@ test "a top stamp stands for as long as one of two tabs' transfers deserves it" 
   listen_to_it_again(tabs[first])
   expect stamps_shown(shelf) == ["Archive quality"]
   listen_to_it_again(tabs[1 - first])
-  expect stamps_shown(shelf) == ["Complete"]
+  expect stamps_shown(shelf) == ["Archive quality"]
 }
 
 test "a second transfer in the same tab can't cost the first its stamp" {
@@ -211,4 +211,13 @@ test "listening to a finished reel again doesn't cost its box the stamp" {
   expect stamps_shown(tab) == ["Archive quality"]
   tab.reload()
   expect stamps_shown(tab) == ["Archive quality"]
+}
+
+test "stamps that were saved for each transfer still show, and a worse one doesn't hide them" {
+  tab = open_tab("/")
+  grades = ["complete", "archival", "damaged"]
+  saved = grades.map(grade => `{"carton":"flood","grade":"` + grade + `","transfer":"7c1e"}`)
+  tab.store(:local, "stamps", "[{saved.join(",")}]")
+  tab.reload()
+  expect tab.texts(css(".carton-flood .stamp")) == ["Archive quality"]
 }
