@@ -4,7 +4,7 @@ import widgets/dialog
 import ./inspection
 import ./rules/report { Grade }
 import ./rules/shelf { Carton, Find }
-import ./rules/stamps { Stamp, award, grade_on }
+import ./rules/stamps { Stamp, award, grade_above, grade_on }
 import ./session
 
 live stamps = storage.slot("stamps", List<Stamp>())
@@ -17,6 +17,9 @@ tested claim session.deck.motion == :stopped or not @is_at_shelf
 var open_carton: Carton? = none
 
 pub fn best_grade(carton: Carton) -> Grade? { grade_on(@stamps.value, carton) }
+
+// The open box's stamp, if its transfer now has a lower grade.
+pub live best_so_far = grade_above(@stamps.value, session.find.carton, session.grade)
 
 // A grade can be reached and lost again while the tape runs, so only a stopped tape earns one.
 task stamp_finished_reel {

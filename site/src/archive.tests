@@ -1,6 +1,8 @@
 import test_tabs { BrowserTab, css, open_tab, wait }
 import ./rules/report { Grade }
-import ./views/volunteer { at_the_machine, open_box, open_page, repair, run, thread, wound }
+import ./views/volunteer {
+  at_the_machine, open_box, open_page, repair, run, summary, thread, wound,
+}
 
 with test_tabs
 
@@ -131,8 +133,25 @@ test "a last take that runs on over safe passages costs the box its top stamp" {
   run(tab, "Record", 21s)
 
   // That take finished passage 1, and then played 9.7 s of passages 2 and 3 again.
+  tab.click("Map")
+  expect summary(tab) == ["Complete", "6 of 6", "28.2 s", "0.0 s", "9.7 s"]
   tab.click("Shelf")
   expect stamps_shown(tab) == ["Complete"]
+}
+
+test "a last take that's stopped in time earns the top stamp" {
+  set_time_limit(2m)
+  tab = before_the_last_take()
+  tab.set_frame_rate(30)
+  tab.click("Record")
+  wait(6s)
+  while wound(tab).1 < 200 { wait(20ms) }
+  tab.click("Stop")
+  expect wound(tab).1 == 200
+  tab.click("Map")
+  expect summary(tab) == ["Archive quality", "6 of 6", "28.2 s", "0.0 s", "0.0 s"]
+  tab.click("Shelf")
+  expect stamps_shown(tab) == ["Archive quality"]
 }
 
 fn listen_to_it_again(tab: BrowserTab) {
@@ -207,6 +226,9 @@ test "listening to a finished reel again doesn't cost its box the stamp" {
   record_both_sides(tab)
   tab.click("Flip reel")
   run(tab, "Listen", 21s)
+  tab.click("Map")
+  expect summary(tab)
+    == ["Complete", "Best so far: Archive quality", "6 of 6", "28.2 s", "0.0 s", "14.1 s"]
   tab.click("Shelf")
   expect stamps_shown(tab) == ["Archive quality"]
   tab.reload()

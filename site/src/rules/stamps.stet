@@ -15,6 +15,15 @@ pub fn grade_on(stamps: [Stamp], carton: Carton) -> Grade? {
   stamps.filter(stamp => stamp.carton == carton).max_by(stamp => Int(stamp.grade))?.grade
 }
 
+// The box's grade, if it's better than this one.
+pub fn grade_above(stamps: [Stamp], carton: Carton, grade: Grade) -> Grade? {
+  spec stamped = grade_on(stamps, carton)
+  claim result == if rank(stamped) > rank(grade) { stamped } else { none }
+
+  best = try grade_on(stamps, carton)
+  if Int(best) > Int(grade) { best } else { none }
+}
+
 pub fn award(edit stamps: List<Stamp>, carton: Carton, grade: Grade) {
   // No box's stamp ever drops.
   claim every box: Carton { rank(grade_on(stamps, box)) >= rank(grade_on(old stamps, box)) }

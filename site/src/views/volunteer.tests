@@ -50,3 +50,6 @@ pub fn wound(tab: BrowserTab) -> (Int, Int) {
   numbers = tab.texts(css(".counter b")).filter_map(text => text.to_int())
   (numbers[0], numbers[1])
 }
+
+// The map's grade, any better stamp, and its four figures.
+pub fn summary(tab: BrowserTab) -> List<Text> { tab.texts(css(".summary :is(h2, .best, dd)")) }
