@@ -15,6 +15,7 @@ pub table Advice | words: Str {
   too_fast       | "That's too fast: it was recorded at a slower speed. Try one."
   too_slow       | "That's too slow: it was recorded at a faster speed. Try one."
   again          | "You have this passage already, and each play wears the tape. Wind past it, or try other tracks."
+  torn_again     | "You have all that the tear left of this passage, and each play wears the tape. Wind past it, or try other tracks."
   only_hearing   | "That's clear, but you're only listening. Press Cue to go back to its start, and then Record."
   left_a_gap     | "Clear, but you missed part of this passage. Press Cue, and record it again."
   capturing      | "Clear, and recording. Let it run, and watch the lamps in case the speed changes."
@@ -69,7 +70,10 @@ pub fn advise(deck: Deck, outcomes: [Outcome], caption: Caption?) -> Advice {
 fn advise_on(caption: Caption, deck: Deck, outcomes: [Outcome]) -> Advice {
   if caption.faults.has(:mixed) { return :mixed }
   outcome = outcomes[caption.voices[0].index]
-  if outcome.fates.has(:replayed) { return :again }
+  if outcome.fates.has(:replayed) {
+    return if outcome.is_preserved { :again } else { :torn_again }
+  }
+
   if caption.faults.has(:backward) { return :backward }
   if caption.faults.has(:too_fast) { return :too_fast }
   if caption.faults.has(:too_slow) { return :too_slow }

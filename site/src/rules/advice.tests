@@ -27,6 +27,19 @@ test "nobody is sent back for words that are torn" {
   expect advice_after(50, :medium, splices: [torn]) == :capturing
 }
 
+test "someone who replays a torn passage is warned, and isn't told that they have it all" {
+  var deck = threaded(sample_tape(splices: [Splice { at: 20, joint: :renewed, has_torn: true }]))
+  deck.set_speed(:medium)
+  for motion in [Motion.recording, :winding(0)] {
+    deck.start(motion)
+    deck.run(70)
+  }
+
+  deck.start(:recording)
+  deck.run(50)
+  expect advice_on(deck) == :torn_again
+}
+
 // Ann's passage lies from 20 to 60. Each quarter of it is played in its own way.
 type Take = clear | too_fast | listened
 

@@ -21,7 +21,13 @@ pub type Move =
 pub data Cell { passage: Size, offset: Size, is_forward: Bool }
 
 // What one pass did. The times are in sixtieths of a second.
-pub data Line { gained: Int = 0, replayed: Int = 0, faults: List<Fault> = [] }
+pub data Line {
+  fates_before: List<List<Fate>>,
+  played: List<Cell> = [],
+  gained: Int = 0,
+  replayed: Int = 0,
+  faults: List<Fault> = [],
+}
 
 pub data Model {
   tracks: List<List<Cell?>>,
@@ -40,8 +46,7 @@ pub data Model {
   is_threaded: Bool = true,
   speed: Speed = :fast,
   are_on: List<Bool> = [true, true, false, false],
-  // Which passages were safe when this pass began, and how things stood when it last moved.
-  were_safe: List<Bool> = [],
+  // How things stood when this pass last moved.
   last_state: Text = "",
 }
 
@@ -111,10 +116,7 @@ fn Model.state(self, is_recording: Bool) -> Text {
 fn Model.play(edit self, steps: Int, is_recording: Bool) {
   for _ in 0..min(steps, @tracks[0].size - @head) {
     if not @holds(true) { return }
-    if @state(is_recording) != @last_state {
-      @were_safe = @fates.map(fates => fates.all(fate => fate.is_captured))
-      @log.push(Line {})
-    }
+    if @state(is_recording) != @last_state { @log.push(Line { fates_before: @fates }) }
 
     var cells = List<Cell>()
     for track in 0..4 {
@@ -124,7 +126,6 @@ fn Model.play(edit self, steps: Int, is_recording: Bool) {
     }
 
     for cell in cells {
-      if @were_safe[cell.passage] { @wear[cell.passage] += @cell_time(cell.passage) }
       is_clear = cells.size == 1 and cell.is_forward and @speeds[cell.passage] == @speed
       @note_in_log(cell, cells.size, is_recording and is_clear)
       @mark(cell, if not is_recording { :heard } else if is_clear { :captured } else { :garbled })
@@ -142,9 +143,30 @@ fn Model.cell_time(self, passage: Size) -> Int { [4, 2, 1][Int(@speeds[passage])
 
 // The fates are declared in an order in which a spot can only ever move on.
 fn Model.mark(edit self, cell: Cell, fate: Fate) {
-  next = if @were_safe[cell.passage] { Fate.replayed } else { fate }
   edit fates = @fates[cell.passage]
-  if Int(next) > Int(fates[cell.offset]) { fates[cell.offset] = next }
+  if Int(fate) > Int(fates[cell.offset]) { fates[cell.offset] = fate }
+}
+
+// A tear counts as if it had always been there, so this goes back over the whole log.
+pub fn Model.count_wear(edit self) {
+  @wear.fill(0)
+  for at, line in copy @log {
+    had_no_more = List.filled_by(@fates.size, passage => @has_no_more(passage, line.fates_before))
+    needless = line.played.filter(cell => had_no_more[cell.passage])
+    @log[at].replayed = needless.sum(cell => @cell_time(cell.passage))
+    for cell in needless {
+      @wear[cell.passage] += @cell_time(cell.passage)
+      @mark(cell, :replayed)
+    }
+  }
+}
+
+fn Model.has_no_more(self, passage: Size, fates_then: [List<Fate>]) -> Bool {
+  for offset, fate in fates_then[passage] {
+    if not fate.is_captured and @fates[passage][offset] != :torn { return false }
+  }
+
+  true
 }
 
 fn Model.faults_of(self, cell: Cell, voices: Size) -> List<Fault> {
@@ -160,7 +182,7 @@ fn Model.note_in_log(edit self, cell: Cell, voices: Size, is_good_take: Bool) {
   (time, faults) = (@cell_time(cell.passage), @faults_of(cell, voices))
   edit line = @log[@log.size - 1]
   if is_good_take and not @fates[cell.passage][cell.offset].is_captured { line.gained += time }
-  if @were_safe[cell.passage] { line.replayed += time }
+  line.played.push(cell)
   for fault in faults {
     if not line.faults.has(fault) { line.faults.push(fault) }
   }

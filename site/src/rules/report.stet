@@ -156,17 +156,19 @@ pub fn transcript(outcome: Outcome) -> Text {
   text
 }
 
-// Why a passage isn't preserved, or else whether it was played again.
+// Whether a passage is preserved, or else why not, and how much of it was played again.
 pub fn finding(tape: Tape, passes: [Pass], outcome: Outcome) -> Text {
-  if outcome.is_preserved {
-    replayed = replay_time([outcome])
-    return if replayed == 0 {
-      "Preserved"
-    } else {
-      "Preserved, then {seconds_text(replayed)} played again"
-    }
+  verdict: Text = if outcome.is_preserved {
+    "Preserved"
+  } else {
+    "Missed: {why_missed(tape, passes, outcome)}"
   }
 
+  replayed = replay_time([outcome])
+  if replayed == 0 { verdict } else { "{verdict}, then {seconds_text(replayed)} played again" }
+}
+
+fn why_missed(tape: Tape, passes: [Pass], outcome: Outcome) -> Text {
   var reasons = List<Text>()
   if outcome.fates.has(:torn) { reasons.push("torn") }
   if outcome.fates.has(:garbled) {
@@ -177,7 +179,7 @@ pub fn finding(tape: Tape, passes: [Pass], outcome: Outcome) -> Text {
   if outcome.fates.has(:heard) { reasons.push("heard but not recorded") }
   if outcome.fates.has(:unheard) { reasons.push("never played") }
   is_uniform = outcome.fates.all(fate => fate == outcome.fates[0])
-  "Missed: " + reasons.map(reason => if is_uniform { reason } else { "partly {reason}" }).join(", ")
+  reasons.map(reason => if is_uniform { reason } else { "partly {reason}" }).join(", ")
 }
 
 fn fault_list(faults: [Fault]) -> Text {
@@ -197,10 +199,10 @@ pub fn effect(tape: Tape, passes: [Pass], at: Size) -> Text {
   var gained = 0, replayed = 0, faults = List<Fault>()
   for index, passage in tape.passages {
     if not pass.meets(passage) { continue }
-    was_safe = passes_needed(tape, passes[..at], index) is not none
+    is_needless = passes_needed(tape, passes[..at], index) is not none
     faults.append(faults_in(tape, pass, index))
     for spot in passage.span.from..passage.span.to {
-      if was_safe and pass.hears(tape, passage, spot) { replayed += ticks(passage, 1) }
+      if is_needless and pass.hears(tape, passage, spot) { replayed += ticks(passage, 1) }
       if pass.captures(tape, index, spot)
           and not passes[..at].any(earlier => earlier.captures(tape, index, spot)) {
         gained += ticks(passage, 1)

@@ -92,7 +92,8 @@ const reasons: List<(Fate, Text)> = [
   (:unheard, "never played"),
 ]
 
-fn Session.compare_maps(self) {
+fn Session.compare_maps(edit self) {
+  @model.count_wear()
   outcomes = survey(@deck.tape, @deck.passes)
   expect outcomes.map(outcome => outcome.fates) == @model.fates
   expect outcomes.map(outcome => replay_time([outcome])) == @model.wear
@@ -109,6 +110,7 @@ fn Session.compare_maps(self) {
 
     fates = @model.fates[outcome.index]
     expect line.starts_with("Preserved") == fates.all(fate => fate.is_captured)
+    expect line.ends_with("played again") == (@model.wear[outcome.index] > 0)
     for (fate, words) in reasons { expect line.contains(words) == fates.has(fate) }
     expect transcript(outcome) == @model.transcript(outcome.index, outcome.passage)
   }

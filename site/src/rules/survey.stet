@@ -32,22 +32,17 @@ pub fn Pass.meets(self, passage: Passage) -> Bool {
   @span.overlaps(passage.span) and @setup.picks_up(passage.band)
 }
 
-// How many spots of this passage the pass plays.
-fn Pass.spots_of(self, passage: Passage) -> Int {
-  claim result == plays_in(self, passage)
+// How many untorn spots of this passage the pass plays.
+fn Pass.spots_of(self, tape: Tape, passage: Passage) -> Int {
+  claim result == plays_in(tape, self, passage)
 
   if not @meets(passage) { return 0 }
-  proof count_is_overlap(passage, @setup, @span.from, @span.to)
-  min(@span.to, passage.span.to) - max(@span.from, passage.span.from)
-}
+  var spots = 0
+  for spot in passage.span.from..passage.span.to {
+    if @span.has(spot) and not tape.is_torn(spot) { spots += 1 }
+  }
 
-proof fn count_is_overlap(passage: Passage, setup: Setup, from: Int, to: Int) {
-  decreases to - from
-  require setup.picks_up(passage.band)
-  claim range_list(from, to).count(spot => reaches_head(passage, setup, spot))
-    == max(0, min(to, passage.span.to) - max(from, passage.span.from))
-
-  if from < to { count_is_overlap(passage, setup, from, to - 1) }
+  spots
 }
 
 pub fn Pass.hears(self, tape: Tape, passage: Passage, spot: Int) -> Bool {
@@ -94,41 +89,45 @@ pub spec fn is_preserved(tape: Tape, passes: [Pass], index: Size) -> Bool {
   every spot in span.from..span.to { was_captured(tape, passes, index, spot) }
 }
 
-// How many spots of this passage were played by passes that began when all of it was safe. A spot
-// counts each time that it's played.
+// How many untorn spots of this passage were played by passes that began when it had nothing left
+// to give. A spot counts each time that it's played, and a tear as if it had always been there.
 pub spec fn needless_plays(tape: Tape, passes: [Pass], index: Size) -> Int {
   require index < tape.passages.size
 
   range_list(0, passes.size).sum(at => {
-    if is_preserved(tape, passes[..at], index) {
-      plays_in(passes[at], tape.passages[index])
-    } else {
+    if can_gain(tape, passes[..at], index) {
       0
+    } else {
+      plays_in(tape, passes[at], tape.passages[index])
     }
   })
 }
 
-spec fn plays_in(pass: Pass, passage: Passage) -> Int {
-  range_list(pass.span.from, pass.span.to).count(spot => reaches_head(passage, pass.setup, spot))
+spec fn plays_in(tape: Tape, pass: Pass, passage: Passage) -> Int {
+  range_list(passage.span.from, passage.span.to)
+    .count(spot => plays(pass, passage, spot) and not tape.is_torn(spot))
 }
 
-// How many of the passes it took to preserve this passage, or none if they didn't.
+// How many of the passes it took to capture all of this passage that isn't torn, or none if they
+// didn't.
 pub fn passes_needed(tape: Tape, passes: [Pass], index: Size) -> Size? {
   require index < tape.passages.size
-  claim (result is not none) == is_preserved(tape, passes, index)
+  claim (result is none) == can_gain(tape, passes, index)
   claim if result is some(count) {
     count <= passes.size
-      and every at in 0..passes.size { is_preserved(tape, passes[..at], index) == (at >= count) }
+      and every at in 0..passes.size { can_gain(tape, passes[..at], index) == (at < count) }
   }
 
   span = tape.passages[index].span
   var needed: Size = 0
   for spot in span.from..span.to {
     invariant every at in 0..passes.size {
-      (at >= needed)
-        == every done in span.from..spot { was_captured(tape, passes[..at], index, done) }
+      (at >= needed) == every done in span.from..spot {
+        tape.is_torn(done) or was_captured(tape, passes[..at], index, done)
+      }
     }
 
+    if tape.is_torn(spot) { continue }
     first = try passes.find_where(pass => pass.captures(tape, index, spot))
     needed = max(needed, first + 1)
   }
@@ -153,7 +152,7 @@ pub spec fn true_fate(tape: Tape, passes: [Pass], index: Size, spot: Int) -> Fat
   passage = tape.passages[index]
   if tape.is_torn(spot) { return :torn }
   if any at, pass in passes {
-    plays(pass, passage, spot) and is_preserved(tape, passes[..at], index)
+    plays(pass, passage, spot) and not can_gain(tape, passes[..at], index)
   } {
     return :replayed
   }
@@ -167,11 +166,11 @@ spec fn plays(pass: Pass, passage: Passage, spot: Int) -> Bool {
   pass.span.from <= spot < pass.span.to and reaches_head(passage, pass.setup, spot)
 }
 
-// The passes from `first_surplus` on were made once the whole passage was already safe.
+// The passes from `first_surplus` on were made once the whole passage was captured or torn.
 fn fate_at(tape: Tape, passes: [Pass], first_surplus: Size, index: Size, spot: Int) -> Fate {
   require index < tape.passages.size and first_surplus <= passes.size
   proved require every at in 0..passes.size {
-    is_preserved(tape, passes[..at], index) == (at >= first_surplus)
+    can_gain(tape, passes[..at], index) == (at < first_surplus)
   }
 
   claim result.is_captured == was_captured(tape, passes, index, spot)
@@ -217,8 +216,7 @@ fn outcome_of(tape: Tape, passes: [Pass], index: Size) -> Outcome {
   }
 
   passage = tape.passages[index]
-  needed = passes_needed(tape, passes, index)
-  first_surplus = needed else passes.size
+  first_surplus = passes_needed(tape, passes, index) else passes.size
   fates = List.filled_by(passage.span.size(), offset => {
     fate_at(tape, passes, first_surplus, index, passage.span.from + offset)
   })
@@ -227,10 +225,10 @@ fn outcome_of(tape: Tape, passes: [Pass], index: Size) -> Outcome {
   for at in first_surplus..passes.size {
     invariant replays == needless_plays(tape, passes[..at], index)
 
-    replays += passes[at].spots_of(passage)
+    replays += passes[at].spots_of(tape, passage)
   }
 
-  Outcome { index, passage, is_preserved: needed is not none, fates, replays }
+  Outcome { index, passage, is_preserved: fates.all(fate => fate.is_captured), fates, replays }
 }
 
 pub fn survey(tape: Tape, passes: [Pass]) -> List<Outcome> {
@@ -350,4 +348,10 @@ pub proof fn no_false_comfort(tape: Tape, passes: [Pass], index: Size, spot: Siz
 pub proof fn more_passes_lose_nothing(tape: Tape, passes: [Pass], more: [Pass], index: Size) {
   require index < tape.passages.size and is_preserved(tape, passes, index)
   claim is_preserved(tape, passes + more, index)
+}
+
+// Nobody is marked down for a retake while there are still words to be had from it.
+pub proof fn a_retake_is_free(tape: Tape, passes: [Pass], index: Size) {
+  require index < tape.passages.size and can_gain(tape, passes, index)
+  claim survey(tape, passes)[index].replays == 0
 }

@@ -52,3 +52,22 @@ test "a pass's faults are those that the passage had anywhere in it" {
   expect faults_in(sample_tape(), recorded(:a, :fast, [1, 2], 0, 120), 2).is_empty()
   expect faults_in(sample_tape(), recorded(:a, :slow, [1, 2], 0, 121), 2) == [:too_slow, :mixed]
 }
+
+test "a tear counts as if it had always been there, and is never itself played again" {
+  start = recorded(:a, :medium, [1], 0, 40)
+  passes = [start, start, listened(:a, :medium, [1], 30, 200)]
+  torn = sample_tape(splices: [Splice { at: 40, joint: :renewed, has_torn: true }])
+  expect survey(sample_tape(), passes)[0].replays == 0
+  expect survey(torn, passes)[0].replays == 20 + 10
+  expect map_of(0, passes, tape: torn) == ["20-40 replayed", "40-60 torn"]
+}
+
+test "two safe passages that are heard at once each count" {
+  passes = [
+    recorded(:a, :medium, [1], 0, 70),
+    recorded(:b, :medium, [1], 0, 200),
+    listened(:a, :medium, [1, 4], 40, 50),
+  ]
+
+  expect survey(sample_tape(), passes).map(outcome => outcome.replays) == [10, 10, 0, 0]
+}

@@ -6,6 +6,7 @@ import ./samples { threaded }
 import ./shelf { Carton }
 import ./survey { survey }
 import ./tape { Speed }
+import ./threading
 
 // The reel is repaired and threaded, with side A up and tracks 1 and 2 on, at 3¾ ips.
 fn ready(carton: Carton) -> Deck {
@@ -136,4 +137,22 @@ test "the log tells of a pass's faults even when the passage was already safe" {
   record_at(edit deck, :fast, 0, 78)
   expect effects(deck) == ["captured 4.4 s", "sounded too fast, played 1.0 s again"]
   expect findings(deck)[0] == "Preserved, then 1.0 s played again"
+}
+
+test "a torn passage counts as played again, once the rest of it has been captured" {
+  var deck = threaded(Carton.net_loft.open(0).tape)
+  record_at(edit deck, :medium, 0, 592)
+  deck.renew_splice(1)
+  for part in threading.path { _ = deck.lead_tape_to(part) }
+  play(edit deck, :recording, 319, 592)
+  deck.flip()
+  record_side(edit deck)
+  expect summary(deck) == ["Words lost", "4 of 6", "26.6 s", "1.6 s", "0.0 s"]
+
+  deck.flip()
+  record_side(edit deck)
+  expect summary(deck) == ["Words lost", "4 of 6", "26.6 s", "1.6 s", "13.3 s"]
+  expect effects(deck).last() == "played 13.3 s again"
+  expect findings(deck)[1] == "Missed: partly torn, then 4.5 s played again"
+  expect findings(deck)[4] == "Missed: partly torn"
 }

@@ -75,7 +75,8 @@ view Preserving() {
       "A passage is preserved once all of it has been recorded alone, forward and at its own speed. "
       "It may be done in pieces, and a bad take never spoils a good one. Listening is free until "
       "then. After that, playing it again is needless wear, and more than two seconds of that in "
-      "all costs you the top grade."
+      "all costs you the top grade. Torn words never come back, so it's needless to play a torn "
+      "passage again once you have the rest of it."
     </p>
   </section>
 }
