@@ -5,7 +5,8 @@ import widgets/tabs
 import ./archive
 import ./keyboard
 import ./loudspeaker
-import ./session { Stage }
+import ./rules/transfer { Stage }
+import ./session
 import ./views/handbook { Handbook }
 import ./views/inspect_stage { InspectStage }
 import ./views/map_stage { MapStage }

@@ -7,16 +7,10 @@ import ./rules/shelf { Carton, Find }
 import ./rules/survey { survey }
 import ./rules/tape { Speed }
 import ./rules/threading { Part }
+import ./rules/transfer { Stage }
 
 // A slow frame moves the tape no further than this, so nobody misses a line.
 const longest_frame_ms = 250.0
-
-pub table Stage | label: Str {
-  inspect       | "Inspect"
-  thread        | "Thread"
-  transfer      | "Transfer"
-  map           | "Map"
-}
 
 pub var find = Carton.net_loft.open(0)
 pub var deck = Deck(@find.tape)

@@ -33,6 +33,13 @@ pub type Deck {
       @reels.place() <= splice.at and every pass in @passes { pass.span.to <= splice.at }
     }
   }
+  claim every pass in @passes { pass.span.from < pass.span.to <= @tape.length }
+  // Nothing moves after a snap, or before the tape has first been threaded.
+  claim every splice in @tape.splices {
+    if splice.joint == :snapped { splice.at == @reels.place() and @threading.passed == 0 }
+  }
+  claim @threading.is_done() or could_be_unthreaded(@tape, @reels, @passes)
+  claim has_torn_in_order(@tape)
   // These cover every control, including any that's added later. Only the motor adds to the log or
   // tears the tape, and nothing at all loses the learner's work.
   claim every method except [run] {
@@ -46,8 +53,21 @@ pub type Deck {
     }
   }
 
+fn could_be_unthreaded(tape: Tape, reels: Reels, passes: [Pass]) -> Bool {
+  (reels.side == :a and reels.take_up == 0 and passes.is_empty())
+    or tape.splices.any(splice => splice.has_torn and splice.at == reels.place())
+}
+
+// The head can't have reached a splice that lies beyond a weak one.
+fn has_torn_in_order(tape: Tape) -> Bool {
+  tape.splices.all(torn => {
+    not torn.has_torn or tape.splices.all(other => not other.joint.is_weak or torn.at <= other.at)
+  })
+}
+
 // The speed and the switches are as the last volunteer left them.
 pub fn Deck.new(take tape: Tape) -> Deck {
+  require not tape.is_in_two() and has_torn_in_order(tape)
   claim result.tape == tape and result.passes.is_empty() and result.threading.passed == 0
   claim result.reels.side == :a and result.reels.take_up == 0
 
@@ -61,6 +81,29 @@ pub fn Deck.new(take tape: Tape) -> Deck {
     motion: :stopped,
     passes: [],
   }
+}
+
+// A stopped machine, or none if no machine could have been left like this.
+pub fn Deck.of(
+  take tape: Tape,
+  reels: Reels,
+  threading: Threading,
+  speed: Speed,
+  switches: Switches,
+  take passes: List<Pass>,
+) -> Deck? {
+  (place, reach) = (reels.place(), tape.reach(tape.length))
+  is_possible = reels.length == tape.length
+    and place <= reach
+    and passes.all(pass => pass.span.from < pass.span.to <= reach)
+    and tape.splices.all(
+      splice => splice.joint != :snapped or (splice.at == place and threading.passed == 0)
+    )
+    and (threading.is_done() or could_be_unthreaded(tape, reels, passes))
+    and has_torn_in_order(tape)
+
+  if not is_possible { return none }
+  Deck { tape, reels, threading, speed, switches, motion: :stopped, passes }
 }
 
 pub fn Deck.setup(self) -> Setup {

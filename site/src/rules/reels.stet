@@ -16,6 +16,12 @@ pub fn Reels.new(length: Size) -> Reels {
   Reels { length, supply: length, take_up: 0, side: :a }
 }
 
+// Returns none if there isn't that much tape.
+pub fn Reels.of(length: Size, side: Side, take_up: Size) -> Reels? {
+  if take_up > length { return none }
+  Reels { length, supply: length - take_up, take_up, side }
+}
+
 // The position on the tape that's at the head.
 pub fn Reels.place(self) -> Size { @side.position(@take_up, @length) }
 

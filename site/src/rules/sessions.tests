@@ -25,7 +25,7 @@ fn Session.make(edit self, moves: [Move]) {
   }
 }
 
-fn make(edit deck: Deck, move: Move) {
+pub fn make(edit deck: Deck, move: Move) {
   match move {
     :listen(steps) => run(edit deck, :playing, steps)
     :record(steps) => run(edit deck, :recording, steps)

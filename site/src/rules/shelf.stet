@@ -14,16 +14,16 @@ pub table Carton | title: Str     | scribble: Str                             | 
 }
 
 // A reel that was put away without being rewound has its red tail leader on the outside.
-pub data Find { carton: Carton, tape: Tape, is_tail_out: Bool = false }
+pub data Find { carton: Carton, seed: Int, tape: Tape, is_tail_out: Bool = false }
 
 // Only the unmarked box depends on the seed.
 pub fn Carton.open(self, seed: Int) -> Find {
   match self {
-    :net_loft => Find { carton: self, tape: net_loft() }
-    :flood => Find { carton: self, tape: flood(), is_tail_out: true }
-    :market => Find { carton: self, tape: market() }
-    :reused => Find { carton: self, tape: reused() }
-    :unmarked => Find { carton: self, tape: unmarked(seed) }
+    :net_loft => Find { carton: self, seed, tape: net_loft() }
+    :flood => Find { carton: self, seed, tape: flood(), is_tail_out: true }
+    :market => Find { carton: self, seed, tape: market() }
+    :reused => Find { carton: self, seed, tape: reused() }
+    :unmarked => Find { carton: self, seed, tape: unmarked(seed) }
   }
 }
 

@@ -26,7 +26,9 @@ pub fn grade_above(stamps: [Stamp], carton: Carton, grade: Grade) -> Grade? {
 
 pub fn award(edit stamps: List<Stamp>, carton: Carton, grade: Grade) {
   // No box's stamp ever drops.
-  claim every box: Carton { rank(grade_on(stamps, box)) >= rank(grade_on(old stamps, box)) }
+  claim every box: Carton {
+    rank(grade_on(stamps, box)) >= rank(grade_on(old stamps, box))
+  }
 
   claim every stamp: Stamp {
     stamps.has(stamp) == ((old stamps).has(stamp) or stamp == Stamp { carton, grade })

@@ -50,6 +50,11 @@ pub data Splice { at: Size, joint: Joint, has_torn: Bool = false }
 // The head reaches a splice from the start of side A, so that's the end that flails and tears.
 pub fn Splice.tears(self, spot: Int) -> Bool { @has_torn and @at <= spot < @at + tear_size }
 
+fn Splice.could_become(self, later: Splice) -> Bool {
+  is_mended_or_broken = later.joint == :renewed or (later.joint == :snapped and later.has_torn)
+  later == self or (@joint.is_weak and later.at == @at and is_mended_or_broken)
+}
+
 pub type Tape {
   pub readonly length: Size,
   pub readonly passages: List<Passage>,
@@ -83,6 +88,16 @@ pub fn Tape.of(length: Size, take passages: List<Passage>, take splices: List<Sp
   }
 
   Tape { length, passages, splices }
+}
+
+// Whether snaps and repairs could turn this tape's splices into the other's.
+pub fn Tape.could_become(self, other: Tape) -> Bool {
+  if other.splices.size != @splices.size { return false }
+  for index, splice in @splices {
+    if not splice.could_become(other.splices[index]) { return false }
+  }
+
+  true
 }
 
 pub fn Tape.is_torn(self, spot: Int) -> Bool {

@@ -22,6 +22,11 @@ pub fn Threading.new() -> Threading {
   Threading {}
 }
 
+pub fn Threading.of(passed: Size) -> Threading? {
+  if passed > path.size { return none }
+  Threading { passed }
+}
+
 pub fn Threading.next(self) -> Part? { path.get(@passed) }
 
 pub fn Threading.is_done(self) -> Bool { @passed == path.size }

@@ -33,7 +33,9 @@ view Summary() {
     <div>
       <h2 class="stamp grade-{session.grade.name}">{session.grade.label}</h2>
       <p>{session.grade.detail}</p>
-      if archive.best_so_far is some(best) { <p class="best">"Best so far: " <b>{best.label}</b></p> }
+      if archive.best_so_far is some(best) {
+        <p class="best">"Best so far: " <b>{best.label}</b></p>
+      }
     </div>
     <dl>
       <Figure label="Passages preserved" amount="{session.preserved_count} of {outcomes.size}"/>

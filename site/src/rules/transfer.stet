@@ -1,0 +1,104 @@
+// All the work that's been done on one box's reel, and the form in which it's saved.
+import json { Json }
+import ./deck { Deck }
+import ./playback { Setup }
+import ./reels { Reels }
+import ./report { Grade }
+import ./shelf { Carton, Find }
+import ./survey { Pass, survey }
+import ./tape { Splice, Tape }
+import ./threading { Threading }
+
+pub table Stage | label: Str {
+  inspect       | "Inspect"
+  thread        | "Thread"
+  transfer      | "Transfer"
+  map           | "Map"
+}
+
+// How far the reel has been wound by hand, and the indexes of the splices that were looked at.
+pub data Inspected { to: Size = 0, splices: Set<Size> = Set() }
+
+pub data Transfer { find: Find, deck: Deck, inspected: Inspected, stage: Stage }
+
+pub fn Transfer.new(find: Find) -> Transfer {
+  claim result.find == find and not result.has_work()
+
+  Transfer { find, deck: Deck(find.tape), inspected: Inspected {}, stage: :inspect }
+}
+
+// Whether there's been a repair, a snap or a pass.
+pub fn Transfer.has_work(self) -> Bool { not @deck.passes.is_empty() or @deck.tape != @find.tape }
+
+pub fn Transfer.grade(self) -> Grade { report.grade(survey(@deck.tape, @deck.passes)) }
+
+// The interviews, the left reel and the map aren't saved. They're worked out again, so no saved
+// text can contradict them.
+pub data Saved {
+  seed: Int,
+  splices: List<Splice>,
+  parts_threaded: Size,
+  setup: Setup,
+  counter: Size,
+  passes: List<Pass>,
+  inspected: Inspected,
+  stage: Stage,
+}
+
+Saved is Json { is_saved = true }
+
+pub fn Transfer.saved(self) -> Saved {
+  Saved {
+    seed: @find.seed,
+    splices: @deck.tape.splices,
+    parts_threaded: @deck.threading.passed,
+    setup: @deck.setup(),
+    counter: @deck.reels.take_up,
+    passes: @deck.passes,
+    inspected: @inspected,
+    stage: @stage,
+  }
+}
+
+// Returns none if the text can't be read, or tells of something that couldn't happen to this box.
+pub fn read_saved(carton: Carton, text: Str) -> Transfer? {
+  saved = try json.try_decode<Saved>(text)
+  saved.restore(carton.open(saved.seed))
+}
+
+fn Saved.restore(self, find: Find) -> Transfer? {
+  // Nothing is made up or quietly put right, and the interviews are the box's own.
+  claim if result is some(transfer) {
+    transfer.saved() == Saved { ..self, seed: find.seed }
+      and transfer.deck.tape.passages == find.tape.passages
+      and transfer.deck.tape.length == find.tape.length
+      and transfer.deck.motion == :stopped
+  }
+
+  tape = try Tape.of(find.tape.length, find.tape.passages, @splices)
+  if not find.tape.could_become(tape) or not @inspected.fits(tape) { return none }
+  reels = try Reels.of(tape.length, @setup.side, @counter)
+  threading = try Threading.of(@parts_threaded)
+  deck = try Deck.of(tape, reels, threading, @setup.speed, @setup.switches, @passes)
+  Transfer { find, deck, inspected: @inspected, stage: @stage }
+}
+
+fn Inspected.fits(self, tape: Tape) -> Bool {
+  @to <= tape.length and @splices.all(index => index < tape.splices.size)
+}
+
+// However the machine was worked, it isn't taken for impossible, and only its motor has changed.
+pub proof fn comes_back_as_it_was_left(left: Transfer) {
+  spec (boxed, tape) = (left.find.tape, left.deck.tape)
+
+  require boxed.length == tape.length and boxed.passages == tape.passages
+  require boxed.could_become(tape) and left.inspected.fits(tape)
+
+  claim left.saved().restore(left.find) == stopped(left)
+}
+
+spec fn stopped(transfer: Transfer) -> Transfer {
+  var after = transfer
+  after.deck.stop()
+  after
+}
