@@ -67,3 +67,8 @@ h1, h2, h3 { font-family: var(--font-heading) }
   .room { padding-inline: 0.7rem }
   .stage, .stage.even { grid-template-columns: minmax(0, 1fr); gap: 0.8rem }
 }
+
+@media (max-width: 30rem) {
+  .top { gap: 0.2rem }
+  .top button { padding-inline: 0.55rem }
+}

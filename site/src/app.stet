@@ -3,6 +3,7 @@ import widgets/dialog
 import widgets/shortcuts
 import widgets/tabs
 import ./archive
+import ./boxes
 import ./keyboard
 import ./loudspeaker
 import ./rules/transfer { Stage }
@@ -14,9 +15,10 @@ import ./views/shelf_screen { ShelfScreen }
 import ./views/thread_stage { ThreadStage }
 import ./views/transfer_stage { TransferStage }
 
-// No handler puts another reel on the machine without asking, unless there's nothing to lose.
-claim before session.load(_) {
-  session.has_unfinished_work returned false or dialog.confirm returned true
+// What goes on the machine is the transfer that's in a box, unless there's no work to lose or the
+// learner has said yes.
+claim before session.load(next) {
+  boxes.transfer_in returned next or archive.has_work returned false or dialog.confirm returned true
 }
 
 view Page() {
@@ -49,6 +51,11 @@ view Masthead() {
       <button class="ghost" aria-label="Start over" on.click={archive.start_over()}>
         <Icon name={icons.rotate_ccw}/><span class="wide-only">"Start over"</span>
       </button>
+      if session.find.carton == :unmarked {
+        <button class="ghost" aria-label="Another reel" on.click={archive.draw_another_reel()}>
+          <Icon name={icons.dices}/><span class="wide-only">"Another reel"</span>
+        </button>
+      }
       <button
         class="ghost"
         aria-label="Sound"

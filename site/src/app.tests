@@ -33,3 +33,12 @@ test "pressing things at random breaks nothing" {
   tab = if each(false, true) { at_the_machine() } else { open_page(box: "Unmarked box") }
   tab.run_random_steps(60)
 }
+
+test "the unmarked box's extra button fits a phone" {
+  set_time_limit(2m)
+  tab = open_page(box: "Unmarked box")
+  for width in [360, 660, 780] {
+    tab.resize(width, 740)
+    expect tab.is_visible("Another reel") and not tab.overflows_horizontally(css("html"))
+  }
+}

@@ -1,12 +1,10 @@
 import test_tabs { BrowserTab, css, open_tab, wait }
 import ./rules/report { Grade }
 import ./views/volunteer {
-  at_the_machine, open_box, open_page, repair, run, summary, thread, wound,
+  at_the_machine, open_box, open_page, repair, run, stamps_shown, summary, thread, wound,
 }
 
 with test_tabs
-
-fn stamps_shown(tab: BrowserTab) -> List<Text> { tab.texts(css(".carton .stamp")) }
 
 fn record_both_sides(tab: BrowserTab) {
   tab.click("3¾ ips")
@@ -22,6 +20,8 @@ test "a box keeps its best grade, even after a reload and a worse try" {
   expect stamps_shown(tab) == ["Archive quality"]
 
   open_box(tab, "The net loft")
+  tab.click("Start over")
+  tab.click("Give it up")
   thread(tab)
   run(tab, "Wind on", 3s)
   tab.click("Take it to the bench")
@@ -35,15 +35,15 @@ test "a box keeps its best grade, even after a reload and a worse try" {
   expect stamps_shown(tab) == ["Archive quality"]
 }
 
-test "a transfer waits on the machine, and isn't given up without a question" {
+test "a transfer waits in its box, and isn't given up without a question" {
   tab = at_the_machine()
   tab.click("Record")
   wait(2s)
   before = wound(tab)
   tab.click("Shelf")
-  expect stamps_shown(tab) == ["On the machine"]
+  expect stamps_shown(tab) == ["Under way"]
   open_box(tab, "The flood")
-  tab.click("Keep it")
+  tab.click("Shelf")
   wait(5s)
   open_box(tab, "The net loft")
   expect wound(tab) == before
@@ -159,6 +159,8 @@ fn listen_to_it_again(tab: BrowserTab) {
   run(tab, "Listen", 5s)
 }
 
+fn grades_shown(tab: BrowserTab) -> List<Text> { stamps_shown(tab).filter(it => it != "Under way") }
+
 test "a box shows the best grade that it has had with the tape stopped, wherever the stops come" {
   set_time_limit(5m)
   earlier = each(none, some(Grade.damaged), some(Grade.complete), some(Grade.archival))
@@ -170,32 +172,24 @@ test "a box shows the best grade that it has had with the tape stopped, wherever
   // The reel is finished at 90, and has had two seconds of needless play at 276.
   var best = earlier
   for time in [each(2s, 6700ms, 12s), 21s] {
-    standing = stamps_shown(shelf)
+    standing = grades_shown(shelf)
     tab.click("Record")
-    always(() => tab.is_disabled("Stop") or stamps_shown(shelf) == standing, () => wait(time))
+    always(() => tab.is_disabled("Stop") or grades_shown(shelf) == standing, () => wait(time))
     if tab.is_enabled("Stop") { tab.click("Stop") }
     if 90 <= wound(tab).1 <= 276 { best = Grade.archival }
     if wound(tab).1 > 276 and best != Grade.archival { best = Grade.complete }
-    expect stamps_shown(shelf).join(", ") == (best?.label else "")
+    expect grades_shown(shelf).join(", ") == (best?.label else "")
   }
 
   tab.reload()
-  expect stamps_shown(tab) == stamps_shown(shelf)
+  expect grades_shown(tab) == grades_shown(shelf)
 }
 
 test "a top stamp stands when both of two tabs listen to the reel again" {
   set_time_limit(3m)
-  tabs = [at_the_machine(), at_the_machine()]
-  for tab in tabs {
-    tab.set_frame_rate(4)
-    tab.click("3¾ ips")
-  }
-
-  for _ in 0..2 {
-    for tab in tabs { tab.click("Record") }
-    wait(21s)
-    for tab in tabs { tab.click("Flip reel") }
-  }
+  tabs = [at_the_machine(), open_page()]
+  for tab in tabs { tab.set_frame_rate(4) }
+  record_both_sides(tabs[0])
 
   first = each(0, 1)
   shelf = open_tab("/")
@@ -211,6 +205,7 @@ test "a second transfer in the same tab can't cost the first its stamp" {
   tab.set_frame_rate(4)
   record_both_sides(tab)
   tab.click("Start over")
+  tab.click("Give it up")
   tab.type("Wind by hand", "319")
   repair(tab)
   thread(tab)

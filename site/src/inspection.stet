@@ -1,6 +1,7 @@
 // The inspection bench, where the reel is wound by hand.
 import ./rules/reels { Reels }
 import ./rules/repair { Method, RepairStep }
+import ./rules/transfer { Inspected }
 import ./session
 
 // A splice is under the magnifier when it's within this many steps of the middle.
@@ -20,6 +21,7 @@ pub var objection: Text? = none
 pub live splice_in_view =
   session.deck.tape.splices.find_where(splice => (splice.at - @bench.place()).abs() <= splice_reach)
 
+pub live inspected = Inspected { to: @inspected_to, splices: @seen_splices }
 pub live has_unseen_splices = @seen_splices.size < session.deck.tape.splices.size
 
 pub fn mark_seen(index: Size) { @seen_splices.add(index) }
@@ -36,10 +38,10 @@ pub fn wind_by_hand(place: Int) {
   turn_winder(place)
 }
 
-pub fn start_over() {
+pub fn load(inspected: Inspected) {
   @bench = Reels(session.find.tape.length)
-  @inspected_to = 0
-  @seen_splices = Set()
+  @inspected_to = inspected.to
+  @seen_splices = inspected.splices
   wind_by_hand(0)
 }
 

@@ -7,7 +7,7 @@ import ./rules/shelf { Carton, Find }
 import ./rules/survey { survey }
 import ./rules/tape { Speed }
 import ./rules/threading { Part }
-import ./rules/transfer { Stage }
+import ./rules/transfer { Stage, Transfer }
 
 // A slow frame moves the tape no further than this, so nobody misses a line.
 const longest_frame_ms = 250.0
@@ -23,14 +23,10 @@ pub live preserved_count = @outcomes.count(outcome => outcome.is_preserved)
 pub live grade = report.grade(@outcomes)
 pub live caption = captions.caption(@deck.tape, try @deck.current_pass())
 
-pub fn load(take next: Find) {
-  @deck = Deck(next.tape)
-  @find = next
-  @stage = :inspect
-}
-
-pub fn has_unfinished_work() -> Bool {
-  @grade == :unfinished and (not @deck.passes.is_empty() or @deck.tape != @find.tape)
+pub fn load(next: Transfer) {
+  @find = next.find
+  @deck = next.deck
+  @stage = next.stage
 }
 
 // The tape never runs where it can't be seen.

@@ -10,7 +10,7 @@ pub table Carton | title: Str     | scribble: Str                             | 
   flood          | "The flood"    | "Good machine, NOT rewound. Nearly ran out." | "A reel stored tail out"
   market         | "Market day"   | "4 people on 1 reel, to save money"       | "Narrow tracks"
   reused         | "Used twice"   | "Lighthouse. DO NOT RECORD OVER (Davy!!)" | "All three speeds"
-  unmarked       | "Unmarked box" | "?"                                       | "A different reel each time"
+  unmarked       | "Unmarked box" | "?"                                       | "A reel drawn at random"
 }
 
 // A reel that was put away without being rewound has its red tail leader on the outside.

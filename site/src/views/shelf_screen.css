@@ -30,7 +30,8 @@
 
 .lid { position: relative; display: grid; place-items: center; height: 100%; min-height: 5.5rem; background: radial-gradient(circle closest-side, #f5ecd7 0 34%, #0005 35% 72%, #0002 73% 88%, #0000 89%) }
 .number { font: 700 1.5rem var(--font-heading); color: var(--ink) }
-.lid .stamp { position: absolute; bottom: 0.5rem; background: var(--paper); font-size: 0.85rem; rotate: -7deg }
+.marks { position: absolute; bottom: 0.5rem; display: grid; justify-items: center; gap: 0.2rem }
+.lid .stamp { background: var(--paper); font-size: 0.85rem; rotate: -7deg }
 .label { display: grid; padding: 0.45rem 0.6rem; background: var(--paper); color: var(--ink); text-align: start }
 .label strong { font: 700 1.05rem var(--font-typed) }
 .label small { color: #6b5c47 }

@@ -1,5 +1,6 @@
 // The first screen, with the boxes to choose from.
 import ../archive
+import ../boxes
 import ../rules/deck { Deck }
 import ../rules/shelf { Carton }
 import ../rules/threading
@@ -42,11 +43,12 @@ view CartonButton(carton: Carton) {
   <button class="carton plain light carton-{carton.name}" on.click={archive.choose(carton)}>
     <span class="lid">
       <span class="number">"{Int(carton) + 1}"</span>
-      if archive.is_under_way(carton) {
-        <span class="stamp">"On the machine"</span>
-      } else if archive.best_grade(carton) is some(grade) {
-        <span class="stamp grade-{grade.name}">{grade.label}</span>
-      }
+      <span class="marks">
+        if archive.best_grade(carton) is some(grade) {
+          <span class="stamp grade-{grade.name}">{grade.label}</span>
+        }
+        if boxes.is_under_way(carton) { <span class="stamp">"Under way"</span> }
+      </span>
     </span>
     <span class="label"><strong>{carton.title}</strong><small>{carton.lesson}</small></span>
   </button>

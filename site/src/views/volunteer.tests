@@ -53,3 +53,5 @@ pub fn wound(tab: BrowserTab) -> (Int, Int) {
 
 // The map's grade, any better stamp, and its four figures.
 pub fn summary(tab: BrowserTab) -> List<Text> { tab.texts(css(".summary :is(h2, .best, dd)")) }
+
+pub fn stamps_shown(tab: BrowserTab) -> List<Text> { tab.texts(css(".carton .stamp")) }

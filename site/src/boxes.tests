@@ -1,0 +1,151 @@
+import test_tabs { BrowserTab, css, role, wait }
+import ./views/volunteer {
+  at_the_machine, open_box, open_page, repair, run, stamps_shown, summary, thread, wound,
+}
+
+with test_tabs
+
+fn come_back(tab: BrowserTab, box: Str = "The net loft") {
+  tab.reload()
+  open_box(tab, box)
+}
+
+fn settings(tab: BrowserTab) -> List<Text> { tab.texts(css(".controls [aria-pressed=true]")) }
+
+// The log's Counter column.
+fn logged(tab: BrowserTab) -> List<Text> {
+  tab.texts(css("tbody td")).chunks(7).map(cells => cells[5])
+}
+
+fn repair_the_flood(tab: BrowserTab) {
+  open_box(tab, "The flood")
+  tab.type("Wind by hand", "146")
+  repair(tab)
+  tab.click("Shelf")
+}
+
+fn is_repaired(tab: BrowserTab, place: Str) -> Bool {
+  tab.type("Wind by hand", place)
+  tab.has_text(css(".splice.stack"), "Your new splice")
+}
+
+test "each box keeps its transfer through reloads, finished or not, until it's given up" {
+  set_time_limit(3m)
+  tab = at_the_machine()
+  tab.click("3¾ ips")
+  run(tab, "Record", 21s)
+  tab.reload()
+  expect tab.texts(css(".carton-net_loft .stamp")) == ["Under way"]
+  repair_the_flood(tab)
+  expect stamps_shown(tab) == ["Under way", "Under way"]
+  open_box(tab, "The net loft")
+  expect tab.is_disabled("Stop") and tab.has_text(css(".counter"), "Side A")
+  expect wound(tab) == (0, 592) and settings(tab) == ["Track 1", "Track 2", "3¾ ips"]
+  tab.click("Map")
+  expect summary(tab) == ["Unfinished", "3 of 6", "14.1 s", "14.2 s", "0.0 s"]
+
+  for key in ["Transfer", "Flip reel"] { tab.click(key) }
+  run(tab, "Record", 21s)
+  tab.reload()
+  expect tab.texts(css(".carton-net_loft .stamp")) == ["Archive quality"]
+  open_box(tab, "The net loft")
+  expect summary(tab) == ["Archive quality", "6 of 6", "28.2 s", "0.0 s", "0.0 s"]
+  expect tab.texts(css(".words")).count(words => not words.contains("·")) == 6
+  expect logged(tab) == ["0 to 592", "0 to 592"]
+
+  map = tab.screen()
+  for key in ["Start over", "Keep it"] { tab.click(key) }
+  expect tab.screen() == map
+  for key in ["Start over", "Give it up"] { tab.click(key) }
+  come_back(tab)
+  expect not is_repaired(tab, "319") and tab.has_text(css(".splice.stack"), "brown and crazed")
+  tab.click("Shelf")
+  expect stamps_shown(tab) == ["Archive quality", "Under way"]
+  open_box(tab, "The net loft")
+  repair(tab)
+  tab.click("Shelf")
+  expect tab.texts(css(".carton-net_loft .stamp")) == ["Archive quality", "Under way"]
+  open_box(tab, "The flood")
+  expect is_repaired(tab, "146")
+}
+
+test "a snapped tape is still in two after a reload, and its tear outlasts the repair" {
+  set_time_limit(3m)
+  tab = open_page()
+  thread(tab)
+  tab.click("3¾ ips")
+  run(tab, "Record", 12s)
+  come_back(tab)
+  expect wound(tab) == (273, 319) and tab.is_disabled("Record")
+  tab.click("Take it to the bench")
+  repair(tab)
+  come_back(tab)
+  tab.click("Thread")
+  expect tab.count(css(".steps .done")) == 0
+  thread(tab)
+  for _ in 0..3 {
+    run(tab, "Record", 21s)
+    tab.click("Flip reel")
+  }
+
+  come_back(tab)
+  expect summary(tab) == ["Words lost", "4 of 6", "26.6 s", "1.6 s", "13.3 s"]
+  expect tab.texts(css("tbody td")).last() == "played 13.3 s again"
+  expect tab.texts(css(".finding"))[1] == "Missed: partly torn, then 4.5 s played again"
+  expect tab.count(css(".tape .fate-replayed")) == 4 and tab.count(css(".tape .fate-torn")) == 2
+}
+
+test "the splices looked at and half a threading are kept, but half a repair starts again" {
+  tab = open_page()
+  for place in ["130", "319"] { tab.type("Wind by hand", place) }
+  for key in ["Repair this splice", "Swab it off with alcohol", "Thread", "Tension arm"] {
+    tab.click(key)
+  }
+
+  tab.reload()
+  expect stamps_shown(tab) == []
+  open_box(tab, "The net loft")
+  expect tab.count(css(".steps .done")) == 1 and tab.count(css(".alert.warning")) == 0
+  for key in ["Inspect", "Look at splice 2"] { tab.click(key) }
+  wait(2s)
+  repair(tab)
+}
+
+test "a tab that goes while the tape runs loses a second at most, and its log agrees" {
+  set_time_limit(3m)
+  first = at_the_machine()
+  run(first, "Wind on", 3s)
+  for key in ["Flip reel", "Track 2", "Record"] { first.click(key) }
+  wait(each(1400ms, 2950ms))
+  reached = wound(first).1
+  if each(true, false) { first.close() } else { first.reload() }
+
+  tab = open_page()
+  (left, right) = wound(tab)
+  expect reached - 60 <= right <= reached and left + right == 592
+  expect tab.is_disabled("Stop") and tab.has_text(css(".counter"), "Side B")
+  expect settings(tab) == ["Track 1", "7½ ips"]
+  tab.click("Map")
+  expect logged(tab) == ["0 to {right}"]
+}
+
+test "the unmarked box keeps its reel until another is asked for" {
+  tab = open_page()
+  expect not tab.is_visible("Another reel")
+  come_back(tab, box: "Unmarked box")
+  length = tab.attribute("Wind by hand", "max")
+  come_back(tab, box: "Unmarked box")
+  expect tab.attribute("Wind by hand", "max") == length
+  thread(tab)
+  run(tab, "Listen", 1s)
+  before = tab.screen()
+  come_back(tab, box: "Unmarked box")
+  for key in ["Another reel", "Keep it"] { tab.click(key) }
+  expect tab.screen() == before
+
+  for key in ["Another reel", "Give it up"] { tab.click(key) }
+  come_back(tab, box: "Unmarked box")
+  expect tab.attribute("Wind by hand", "max") != length
+  tab.click("Another reel")
+  expect not tab.is_visible("Give it up")
+}
