@@ -39,7 +39,24 @@ fn load(next: Transfer) {
   @last_kept = @current
 }
 
+live other_tabs = storage.watch(boxes.key_prefix, on.outside_change: catch_up())
+
+// Takes in other tabs' work, and returns whether that replaced the transfer on the machine.
+fn catch_up() -> ignorable Bool {
+  (carton, stage) = (session.find.carton, session.stage)
+  if not boxes.read_again().has(carton) { return false }
+
+  // A question that's still up was about the older transfer, so its yes mustn't discard this one.
+  begin.stop()
+  load(boxes.transfer_in(carton))
+  session.go_to(stage)
+  @last_kept = @current
+  true
+}
+
 fn keep() {
+  // A tab that was frozen may not have heard of a change.
+  if catch_up() { return }
   boxes.save(@current)
   @last_kept = @current
 
@@ -50,19 +67,20 @@ fn keep() {
   }
 }
 
+live at_rest = if session.deck.motion == :stopped { some(@current) } else { none }
+
 task keep_each_change {
-  run while session.deck.motion == :stopped
-  restart on @current
+  restart on @at_rest
 
   if @current != @last_kept { keep() }
 }
 
 task keep_while_running {
-  run while session.deck.motion != :stopped
+  run while @at_rest is none
 
   loop {
-    keep()
     await sleep(time_between_saves)
+    keep()
   }
 }
 
@@ -72,11 +90,16 @@ pub fn go_to_shelf() {
 }
 
 pub fn choose(carton: Carton) {
+  catch_up()
+
   // The bench isn't saved, so it's left alone for someone who only glanced at the shelf.
   chosen = boxes.transfer_in(carton)
   if chosen != @current { load(chosen) }
-  if session.grade != :unfinished { session.go_to(:map) }
-  keep()
+  is_finished = session.grade != :unfinished
+  if is_finished { session.go_to(:map) }
+
+  // A save would stop this tape in any other tab, so it's only for a stamp or a newly drawn reel.
+  if is_finished or boxes.is_empty(carton) { keep() }
   @is_at_shelf = false
 }
 

@@ -238,3 +238,27 @@ test "stamps that were saved for each transfer still show, and a worse one doesn
   tab.reload()
   expect tab.texts(css(".carton-flood .stamp")) == ["Archive quality"]
 }
+
+test "another tab stamps nothing that it sees of a running tape, unless it stops that tape" {
+  set_time_limit(3m)
+  (tab, other) = (before_the_last_take(), open_page())
+  tab.click("Record")
+  wait(5s)
+  shelf = open_tab("/")
+  expect other.is_visible("6 of 6 passages preserved") and grades_shown(shelf) == []
+
+  is_stopped = each(false, true)
+  if is_stopped { other.click("Thread") }
+  wait(16s)
+  expect wound(tab).1 == if is_stopped { 150 } else { 592 }
+  expect stamps_shown(shelf) == [if is_stopped { "Archive quality" } else { "Complete" }]
+}
+
+test "a reload stops the tape, so a finished reel is stamped as it then stands" {
+  set_time_limit(2m)
+  tab = before_the_last_take()
+  tab.click("Record")
+  wait(5s)
+  tab.reload()
+  expect stamps_shown(tab) == ["Archive quality"]
+}

@@ -1,30 +1,53 @@
 // The transfer that's in each box, which the browser keeps from one visit to the next.
 import json
 import ./rules/shelf { Carton }
-import ./rules/transfer { Transfer, read_saved }
+import ./rules/transfer { Saved, Transfer, read_saved }
 
-var transfers = Map.of(Carton.all, carton => (carton, read_box(carton)))
+pub const key_prefix = "transfer/"
+
+// `text` is what storage held when this tab last read it or wrote it.
+data Contents { text: Text? = none, revision: u32 = 0, transfer: Transfer? = none }
+
+var contents = Map.of(Carton.all, carton => (carton, read_box(carton)))
 
 // Each box has a key of its own, so that damage to one can't reach another.
-fn key_of(carton: Carton) -> Text { "transfer/{carton.name}" }
+fn key_of(carton: Carton) -> Text { "{key_prefix}{carton.name}" }
 
-fn read_box(carton: Carton) -> Transfer? {
-  read_saved(carton, try Storage.get(:local, key_of(carton)))
+fn read_box(carton: Carton) -> Contents {
+  text = Storage.get(:local, key_of(carton)) else return Contents {}
+  revision = json.try_decode<Saved>(text)?.revision else 0
+  Contents { text, revision, transfer: read_saved(carton, text) }
+}
+
+// Returns the boxes that another tab has changed.
+pub fn read_again() -> List<Carton> {
+  changed =
+    Carton.all.filter(carton => Storage.get(:local, key_of(carton)) != @contents[carton].text)
+  for carton in changed { @contents[carton] = read_box(carton) }
+
+  changed
 }
 
 pub fn new_transfer(carton: Carton) -> Transfer {
   Transfer(carton.open(Random.below(1_000_000_000)))
 }
 
-pub fn transfer_in(carton: Carton) -> Transfer { @transfers[carton] else new_transfer(carton) }
+pub fn transfer_in(carton: Carton) -> Transfer {
+  @contents[carton].transfer else new_transfer(carton)
+}
+
+pub fn is_empty(carton: Carton) -> Bool { @contents[carton].transfer is none }
 
 pub fn is_under_way(carton: Carton) -> Bool {
-  @transfers[carton] is some(kept) and kept.has_work() and kept.grade() == :unfinished
+  @contents[carton].transfer is some(kept) and kept.has_work() and kept.grade() == :unfinished
 }
 
 pub fn save(take latest: Transfer) {
   carton = latest.find.carton
-  _ = Storage.set(:local, key_of(carton), json.encode(latest.saved()))
+  edit box = @contents[carton]
+  box.revision = box.revision +% 1
+  text = json.encode(latest.saved(revision: box.revision))
+  if Storage.set_if_unchanged(:local, key_of(carton), box.text, text) { box.text = text }
   latest.deck.stop()
-  @transfers[carton] = latest
+  box.transfer = latest
 }

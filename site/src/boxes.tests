@@ -1,4 +1,4 @@
-import test_tabs { BrowserTab, css, role, wait }
+import test_tabs { BrowserTab, css, open_tab, wait }
 import ./views/volunteer {
   at_the_machine, open_box, open_page, repair, run, stamps_shown, summary, thread, wound,
 }
@@ -148,4 +148,93 @@ test "the unmarked box keeps its reel until another is asked for" {
   expect tab.attribute("Wind by hand", "max") != length
   tab.click("Another reel")
   expect not tab.is_visible("Give it up")
+}
+
+test "two tabs take turns at one transfer" {
+  set_time_limit(3m)
+  (first, second) = (at_the_machine(), open_page())
+  for tab in [first, second] { tab.set_frame_rate(4) }
+  first.click("3¾ ips")
+  run(first, "Record", 21s)
+  first.click("Map")
+  second.click("Flip reel")
+  run(second, "Record", 21s)
+  for tab in [first, second] {
+    come_back(tab)
+    expect summary(tab)[1] == "6 of 6" and logged(tab) == ["0 to 592", "0 to 592"]
+  }
+}
+
+test "a tape runs on while another tab watches or works on another box, and stops for a change" {
+  (first, second) = (at_the_machine(), open_tab("/"))
+  first.click("Record")
+  wait(1s)
+  repair_the_flood(second)
+  open_box(second, "The net loft")
+  wait(1200ms)
+  expect first.is_enabled("Stop") and second.is_disabled("Stop")
+  second.click("Track 4")
+  wait(2s)
+  expect first.is_disabled("Stop") and wound(first) == (472, 120) and wound(second) == (472, 120)
+  expect settings(first) == ["Track 1", "Track 2", "Track 4", "7½ ips"]
+}
+
+test "a tab that never heard of a newer transfer takes it up, whatever is pressed" {
+  set_time_limit(2m)
+  (tab, elsewhere) = (open_page(), open_tab("/", browser: "other"))
+  thread(tab)
+  open_box(elsewhere, "The net loft")
+  elsewhere.type("Wind by hand", "319")
+  repair(elsewhere)
+  newer = elsewhere.stored(:local, "transfer/net_loft")
+  tab.store(:local, "transfer/net_loft", newer, is_heard: false)
+
+  key = each("Record", "Track 3", "Flip reel", "Thread", "Start over", "Shelf")
+  tab.click(key)
+  if key == "Shelf" { open_box(tab, "The net loft") }
+  wait(2s)
+  expect tab.stored(:local, "transfer/net_loft") == newer
+  tab.click("Inspect")
+  expect is_repaired(tab, "319")
+}
+
+test "a question about giving up a transfer goes once another tab has added to it" {
+  (first, second) = (at_the_machine(), open_page())
+  first.click("Start over")
+  expect first.is_visible("Give it up")
+  run(second, "Record", 1s)
+  expect not first.is_visible("Give it up") and wound(first) == (532, 60)
+
+  for key in ["Start over", "Give it up"] { first.click(key) }
+  expect wound(second) == (592, 0) and second.is_disabled("Record")
+}
+
+table Key | label: Str {
+  record  | "Record"
+  stop    | "Stop"
+  rewind  | "Rewind"
+  flip    | "Flip reel"
+  track   | "Track 3"
+  speed   | "3¾ ips"
+}
+
+type Tenths = Int where 0 <= it <= 12
+type Turns = List<(Bool, Key, Tenths)> where it.size <= 6
+
+test "however two tabs' presses overlap, one tape runs at most, and they end up agreeing" (
+  turns: Turns,
+) {
+  set_time_limit(5m)
+  tabs = [at_the_machine(), open_page()]
+  for (is_first, key, tenths) in turns {
+    tab = tabs[if is_first { 0 } else { 1 }]
+    if tab.is_enabled(key.label) { tab.click(key.label) }
+    wait(100ms * tenths)
+    expect tabs.any(it => it.is_disabled("Stop"))
+  }
+
+  for tab in tabs { tab.press("s") }
+  expect tabs[0].screen() == tabs[1].screen()
+  come_back(tabs[0])
+  expect tabs[0].screen() == tabs[1].screen()
 }

@@ -43,11 +43,13 @@ pub data Saved {
   passes: List<Pass>,
   inspected: Inspected,
   stage: Stage,
+  // This differs from one save to the next, so another tab notices even a mere start or stop.
+  revision: u32,
 }
 
 Saved is Json { is_saved = true }
 
-pub fn Transfer.saved(self) -> Saved {
+pub fn Transfer.saved(self, revision: u32 = 0) -> Saved {
   Saved {
     seed: @find.seed,
     splices: @deck.tape.splices,
@@ -57,6 +59,7 @@ pub fn Transfer.saved(self) -> Saved {
     passes: @deck.passes,
     inspected: @inspected,
     stage: @stage,
+    revision,
   }
 }
 
@@ -69,7 +72,7 @@ pub fn read_saved(carton: Carton, text: Str) -> Transfer? {
 fn Saved.restore(self, find: Find) -> Transfer? {
   // Nothing is made up or quietly put right, and the interviews are the box's own.
   claim if result is some(transfer) {
-    transfer.saved() == Saved { ..self, seed: find.seed }
+    transfer.saved(revision: @revision) == Saved { ..self, seed: find.seed }
       and transfer.deck.tape.passages == find.tape.passages
       and transfer.deck.tape.length == find.tape.length
       and transfer.deck.motion == :stopped
@@ -88,13 +91,13 @@ fn Inspected.fits(self, tape: Tape) -> Bool {
 }
 
 // However the machine was worked, it isn't taken for impossible, and only its motor has changed.
-pub proof fn comes_back_as_it_was_left(left: Transfer) {
+pub proof fn comes_back_as_it_was_left(left: Transfer, revision: u32) {
   spec (boxed, tape) = (left.find.tape, left.deck.tape)
 
   require boxed.length == tape.length and boxed.passages == tape.passages
   require boxed.could_become(tape) and left.inspected.fits(tape)
 
-  claim left.saved().restore(left.find) == stopped(left)
+  claim left.saved(revision: revision).restore(left.find) == stopped(left)
 }
 
 spec fn stopped(transfer: Transfer) -> Transfer {
