@@ -11,6 +11,7 @@ import ./session
 import ./views/handbook { Handbook }
 import ./views/inspect_stage { InspectStage }
 import ./views/map_stage { MapStage }
+import ./views/saving_notices { SavingNotices }
 import ./views/shelf_screen { ShelfScreen }
 import ./views/thread_stage { ThreadStage }
 import ./views/transfer_stage { TransferStage }
@@ -34,6 +35,7 @@ view Page() {
 
   <div class="room dark" on.keydown={hear_key(event)}>
     <Masthead/>
+    <SavingNotices/>
     if archive.is_at_shelf { <ShelfScreen/> } else { <Workbench/> }
     <dialog.ConfirmDialog/>
   </div>

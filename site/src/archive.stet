@@ -12,7 +12,13 @@ import ./session
 // A reload may lose a second of running at most, and this leaves room for a timer that's late.
 const time_between_saves = 500ms
 
-live stamps = storage.slot("stamps", List<Stamp>())
+live saved_stamps = storage.slot("stamps", List<Stamp>(), shows_notice: false)
+
+// A stamp waits here for as long as the browser won't save it.
+var unsaved_stamps = List<Stamp>()
+live stamps = @saved_stamps.value + @unsaved_stamps
+
+pub live has_failed_to_save = boxes.has_unsaved_work or not @unsaved_stamps.is_empty()
 
 pub var is_at_shelf = true
 
@@ -28,10 +34,10 @@ live current = Transfer {
 // The transfer on the machine, as it was when it last came from its box or was saved there.
 var last_kept = @current
 
-pub fn best_grade(carton: Carton) -> Grade? { grade_on(@stamps.value, carton) }
+pub fn best_grade(carton: Carton) -> Grade? { grade_on(@stamps, carton) }
 
 // The open box's stamp, if its transfer now has a lower grade.
-pub live best_so_far = grade_above(@stamps.value, session.find.carton, session.grade)
+pub live best_so_far = grade_above(@stamps, session.find.carton, session.grade)
 
 fn load(next: Transfer) {
   session.load(next)
@@ -61,10 +67,20 @@ fn keep() {
   @last_kept = @current
 
   // A grade can be reached and lost again while the tape runs, so only a stopped tape earns one.
-  (carton, grade) = (session.find.carton, session.grade)
-  if session.deck.motion == :stopped and grade != :unfinished {
-    @stamps.change(saved => award(edit saved, carton, grade))
+  if session.deck.motion == :stopped and session.grade != :unfinished {
+    award(edit @unsaved_stamps, session.find.carton, session.grade)
   }
+
+  if not @unsaved_stamps.is_empty() { save_stamps() }
+}
+
+fn save_stamps() {
+  waiting = @unsaved_stamps
+  @saved_stamps.change(saved => {
+    for stamp in waiting { award(edit saved, stamp.carton, stamp.grade) }
+  })
+
+  if not @saved_stamps.has_failed { @unsaved_stamps.clear() }
 }
 
 live at_rest = if session.deck.motion == :stopped { some(@current) } else { none }
@@ -86,6 +102,7 @@ task keep_while_running {
 
 pub fn go_to_shelf() {
   session.stop()
+  boxes.forget_damage(session.find.carton)
   @is_at_shelf = true
 }
 

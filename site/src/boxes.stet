@@ -5,10 +5,18 @@ import ./rules/transfer { Saved, Transfer, read_saved }
 
 pub const key_prefix = "transfer/"
 
-// `text` is what storage held when this tab last read it or wrote it.
-data Contents { text: Text? = none, revision: u32 = 0, transfer: Transfer? = none }
+data Contents {
+  // What storage held when this tab last read it or wrote it.
+  text: Text? = none,
+  revision: u32 = 0,
+  transfer: Transfer? = none,
+  is_unsaved: Bool = false,
+  was_damaged: Bool = false,
+}
 
 var contents = Map.of(Carton.all, carton => (carton, read_box(carton)))
+
+pub live has_unsaved_work = @contents.any((_, box) => box.is_unsaved)
 
 // Each box has a key of its own, so that damage to one can't reach another.
 fn key_of(carton: Carton) -> Text { "{key_prefix}{carton.name}" }
@@ -16,7 +24,8 @@ fn key_of(carton: Carton) -> Text { "{key_prefix}{carton.name}" }
 fn read_box(carton: Carton) -> Contents {
   text = Storage.get(:local, key_of(carton)) else return Contents {}
   revision = json.try_decode<Saved>(text)?.revision else 0
-  Contents { text, revision, transfer: read_saved(carton, text) }
+  transfer = read_saved(carton, text)
+  Contents { text, revision, transfer, was_damaged: transfer is none }
 }
 
 // Returns the boxes that another tab has changed.
@@ -42,12 +51,30 @@ pub fn is_under_way(carton: Carton) -> Bool {
   @contents[carton].transfer is some(kept) and kept.has_work() and kept.grade() == :unfinished
 }
 
+pub fn was_damaged(carton: Carton) -> Bool { @contents[carton].was_damaged }
+
+pub fn forget_damage(carton: Carton) { @contents[carton].was_damaged = false }
+
 pub fn save(take latest: Transfer) {
-  carton = latest.find.carton
-  edit box = @contents[carton]
-  box.revision = box.revision +% 1
-  text = json.encode(latest.saved(revision: box.revision))
-  if Storage.set_if_unchanged(:local, key_of(carton), box.text, text) { box.text = text }
   latest.deck.stop()
-  box.transfer = latest
+  carton = latest.find.carton
+  @contents[carton].transfer = latest
+  @contents[carton].is_unsaved = true
+
+  // Any box that the browser refused earlier gets another try.
+  for waiting in Carton.all {
+    if @contents[waiting].is_unsaved { write_box(waiting) }
+  }
+}
+
+fn write_box(carton: Carton) {
+  edit box = @contents[carton]
+  kept = box.transfer else return
+  revision = box.revision +% 1
+  text = json.encode(kept.saved(revision: revision))
+  if Storage.set_if_unchanged(:local, key_of(carton), box.text, text) {
+    box.text = text
+    box.revision = revision
+    box.is_unsaved = false
+  }
 }

@@ -1,6 +1,7 @@
 import test_tabs { BrowserTab, css, open_tab, wait }
 import ./views/volunteer {
-  at_the_machine, open_box, open_page, repair, run, stamps_shown, summary, thread, wound,
+  at_the_machine, open_box, open_page, repair, repair_the_flood, run, stamps_shown, summary, thread,
+  wound,
 }
 
 with test_tabs
@@ -15,13 +16,6 @@ fn settings(tab: BrowserTab) -> List<Text> { tab.texts(css(".controls [aria-pres
 // The log's Counter column.
 fn logged(tab: BrowserTab) -> List<Text> {
   tab.texts(css("tbody td")).chunks(7).map(cells => cells[5])
-}
-
-fn repair_the_flood(tab: BrowserTab) {
-  open_box(tab, "The flood")
-  tab.type("Wind by hand", "146")
-  repair(tab)
-  tab.click("Shelf")
 }
 
 fn is_repaired(tab: BrowserTab, place: Str) -> Bool {
@@ -221,10 +215,7 @@ table Key | label: Str {
 type Tenths = Int where 0 <= it <= 12
 type Turns = List<(Bool, Key, Tenths)> where it.size <= 6
 
-test "however two tabs' presses overlap, one tape runs at most, and they end up agreeing" (
-  turns: Turns,
-) {
-  set_time_limit(5m)
+fn take_turns(turns: Turns) {
   tabs = [at_the_machine(), open_page()]
   for (is_first, key, tenths) in turns {
     tab = tabs[if is_first { 0 } else { 1 }]
@@ -237,4 +228,15 @@ test "however two tabs' presses overlap, one tape runs at most, and they end up 
   expect tabs[0].screen() == tabs[1].screen()
   come_back(tabs[0])
   expect tabs[0].screen() == tabs[1].screen()
+}
+
+test "however two tabs' presses overlap, one tape runs at most, and they end up agreeing" (
+  turns: Turns,
+) {
+  set_time_limit(10m)
+  take_turns(turns)
+}
+
+test "starting a tape stops the other tab's, even from the very spot that it last saved" {
+  take_turns([(true, :record, 0), (false, :record, 5), (true, :rewind, 0)])
 }

@@ -55,3 +55,11 @@ pub fn wound(tab: BrowserTab) -> (Int, Int) {
 pub fn summary(tab: BrowserTab) -> List<Text> { tab.texts(css(".summary :is(h2, .best, dd)")) }
 
 pub fn stamps_shown(tab: BrowserTab) -> List<Text> { tab.texts(css(".carton .stamp")) }
+
+// Goes from the shelf to remake The flood's first splice, and back again.
+pub fn repair_the_flood(tab: BrowserTab) {
+  open_box(tab, "The flood")
+  tab.type("Wind by hand", "146")
+  repair(tab)
+  tab.click("Shelf")
+}

@@ -1,0 +1,1 @@
+.saving-notice { margin: 0 0 0.9rem }
