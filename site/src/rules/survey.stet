@@ -37,12 +37,31 @@ fn Pass.spots_of(self, tape: Tape, passage: Passage) -> Int {
   claim result == plays_in(tape, self, passage)
 
   if not @meets(passage) { return 0 }
-  var spots = 0
-  for spot in passage.span.from..passage.span.to {
-    if @span.has(spot) and not tape.is_torn(spot) { spots += 1 }
+
+  // This runs for every pass on every frame, so only a torn passage is counted spot by spot.
+  span = passage.span
+  if tape.has_tear_in(span) {
+    var spots = 0
+    for spot in span.from..span.to {
+      if @span.has(spot) and not tape.is_torn(spot) { spots += 1 }
+    }
+
+    return spots
   }
 
-  spots
+  proof count_is_overlap(tape, self, passage, span.to)
+  min(@span.to, span.to) - max(@span.from, span.from)
+}
+
+proof fn count_is_overlap(tape: Tape, pass: Pass, passage: Passage, to: Int) {
+  decreases to - passage.span.from
+  require pass.setup.picks_up(passage.band) and not tape.has_tear_in(passage.span)
+  require to <= passage.span.to
+  claim range_list(passage.span.from, to)
+      .count(spot => plays(pass, passage, spot) and not tape.is_torn(spot))
+    == max(0, min(to, pass.span.to) - max(passage.span.from, pass.span.from))
+
+  if passage.span.from < to { count_is_overlap(tape, pass, passage, to - 1) }
 }
 
 pub fn Pass.hears(self, tape: Tape, passage: Passage, spot: Int) -> Bool {

@@ -106,6 +106,10 @@ pub fn Tape.is_torn(self, spot: Int) -> Bool {
   @splices.any(splice => splice.tears(spot))
 }
 
+pub fn Tape.has_tear_in(self, span: Span) -> Bool {
+  @splices.any(splice => splice.has_torn and span.from - tear_size < splice.at < span.to)
+}
+
 pub fn Tape.is_in_two(self) -> Bool {
   claim result == any splice in @splices { splice.joint == :snapped }
 
