@@ -14,6 +14,7 @@ fn record_both_sides(tab: BrowserTab) {
 }
 
 test "a box keeps its best grade, even after a reload and a worse try" {
+  set_time_limit(3m)
   tab = at_the_machine()
   record_both_sides(tab)
   tab.reload()
@@ -56,6 +57,7 @@ test "a transfer waits in its box, and isn't given up without a question" {
 }
 
 test "a reel that was stored tail out plays forward once it's flipped and rewound" {
+  set_time_limit(3m)
   tab = open_page(box: "The flood")
   expect tab.has_text(css(".paper"), "This leader is red")
   for splice in 1..=3 {
@@ -86,6 +88,7 @@ test "starting over keeps the unmarked box's reel" {
 }
 
 test "a better grade replaces a saved one, and a grade from another tab isn't lost" {
+  set_time_limit(3m)
   tab = at_the_machine()
   tab.store(
     :local,

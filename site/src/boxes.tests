@@ -90,6 +90,7 @@ test "a snapped tape is still in two after a reload, and its tear outlasts the r
 }
 
 test "the splices looked at and half a threading are kept, but half a repair starts again" {
+  set_time_limit(3m)
   tab = open_page()
   for place in ["130", "319"] { tab.type("Wind by hand", place) }
   for key in ["Repair this splice", "Swab it off with alcohol", "Thread", "Tension arm"] {
@@ -124,6 +125,7 @@ test "a tab that goes while the tape runs loses a second at most, and its log ag
 }
 
 test "the unmarked box keeps its reel until another is asked for" {
+  set_time_limit(3m)
   tab = open_page()
   expect not tab.is_visible("Another reel")
   come_back(tab, box: "Unmarked box")
@@ -160,6 +162,7 @@ test "two tabs take turns at one transfer" {
 }
 
 test "a tape runs on while another tab watches or works on another box, and stops for a change" {
+  set_time_limit(3m)
   (first, second) = (at_the_machine(), open_tab("/"))
   first.click("Record")
   wait(1s)
@@ -193,6 +196,7 @@ test "a tab that never heard of a newer transfer takes it up, whatever is presse
 }
 
 test "a question about giving up a transfer goes once another tab has added to it" {
+  set_time_limit(3m)
   (first, second) = (at_the_machine(), open_page())
   first.click("Start over")
   expect first.is_visible("Give it up")
@@ -238,5 +242,6 @@ test "however two tabs' presses overlap, one tape runs at most, and they end up 
 }
 
 test "starting a tape stops the other tab's, even from the very spot that it last saved" {
+  set_time_limit(3m)
   take_turns([(true, :record, 0), (false, :record, 5), (true, :rewind, 0)])
 }

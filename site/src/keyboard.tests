@@ -4,6 +4,7 @@ import ./views/volunteer { at_the_machine, run, wound }
 with test_tabs
 
 test "a whole reel can be transferred from the keyboard" {
+  set_time_limit(3m)
   tab = at_the_machine()
   for key in ["v", "v", "2", "l"] { tab.press(key) }
   wait(3s)

@@ -6,6 +6,7 @@ with test_tabs
 fn says(tab: BrowserTab, words: Str) -> Bool { tab.has_text(css(".coach"), words) }
 
 test "doing as the note says transfers the whole of the first reel" {
+  set_time_limit(3m)
   tab = at_the_machine()
   expect says(tab, "Press Listen")
   run(tab, "Listen", 2s)

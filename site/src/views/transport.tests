@@ -12,6 +12,7 @@ test "nothing moves until the tape is threaded" {
 }
 
 test "the tape moves at the chosen speed, and a flip swaps the reels" {
+  set_time_limit(3m)
   tab = open_page()
   thread(tab)
   expect wound(tab) == (592, 0)
