@@ -10,7 +10,6 @@
 
 .map { --strip-height: 9rem; display: grid; gap: 0.5rem }
 .map header { display: flex; align-items: center; justify-content: space-between }
-.ruler { display: flex; justify-content: space-between; margin: -0.3rem 0 0 1.3rem; font: 0.72rem var(--font-mono); color: #a8997f }
 
 .tag { display: grid; place-content: center }
 .tag span { padding: 0.05rem 0.45rem; border-radius: 1rem; background: #15100ce0; color: var(--paper); font-size: 0.8rem; font-weight: 600; white-space: nowrap }

@@ -86,9 +86,6 @@ view TapeMap() {
         </Patch>
       }
     </Strip>
-    <div class="ruler" aria-hidden="true">
-      for quarter in 0..=4 { <span>"{@length * quarter / 4}"</span> }
-    </div>
     <Legend fates={[:captured, :replayed, :garbled, :heard, :unheard, :torn]}/>
   </section>
 }

@@ -67,3 +67,14 @@ test "Cue finds the start of a passage on side B among the tracks that are switc
   run(tab, "Cue", 2s)
   expect wound(tab).1 == 394 - 8
 }
+
+test "the strip has a counter scale, whose readings stand where the head does at them" {
+  set_time_limit(2m)
+  tab = at_the_machine()
+  tab.resize(each(360, 1280), 800)
+  tab.click("Flip reel")
+  wait(1s)
+  expect tab.texts(css(".ruler span")) == ["0", "148", "296", "444", "592"]
+  expect lines(tab, ".ruler span")[1..4] == [148, 296, 444]
+  expect not tab.overflows_horizontally(css("html"))
+}

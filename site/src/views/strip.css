@@ -1,4 +1,4 @@
-.strip { display: grid; grid-template-columns: 1.3rem minmax(0, 1fr); height: var(--strip-height, 6rem) }
+.strip { display: grid; grid-template: var(--strip-height, 6rem) 1.4rem / 1.3rem minmax(0, 1fr) }
 .numbers, .tape { display: grid; grid-template-rows: repeat(4, 1fr) }
 .numbers { align-items: center; font-size: 0.78rem; line-height: 1; color: #a8997f }
 .numbers .on { font-weight: 700; color: var(--amber) }
@@ -8,6 +8,11 @@
 .lane.on { background: #683c1e }
 .splice { position: absolute; inset-block: 0; translate: -50%; border-left: 2px dotted #fff7 }
 .patch { position: absolute; border-block: 2px solid transparent }
+
+.ruler { position: relative; grid-column: 2; font: 0.72rem var(--font-mono); color: #a8997f }
+.ruler span { position: absolute; padding-top: 0.45rem; translate: -50%; background: linear-gradient(#a8997f 0 0) top / 1px 0.35rem no-repeat }
+.ruler :first-child { translate: none; background-position: top left }
+.ruler :last-child { translate: -100%; background-position: top right }
 
 /* Each fate has its own texture, so that color isn't the only way to tell them apart. */
 .fate { background-clip: padding-box !important }

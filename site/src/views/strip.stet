@@ -43,6 +43,17 @@ pub view Strip(
       }
       children()
     </div>
+    <Ruler length={tape.length}/>
+  </div>
+}
+
+// The right reel's counter, which reads the same way whichever side is up.
+view Ruler(length: Size) {
+  <div class="ruler" aria-hidden="true">
+    for quarter in 0..=4 {
+      counter = length * quarter / 4
+      <span style.left="{percent(counter, length)}%">"{counter}"</span>
+    }
   </div>
 }
 
