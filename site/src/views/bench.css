@@ -9,6 +9,10 @@
 .bench .note { font: italic 16px var(--font-heading); fill: #c5d6cf; stroke: none }
 .fluid { fill: #b9b4a6 }
 
+/* At a splice the viewer moves up between the winders, so that both can be seen. */
+.viewer { transition: translate 0.25s, scale 0.25s }
+.viewer.lifted { translate: 0 -192px; scale: 0.86 }
+
 .cut { stroke: #2c160a; stroke-width: 1.5 }
 .cut.gaping { stroke: #1b1512; stroke-width: 13 }
 .patch { fill: #fffdf5; fill-opacity: 0.55; stroke: #fff7 }
@@ -23,3 +27,7 @@
 .bare-ends path { stroke: #2c160a; transition: translate 0.5s }
 .bare-ends:not(.butted) :first-child { translate: -34px }
 .bare-ends:not(.butted) :last-child { translate: 34px }
+
+@media (prefers-reduced-motion: reduce) {
+  .viewer { transition: none }
+}

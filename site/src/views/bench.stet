@@ -16,7 +16,14 @@ const half_height = track_height * track_count / 2
 
 const viewer_radius = 112
 
-pub view Bench(find: Find, tape: Tape, reels: Reels, has_viewer: Bool, repair: RepairStep?) {
+pub view Bench(
+  find: Find,
+  tape: Tape,
+  reels: Reels,
+  has_viewer: Bool,
+  is_at_splice: Bool,
+  repair: RepairStep?,
+) {
   <svg class="bench" viewBox="0 0 720 430" role="img" aria-label="The tape, under a magnifier">
     <Materials/>
     <linearGradient id="sheen" x2="0" y2="1">
@@ -35,7 +42,11 @@ pub view Bench(find: Find, tape: Tape, reels: Reels, has_viewer: Bool, repair: R
         <Enlargement find={find} tape={tape}/>
       </g>
       if repair is some(step) and step != :clean { <SplicingBlock is_butted={step == :join}/> }
-      if has_viewer { <Viewer tape={tape} place={reels.place()}/> }
+      if has_viewer {
+        <g class="viewer" class.lifted={is_at_splice}>
+          <Viewer tape={tape} place={reels.place()}/>
+        </g>
+      }
     </g>
   </svg>
 }

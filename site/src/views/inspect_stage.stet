@@ -18,6 +18,7 @@ pub view InspectStage() {
         tape={session.deck.tape}
         reels={inspection.bench}
         has_viewer={@has_viewer and inspection.repair_step is none}
+        is_at_splice={inspection.splice_in_view is not none}
         repair={inspection.repair_step}
       />
       <Winder/>

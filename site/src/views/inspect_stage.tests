@@ -50,3 +50,21 @@ test "the slider's handle can be dragged away from a splice" {
   tab.pointer_up()
   expect tab.value("Wind by hand") == "592"
 }
+
+test "the magnetic viewer never lies over the splice that's being judged, and still shows tracks" {
+  set_time_limit(2m)
+  tab = open_page()
+  tab.set_reduced_motion(true)
+  tab.click("Magnetic viewer")
+  (viewer, splice) = (css(".viewer > circle"), css(".patch-brittle"))
+  for place in ["305", "319", "333"] {
+    tab.type("Wind by hand", place)
+    expect tab.is_visible("Splice 2") and tab.has_text(css(".viewer-note"), "tracks 1–2")
+    expect not tab.bounding_box(viewer).overlaps(tab.bounding_box(splice))
+    expect tab.bounding_box(viewer).y >= tab.bounding_box(css(".bench")).y
+  }
+
+  tab.type("Wind by hand", "334")
+  expect not tab.is_visible("Splice 2")
+  expect tab.bounding_box(viewer).overlaps(tab.bounding_box(splice))
+}
