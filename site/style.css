@@ -71,4 +71,6 @@ h1, h2, h3 { font-family: var(--font-heading) }
 @media (max-width: 30rem) {
   .top { gap: 0.2rem }
   .top button { padding-inline: 0.55rem }
+  .stages { justify-content: space-between; gap: 0 }
+  .stages > [role="tab"] { gap: 0.25rem; font-size: 0.87rem }
 }

@@ -1,5 +1,5 @@
-import test_tabs { css }
-import ./views/volunteer { at_the_machine, open_page, run }
+import test_tabs { BoundingBox, css, role }
+import ./views/volunteer { at_the_machine, open_page, run, stamps_shown }
 
 with test_tabs
 
@@ -40,5 +40,36 @@ test "the unmarked box's extra button fits a phone" {
   for width in [360, 660, 780] {
     tab.resize(width, 740)
     expect tab.is_visible("Another reel") and not tab.overflows_horizontally(css("html"))
+  }
+}
+
+fn holds(outer: BoundingBox, inner: BoundingBox) -> Bool {
+  outer.x <= inner.x
+    and outer.y <= inner.y
+    and inner.x + inner.width <= outer.x + outer.width
+    and inner.y + inner.height <= outer.y + outer.height
+}
+
+test "all four tabs show whole on a phone" {
+  set_time_limit(2m)
+  tab = open_page()
+  tab.resize(360, 740)
+  expect tab.count(role(:tab)) == 4 and not tab.overflows_horizontally(css(".stages, .stages > *"))
+}
+
+test "a box holds its marks, title and lesson, and nothing covers its number, at any width" {
+  set_time_limit(3m)
+  tab = at_the_machine()
+  tab.store(:local, "stamps", `[{"carton":"net_loft","grade":"archival"}]`)
+  tab.click("Shelf")
+  expect stamps_shown(tab) == ["Archive quality", "Under way"]
+  for width in [360, 520, 900, 1280] {
+    tab.resize(width, 740)
+    for carton in ["net_loft", "flood", "unmarked"] {
+      box = tab.bounding_box(css(".carton-{carton}"))
+      number = tab.bounding_box(css(".carton-{carton} .number"))
+      parts = tab.bounding_boxes(css(".carton-{carton} :is(.stamp, .label)"))
+      expect parts.filter(part => part.overlaps(number) or not holds(box, part)) == []
+    }
   }
 }

@@ -18,9 +18,10 @@
   box-shadow: 0 14px 14px -8px #000;
   list-style: none;
 }
-.shelf li { display: grid; margin: 0 }
+.shelf li { display: grid; margin: 0; container-type: inline-size }
 
-.carton { display: grid; grid-template: 1fr auto / 1fr; gap: 0; width: 100%; aspect-ratio: 1; padding: 0.6rem; border-radius: 3px; background: var(--card-color); box-shadow: inset -5px 0 #0003; cursor: pointer; transition: translate 0.15s }
+/* A box is square, unless its marks and its label need more room. */
+.carton { display: grid; grid-template: 1fr auto auto / minmax(0, 1fr); gap: 0; width: 100%; height: 100%; min-height: 100cqw; padding: 0.6rem; border-radius: 3px; background: var(--card-color); box-shadow: inset -5px 0 #0003; cursor: pointer; transition: translate 0.15s }
 .carton:hover, .carton:focus-visible { translate: 0 -8px }
 .carton-net_loft { --card-color: #b5482f }
 .carton-flood { --card-color: #2f6079 }
@@ -28,10 +29,11 @@
 .carton-reused { --card-color: #4c7355 }
 .carton-unmarked { --card-color: #8a7357 }
 
-.lid { position: relative; display: grid; place-items: center; height: 100%; min-height: 5.5rem; background: radial-gradient(circle closest-side, #f5ecd7 0 34%, #0005 35% 72%, #0002 73% 88%, #0000 89%) }
+.lid { display: grid; place-items: center; height: 100%; min-height: 5.5rem; background: radial-gradient(circle closest-side, #f5ecd7 0 34%, #0005 35% 72%, #0002 73% 88%, #0000 89%) }
 .number { font: 700 1.5rem var(--font-heading); color: var(--ink) }
-.marks { position: absolute; bottom: 0.5rem; display: grid; justify-items: center; gap: 0.2rem }
-.lid .stamp { background: var(--paper); font-size: 0.85rem; rotate: -7deg }
+.marks { display: grid; justify-items: center; gap: 0.2rem }
+.marks:has(.stamp) { padding-bottom: 0.6rem }
+.marks .stamp { background: var(--paper); font-size: min(0.85rem, 7cqw); white-space: nowrap; rotate: -4deg }
 .label { display: grid; padding: 0.45rem 0.6rem; background: var(--paper); color: var(--ink); text-align: start }
 .label strong { font: 700 1.05rem var(--font-typed) }
 .label small { color: #6b5c47 }

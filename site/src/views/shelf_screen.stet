@@ -41,14 +41,12 @@ pub view ShelfScreen() {
 
 view CartonButton(carton: Carton) {
   <button class="carton plain light carton-{carton.name}" on.click={archive.choose(carton)}>
-    <span class="lid">
-      <span class="number">"{Int(carton) + 1}"</span>
-      <span class="marks">
-        if archive.best_grade(carton) is some(grade) {
-          <span class="stamp grade-{grade.name}">{grade.label}</span>
-        }
-        if boxes.is_under_way(carton) { <span class="stamp">"Under way"</span> }
-      </span>
+    <span class="lid"><span class="number">"{Int(carton) + 1}"</span></span>
+    <span class="marks">
+      if archive.best_grade(carton) is some(grade) {
+        <span class="stamp grade-{grade.name}">{grade.label}</span>
+      }
+      if boxes.is_under_way(carton) { <span class="stamp">"Under way"</span> }
     </span>
     <span class="label"><strong>{carton.title}</strong><small>{carton.lesson}</small></span>
   </button>
