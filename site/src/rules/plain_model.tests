@@ -240,6 +240,21 @@ pub fn Model.remedy(self, passage: Size) -> Text {
   "With side {side} up, record {band} alone at {@speeds[passage].label} ips, from {from} to {to} on the right reel's counter."
 }
 
+// Holds the grid with this side up, and looks for a forward voice on just these tracks.
+pub fn Model.has_voice(self, is_flipped: Bool, are_on: [Bool], speed: Speed) -> Bool {
+  var model = copy self
+  if model.is_flipped != is_flipped { model.flip() }
+  for passage, recorded_at in @speeds {
+    filled = model.tracks.map(
+      track => track.any(cell => cell is some(it) and it.passage == passage and it.is_forward)
+    )
+
+    if recorded_at == speed and filled == are_on and filled.has(true) { return true }
+  }
+
+  false
+}
+
 pub fn Model.time_with(self, wanted: [Fate]) -> Int {
   var time = 0
   for passage, fates in @fates {

@@ -56,6 +56,10 @@ pub fn on(tracks: [Track]) -> Switches {
   Switches { are_on: [tracks.has(1), tracks.has(2), tracks.has(3), tracks.has(4)] }
 }
 
+pub fn line(side: Side, tracks: [Track], speed: Speed) -> Setup {
+  Setup { side, speed, switches: on(tracks) }
+}
+
 pub fn recorded(side: Side, speed: Speed, tracks: [Track], from: Size, to: Size) -> Pass {
   setup = Setup { side, speed, switches: on(tracks) }
   Pass { setup, span: Span { from, to }, is_recording: true }
