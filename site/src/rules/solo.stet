@@ -1,0 +1,147 @@
+// A transfer that's done without help, labeled, and handed in for a verdict.
+import ./deck { Deck }
+import ./label { Line, Mark, describes, has_no_repeat, is_true_of, mark, missing }
+import ./survey { is_preserved, survey }
+import ./tape { Passage }
+
+pub const max_lines = 12
+
+pub table Refusal | reason: Str {
+  handed_in       | "This label has been handed in."
+  no_track        | "A line needs at least one track."
+  repeat          | "That line is on the label already."
+  full            | "The label has room for only twelve lines. Remove one first."
+}
+
+pub type Solo {
+  pub readonly lines: List<Line> = [],
+  // How many passages were preserved at hand-in. The log can't tell, since a later take may
+  // lengthen its last pass.
+  pub readonly preserved: Size? = none,
+}
+  claim @lines.size <= 12 and has_no_repeat(@lines) and every line in @lines { has_a_track(line) }
+  claim @preserved is none or not @lines.is_empty()
+  // Handing in is final, for any method that's added later too.
+  claim every method { old @preserved is none or identical(self, old self) }
+
+spec fn has_a_track(line: Line) -> Bool {
+  any is_on in line.switches.are_on { is_on }
+}
+
+pub fn Solo.new() -> Solo {
+  claim result.lines.is_empty() and result.preserved is none
+
+  Solo {}
+}
+
+pub fn Solo.is_under_way(self) -> Bool { @preserved is none }
+
+// Returns why the line was refused, if it was.
+pub fn Solo.add(edit self, line: Line) -> Refusal? {
+  claim match result {
+    none => @lines == old @lines + [line] and @preserved is none
+    some(:handed_in) => @preserved is not none
+    some(:no_track) => not has_a_track(line)
+    some(:repeat) => @lines.has(line)
+    some(:full) => @lines.size == 12
+  }
+
+  claim result is none or identical(self, old self)
+
+  if not @is_under_way() { return :handed_in }
+  if line.switches.tracks().is_empty() { return :no_track }
+  if @lines.has(line) { return :repeat }
+  if @lines.size == max_lines { return :full }
+  @lines.push(line)
+  none
+}
+
+pub fn Solo.remove(edit self, line: Line) {
+  claim @preserved == old @preserved
+  claim if @preserved is none {
+    every other: Line {
+      @lines.has(other) == ((old @lines).has(other) and other != line)
+    }
+  }
+
+  if @is_under_way() and @lines.find(line) is some(at) { _ = @lines.remove(at) }
+}
+
+pub fn Solo.can_hand_in(self, deck: Deck) -> Bool {
+  claim result
+    == (@preserved is none and @lines.size > 0 and any pass in deck.passes { pass.is_recording })
+
+  @is_under_way() and not @lines.is_empty() and deck.passes.any(pass => pass.is_recording)
+}
+
+pub fn Solo.hand_in(edit self, deck: Deck) {
+  claim @lines == old @lines
+  claim if old @can_hand_in(deck) {
+    @preserved == range_list(0, deck.tape.passages.size)
+      .count(index => is_preserved(deck.tape, deck.passes, index))
+  } else {
+    identical(self, old self)
+  }
+
+  if @can_hand_in(deck) { @preserved = preserved_on(deck) }
+}
+
+fn preserved_on(deck: Deck) -> Size {
+  survey(deck.tape, deck.passes).count(outcome => outcome.is_preserved)
+}
+
+pub data Verdict {
+  is_passed: Bool,
+  preserved: Size,
+  passage_count: Size,
+  marks: List<(Line, Mark)>,
+  missing: List<Line>,
+}
+
+// This is given only the interviews, so that nothing done on the machine can change its answer.
+pub fn Solo.verdict(self, passages: [Passage]) -> Verdict? {
+  claim (result is none) == (@preserved is none)
+  claim if result is some(verdict) {
+    verdict.preserved == @preserved
+      and verdict.passage_count == passages.size
+      and verdict.marks == @lines.map(line => (line, mark(line, passages)))
+      and verdict.missing == missing(@lines, passages)
+  }
+
+  claim if result is some(verdict) {
+    verdict.is_passed
+      == (@preserved == passages.size
+        and every line: Line { @lines.has(line) == is_true_of(line, passages) })
+  }
+
+  preserved = try @preserved
+  marks = @lines.map(line => (line, mark(line, passages)))
+  lacking = missing(@lines, passages)
+  is_passed = preserved == passages.size and marks.all(it => it.1 == :right) and lacking.is_empty()
+  Verdict { is_passed, preserved, passage_count: passages.size, marks, missing: lacking }
+}
+
+// Nobody is trusted with a real reel who left words on this one, or whose label would mislead the
+// next person or hide a voice from them. And nobody who did the whole job is turned down.
+pub proof fn passes_just_the_whole_job(solo: Solo, deck: Deck) {
+  require solo.can_hand_in(deck)
+
+  spec passages = deck.tape.passages
+  spec is_safe = every index in 0..passages.size { is_preserved(deck.tape, deck.passes, index) }
+  spec is_true = every line in solo.lines {
+    any passage in passages { describes(line, passage) }
+  }
+
+  spec is_complete = every passage in passages {
+    any line in solo.lines { describes(line, passage) }
+  }
+
+  claim handed_in(solo, deck).verdict(passages) is some(verdict)
+    and verdict.is_passed == (is_safe and is_true and is_complete)
+}
+
+spec fn handed_in(solo: Solo, deck: Deck) -> Solo {
+  var after = solo
+  after.hand_in(deck)
+  after
+}
