@@ -29,6 +29,7 @@ live current = Transfer {
   deck: session.deck,
   inspected: inspection.inspected,
   stage: session.stage,
+  solo: session.solo,
 }
 
 // The transfer on the machine, as it was when it last came from its box or was saved there.

@@ -4,6 +4,7 @@ import ./rules/deck { Deck, Motion }
 import ./rules/geometry { Track }
 import ./rules/report
 import ./rules/shelf { Carton, Find }
+import ./rules/solo { Solo }
 import ./rules/survey { survey }
 import ./rules/tape { Speed }
 import ./rules/threading { Part }
@@ -15,6 +16,7 @@ const longest_frame_ms = 250.0
 pub var find = Carton.net_loft.open(0)
 pub var deck = Deck(@find.tape)
 pub var stage = Stage.inspect
+pub var solo: Solo? = none
 
 tested claim @deck.motion == :stopped or @stage == :transfer
 
@@ -27,6 +29,7 @@ pub fn load(next: Transfer) {
   @find = next.find
   @deck = next.deck
   @stage = next.stage
+  @solo = next.solo
 }
 
 // The tape never runs where it can't be seen.

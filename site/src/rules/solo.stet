@@ -34,6 +34,24 @@ pub fn Solo.new() -> Solo {
   Solo {}
 }
 
+// Returns none if no learner could have written this.
+pub fn Solo.of(lines: [Line], preserved: Size?) -> Solo? {
+  claim if result is some(solo) { solo.lines == lines and solo.preserved == preserved }
+
+  if lines.size > max_lines or (lines.is_empty() and preserved is not none) { return none }
+  for at, line in lines {
+    if line.switches.tracks().is_empty() or lines[..at].has(line) { return none }
+  }
+
+  Solo { lines, preserved }
+}
+
+// Whether this could have been handed in from that deck, which never loses a preserved passage.
+pub fn Solo.fits(self, deck: Deck) -> Bool {
+  preserved = @preserved else return true
+  deck.passes.any(pass => pass.is_recording) and preserved <= preserved_on(deck)
+}
+
 pub fn Solo.is_under_way(self) -> Bool { @preserved is none }
 
 // Returns why the line was refused, if it was.

@@ -1,6 +1,4 @@
-import ./geometry { Side, Track }
 import ./plain_model { Move }
-import ./playback { Setup, Switches }
 import ./samples { line, threaded }
 import ./sessions
 import ./shelf { Carton }

@@ -1,11 +1,13 @@
 // All the work that's been done on one box's reel, and the form in which it's saved.
 import json { Json }
 import ./deck { Deck }
+import ./label { Line }
 import ./playback { Setup }
 import ./reels { Reels }
 import ./report { Grade }
 import ./shelf { Carton, Find }
-import ./survey { Pass, survey }
+import ./solo { Solo }
+import ./survey { Pass, is_preserved, survey }
 import ./tape { Splice, Tape }
 import ./threading { Threading }
 
@@ -19,21 +21,26 @@ pub table Stage | label: Str {
 // How far the reel has been wound by hand, and the indexes of the splices that were looked at.
 pub data Inspected { to: Size = 0, splices: Set<Size> = Set() }
 
-pub data Transfer { find: Find, deck: Deck, inspected: Inspected, stage: Stage }
+pub data Transfer { find: Find, deck: Deck, inspected: Inspected, stage: Stage, solo: Solo? }
 
 pub fn Transfer.new(find: Find) -> Transfer {
-  claim result.find == find and not result.has_work()
+  claim result.find == find and not result.has_work() and result.solo is none
 
-  Transfer { find, deck: Deck(find.tape), inspected: Inspected {}, stage: :inspect }
+  Transfer { find, deck: Deck(find.tape), inspected: Inspected {}, stage: :inspect, solo: none }
 }
 
-// Whether there's been a repair, a snap or a pass.
-pub fn Transfer.has_work(self) -> Bool { not @deck.passes.is_empty() or @deck.tape != @find.tape }
+// Whether there's been a repair, a snap or a pass, or there's a line on the label.
+pub fn Transfer.has_work(self) -> Bool {
+  has_line = @solo is some(solo) and not solo.lines.is_empty()
+  has_line or not @deck.passes.is_empty() or @deck.tape != @find.tape
+}
 
 pub fn Transfer.grade(self) -> Grade { report.grade(survey(@deck.tape, @deck.passes)) }
 
-// The interviews, the left reel and the map aren't saved. They're worked out again, so no saved
-// text can contradict them.
+pub data SavedSolo { lines: List<Line>, preserved: Size? }
+
+// The interviews, the left reel, the map and a label's marks aren't saved. They're worked out
+// again, so no saved text can contradict them.
 pub data Saved {
   seed: Int,
   splices: List<Splice>,
@@ -43,6 +50,7 @@ pub data Saved {
   passes: List<Pass>,
   inspected: Inspected,
   stage: Stage,
+  solo: SavedSolo? = none,
   // This differs from one save to the next, so another tab notices even a mere start or stop.
   revision: u32,
 }
@@ -59,6 +67,7 @@ pub fn Transfer.saved(self, revision: u32 = 0) -> Saved {
     passes: @deck.passes,
     inspected: @inspected,
     stage: @stage,
+    solo: @solo.map(solo => SavedSolo { lines: solo.lines, preserved: solo.preserved }),
     revision,
   }
 }
@@ -78,12 +87,22 @@ fn Saved.restore(self, find: Find) -> Transfer? {
       and transfer.deck.motion == :stopped
   }
 
+  // Not even a save that's been edited by hand passes a reel that isn't wholly preserved.
+  claim if result is some(transfer)
+      and transfer.solo?.verdict(find.tape.passages)?.is_passed == true {
+    every index in 0..find.tape.passages.size {
+      is_preserved(transfer.deck.tape, transfer.deck.passes, index)
+    }
+  }
+
   tape = try Tape.of(find.tape.length, find.tape.passages, @splices)
   if not find.tape.could_become(tape) or not @inspected.fits(tape) { return none }
   reels = try Reels.of(tape.length, @setup.side, @counter)
   threading = try Threading.of(@parts_threaded)
   deck = try Deck.of(tape, reels, threading, @setup.speed, @setup.switches, @passes)
-  Transfer { find, deck, inspected: @inspected, stage: @stage }
+  solo: Solo? = if @solo is some(saved) { try Solo.of(saved.lines, saved.preserved) } else { none }
+  if solo is some(kept) and not kept.fits(deck) { return none }
+  Transfer { find, deck, inspected: @inspected, stage: @stage, solo }
 }
 
 fn Inspected.fits(self, tape: Tape) -> Bool {
@@ -96,6 +115,7 @@ pub proof fn comes_back_as_it_was_left(left: Transfer, revision: u32) {
 
   require boxed.length == tape.length and boxed.passages == tape.passages
   require boxed.could_become(tape) and left.inspected.fits(tape)
+  require if left.solo is some(solo) { solo.fits(left.deck) }
 
   claim left.saved(revision: revision).restore(left.find) == stopped(left)
 }

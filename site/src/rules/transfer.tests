@@ -1,7 +1,9 @@
 import json
 import ./plain_model { Move }
+import ./samples { line }
 import ./sessions
 import ./shelf { Carton }
+import ./tape { Speed }
 
 // As on the page, only a weak splice can be repaired.
 fn work(edit transfer: Transfer, move: Move) {
@@ -32,6 +34,34 @@ test "a transfer reads back as it was, after every move" (
     work(edit transfer, move)
     expect read_saved(carton, json.encode(transfer.saved())) == transfer
   }
+}
+
+test "a solo reads back as it was, and no later move changes its verdict" (
+  carton: Carton,
+  seed: Int,
+  lines: List<Line>,
+  moves: List<Move>,
+) {
+  set_time_limit(2m)
+  var transfer = Transfer(carton.open(seed)), solo = Solo()
+  for written in lines + [line(:a, [1], :slow)] { _ = solo.add(written) }
+  onward: List<Move> = [:mend, :thread, :speed(:medium), :record(400)]
+  for _ in 0..3 {
+    transfer.solo = solo
+    verdict = solo.verdict(transfer.deck.tape.passages)
+    for move in onward + moves { work(edit transfer, move) }
+    restored = read_saved(carton, json.encode(transfer.saved()))
+    expect restored == transfer and restored?.solo?.verdict(transfer.deck.tape.passages) == verdict
+    solo.hand_in(transfer.deck)
+  }
+}
+
+test "a line is work, and a solo with none isn't" {
+  var solo = Solo()
+  fresh = Transfer(Carton.net_loft.open(0))
+  expect not Transfer { ..fresh, solo }.has_work()
+  _ = solo.add(line(:a, [1], :slow))
+  expect Transfer { ..fresh, solo }.has_work()
 }
 
 test "a repair, a snap or a pass is work, and threading, winding and settings aren't" {
@@ -76,6 +106,28 @@ test "a saved transfer that couldn't have happened is refused" {
     (`"counter":319`, `"counter":300`),
     (`"has_torn":true`, `"has_torn":false`),
   ])
+}
+
+test "a saved solo that couldn't have happened is refused" {
+  var transfer = Transfer(Carton.net_loft.open(0))
+  for move in [Move.repair(1), :thread, :speed(:medium), :record(600)] { work(edit transfer, move) }
+  var saved = transfer.saved()
+  twelve = Speed.all.flat_map(speed => [1, 2, 3, 4].map(track => line(:a, [track], speed)))
+  saved.solo = SavedSolo { lines: twelve, preserved: 3 }
+  expect_refused(json.encode(saved), [(`"preserved":3`, `"preserved":4`)])
+
+  for lines in [
+    [],
+    [twelve[0], twelve[0]],
+    [line(:a, [], :slow)],
+    twelve + [line(:b, [1], :slow)],
+  ] {
+    saved.solo = SavedSolo { lines, preserved: 3 }
+    expect read_saved(:net_loft, json.encode(saved)) is none
+  }
+
+  saved.solo = SavedSolo { lines: twelve, preserved: 0 }
+  expect_refused(json.encode(saved), [(`"is_recording":true`, `"is_recording":false`)])
 }
 
 test "a tear beyond a splice that's still weak is refused" {
