@@ -31,6 +31,8 @@ pub data Line {
 
 pub data Model {
   tracks: List<List<Cell?>>,
+  // Whether each place in the grid has been recorded, even if there's nothing there.
+  recorded: List<List<Bool>>,
   // Before each column of cells, and after the last, the numbers of the splices that are there.
   seams: List<List<Size>>,
   joints: List<Joint>,
@@ -67,12 +69,15 @@ pub fn Model.new(tape: Tape) -> Model {
   joints = tape.splices.map(splice => splice.joint)
   fates = tape.passages.map(passage => List.filled(passage.span.size(), Fate.unheard))
   speeds = tape.passages.map(passage => passage.speed)
-  Model { tracks, seams, joints, speeds, fates, wear: List.filled(tape.passages.size, 0) }
+  recorded = List.filled(4, List.filled(tape.length, false))
+  Model { tracks, recorded, seams, joints, speeds, fates, wear: List.filled(tape.passages.size, 0) }
 }
 
 fn Model.flip(edit self) {
   if not @is_threaded { return }
   @seams.reverse()
+  @recorded.reverse()
+  for edit track in @recorded { track.reverse() }
   @tracks.reverse()
   for edit track in @tracks {
     track.reverse()
@@ -120,6 +125,7 @@ fn Model.play(edit self, steps: Int, is_recording: Bool) {
 
     var cells = List<Cell>()
     for track in 0..4 {
+      if @are_on[track] and is_recording { @recorded[track][@head] = true }
       if @are_on[track] and @tracks[track][@head] is some(cell) and not cells.has(cell) {
         cells.push(cell)
       }

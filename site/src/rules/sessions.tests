@@ -8,6 +8,7 @@ import ./report {
 import ./samples { sample_tape, threaded }
 import ./shelf { Carton }
 import ./survey { Fate, survey }
+import ./takes { recorded_on }
 import ./tape { Joint, Passage, Splice, Tape }
 import ./threading
 
@@ -58,6 +59,16 @@ fn Session.wander(edit self, moves: [Move]) {
   }))
 
   @compare_maps()
+  @compare_takes()
+}
+
+fn Session.compare_takes(self) {
+  (side, length) = (@deck.reels.side, @deck.tape.length)
+  for track in [1, 2, 3, 4] {
+    spans = recorded_on(@deck.passes, side.track(track)).map(span => side.span(span, length))
+    expect List.filled_by(length, at => spans.any(span => span.has(at)))
+      == @model.recorded[track - 1]
+  }
 }
 
 // Records each passage that has more to give, and mends whatever snaps on the way.
