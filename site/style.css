@@ -19,6 +19,8 @@ h1, h2, h3 { font-family: var(--font-heading) }
 .room { max-width: 76rem; margin: auto; padding: 0 1.25rem 2rem; background: none }
 .top { display: flex; align-items: center; gap: 0.5rem; padding: 0.7rem 0 }
 .top h1 { margin: 0 auto 0 0; font-size: 1.35rem; color: var(--paper); outline: none }
+.top .badge { font-family: var(--font-sans); vertical-align: middle }
+.fresh-starts { display: flex; gap: inherit }
 
 .stages { margin-bottom: 0.9rem }
 .stage-number { width: 1.35rem; border-radius: 50%; background: #ffffff1c; font-size: 0.78rem; line-height: 1.35rem; text-align: center }
@@ -65,12 +67,16 @@ h1, h2, h3 { font-family: var(--font-heading) }
 
 @media (max-width: 56rem) {
   .room { padding-inline: 0.7rem }
+  .top { flex-wrap: wrap }
+  .top h1 { flex: 1 }
+  .fresh-starts { order: 1; flex: 100%; flex-wrap: wrap }
   .stage, .stage.even { grid-template-columns: minmax(0, 1fr); gap: 0.8rem }
 }
 
 @media (max-width: 30rem) {
   .top { gap: 0.2rem }
   .top button { padding-inline: 0.55rem }
+  .fresh-starts button { font-size: 0.87rem }
   .stages { justify-content: space-between; gap: 0 }
   .stages > [role="tab"] { gap: 0.25rem; font-size: 0.87rem }
 }

@@ -10,6 +10,7 @@ import ./rules/transfer { Stage }
 import ./session
 import ./views/handbook { Handbook }
 import ./views/inspect_stage { InspectStage }
+import ./views/label_stage { LabelStage }
 import ./views/map_stage { MapStage }
 import ./views/saving_notices { SavingNotices }
 import ./views/shelf_screen { ShelfScreen }
@@ -49,15 +50,11 @@ view Masthead() {
       <button class="ghost" on.click={archive.go_to_shelf()}>
         <Icon name={icons.arrow_left}/>"Shelf"
       </button>
-      <h1 tabindex="-1" autofocus>{session.find.carton.title}</h1>
-      <button class="ghost" aria-label="Start over" on.click={archive.start_over()}>
-        <Icon name={icons.rotate_ccw}/><span class="wide-only">"Start over"</span>
-      </button>
-      if session.find.carton == :unmarked {
-        <button class="ghost" aria-label="Another reel" on.click={archive.draw_another_reel()}>
-          <Icon name={icons.dices}/><span class="wide-only">"Another reel"</span>
-        </button>
-      }
+      <h1 tabindex="-1" autofocus>
+        {session.find.carton.title}
+        if session.is_solo_under_way { " " <span class="badge primary">"Solo"</span> }
+      </h1>
+      <FreshStarts/>
       <button
         class="ghost"
         aria-label="Sound"
@@ -70,6 +67,22 @@ view Masthead() {
     }
     <HandbookButton/>
   </header>
+}
+
+view FreshStarts() {
+  <div class="fresh-starts">
+    <button class="ghost" on.click={archive.start_over()}>
+      <Icon name={icons.rotate_ccw}/>"Start over"
+    </button>
+    if session.find.carton == :unmarked {
+      <button class="ghost" on.click={archive.draw_another_reel()}>
+        <Icon name={icons.dices}/>"Another reel"
+      </button>
+    }
+    <button class="ghost" on.click={archive.go_solo()}>
+      <Icon name={icons.graduation_cap}/>"Go solo"
+    </button>
+  </div>
 }
 
 view HandbookButton() {
@@ -97,7 +110,8 @@ view Workbench() {
       on.select={session.go_to(value)}
     >
       view label(stage) {
-        <span class="stage-number" aria-hidden="true">"{Int(stage) + 1}"</span>{stage.label}
+        <span class="stage-number" aria-hidden="true">"{Int(stage) + 1}"</span>
+        if stage == :map and session.is_solo_under_way { "Label" } else { {stage.label} }
       }
     </tabs.Tabs>
     <tabs.Panel id="stages">
@@ -105,7 +119,7 @@ view Workbench() {
         :inspect => <InspectStage/>
         :thread => <ThreadStage/>
         :transfer => <TransferStage/>
-        :map => <MapStage/>
+        :map => if session.is_solo_under_way { <LabelStage/> } else { <MapStage/> }
       }
     </tabs.Panel>
   </main>

@@ -67,9 +67,8 @@ fn keep() {
   boxes.save(@current)
   @last_kept = @current
 
-  // A grade can be reached and lost again while the tape runs, so only a stopped tape earns one.
-  if session.deck.motion == :stopped and session.grade != :unfinished {
-    award(edit @unsaved_stamps, session.find.carton, session.grade)
+  if @current.earned_stamp() is some(grade) {
+    award(edit @unsaved_stamps, session.find.carton, grade)
   }
 
   if not @unsaved_stamps.is_empty() { save_stamps() }
@@ -113,7 +112,7 @@ pub fn choose(carton: Carton) {
   // The bench isn't saved, so it's left alone for someone who only glanced at the shelf.
   chosen = boxes.transfer_in(carton)
   if chosen != @current { load(chosen) }
-  is_finished = session.grade != :unfinished
+  is_finished = @current.earned_stamp() is not none
   if is_finished { session.go_to(:map) }
 
   // A save would stop this tape in any other tab, so it's only for a stamp or a newly drawn reel.
@@ -125,6 +124,10 @@ pub fn choose(carton: Carton) {
 pub fn start_over() { begin(Transfer(session.find)) }
 
 pub fn draw_another_reel() { begin(boxes.new_transfer(session.find.carton)) }
+
+pub fn go_solo() {
+  begin(Transfer.new_solo(boxes.new_transfer(session.find.carton).find))
+}
 
 pub fn has_work() -> Bool { @current.has_work() }
 

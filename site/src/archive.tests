@@ -1,17 +1,11 @@
 import test_tabs { BrowserTab, css, open_tab, wait }
 import ./rules/report { Grade }
 import ./views/volunteer {
-  at_the_machine, open_box, open_page, repair, run, stamps_shown, summary, thread, wound,
+  at_the_machine, open_box, open_page, record_both_sides, repair, run, stamps_shown, summary,
+  thread, wound,
 }
 
 with test_tabs
-
-fn record_both_sides(tab: BrowserTab) {
-  tab.click("3¾ ips")
-  run(tab, "Record", 21s)
-  tab.click("Flip reel")
-  run(tab, "Record", 21s)
-}
 
 test "a box keeps its best grade, even after a reload and a worse try" {
   set_time_limit(3m)

@@ -47,6 +47,10 @@ pub fn transfer_in(carton: Carton) -> Transfer {
 
 pub fn is_empty(carton: Carton) -> Bool { @contents[carton].transfer is none }
 
+pub fn is_solo_under_way(carton: Carton) -> Bool {
+  @contents[carton].transfer is some(kept) and kept.is_solo_under_way()
+}
+
 pub fn is_under_way(carton: Carton) -> Bool {
   @contents[carton].transfer is some(kept) and kept.has_work() and kept.grade() == :unfinished
 }

@@ -1,15 +1,10 @@
 import test_tabs { BrowserTab, css, open_tab, wait }
 import ./views/volunteer {
-  at_the_machine, open_box, open_page, repair, repair_the_flood, run, stamps_shown, summary, thread,
-  wound,
+  at_the_machine, come_back, open_box, open_page, repair, repair_the_flood, run, stamps_shown,
+  summary, thread, wound,
 }
 
 with test_tabs
-
-fn come_back(tab: BrowserTab, box: Str = "The net loft") {
-  tab.reload()
-  open_box(tab, box)
-}
 
 fn settings(tab: BrowserTab) -> List<Text> { tab.texts(css(".controls [aria-pressed=true]")) }
 

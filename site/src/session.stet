@@ -20,6 +20,9 @@ pub var solo: Solo? = none
 
 tested claim @deck.motion == :stopped or @stage == :transfer
 
+// While this is true, nothing may show what's preserved, or judge a take or a line.
+pub live is_solo_under_way = @solo is some(solo) and solo.is_under_way()
+
 pub live outcomes = survey(@deck.tape, @deck.passes)
 pub live preserved_count = @outcomes.count(outcome => outcome.is_preserved)
 pub live grade = report.grade(@outcomes)

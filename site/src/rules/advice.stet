@@ -27,6 +27,9 @@ pub table Advice | words: Str {
 }
 
 pub fn advise(deck: Deck, outcomes: [Outcome], caption: Caption?) -> Advice {
+  // A solo shows the note only while the tape isn't threaded, and it gives nothing away then.
+  claim (result == :thread) == not deck.is_ready()
+
   // Nobody is told to stop while there's more to capture, or to go on once there isn't.
   claim (result is :finished | :salvaged) == (deck.is_ready() and grade(outcomes) != :unfinished)
   claim if result == :finished {

@@ -29,6 +29,14 @@ pub fn Transfer.new(find: Find) -> Transfer {
   Transfer { find, deck: Deck(find.tape), inspected: Inspected {}, stage: :inspect, solo: none }
 }
 
+pub fn Transfer.new_solo(find: Find) -> Transfer {
+  claim result.find == find and not result.has_work() and result.is_solo_under_way()
+
+  Transfer { ..Transfer(find), solo: Solo() }
+}
+
+pub fn Transfer.is_solo_under_way(self) -> Bool { @solo is some(solo) and solo.is_under_way() }
+
 // Whether there's been a repair, a snap or a pass, or there's a line on the label.
 pub fn Transfer.has_work(self) -> Bool {
   has_line = @solo is some(solo) and not solo.lines.is_empty()
@@ -36,6 +44,18 @@ pub fn Transfer.has_work(self) -> Bool {
 }
 
 pub fn Transfer.grade(self) -> Grade { report.grade(survey(@deck.tape, @deck.passes)) }
+
+// The grade that this transfer earns its box just now, if any.
+pub fn Transfer.earned_stamp(self) -> Grade? {
+  spec is_secret = @solo is some(solo) and solo.preserved is none
+  claim (result is none) == (is_secret or @deck.motion != :stopped or @grade() == :unfinished)
+  claim result is none or result == @grade()
+
+  // A grade can be reached and lost again while the tape runs, so only a stopped tape earns one.
+  if @is_solo_under_way() or @deck.motion != :stopped { return none }
+  grade = @grade()
+  if grade == :unfinished { none } else { grade }
+}
 
 pub data SavedSolo { lines: List<Line>, preserved: Size? }
 

@@ -11,7 +11,7 @@ pub view Controls() {
         <div><LevelMeter track={track}/><TrackSwitch track={track}/></div>
       }
     </div>
-    <PaceGauge/>
+    if not session.is_solo_under_way { <PaceGauge/> }
     <div class="speeds" role="group" aria-label="Speed">
       for speed in Speed.all {
         <button aria-pressed={session.deck.speed == speed} on.click={session.set_speed(speed)}>

@@ -5,7 +5,7 @@ import ../rules/report { captured_time, missed_time, replay_time, seconds_text }
 import ../session
 import ./pass_log { PassLog }
 import ./passages { Passages }
-import ./strip { Legend, Patch, Strip }
+import ./strip { Fates, Legend, Patch, Strip }
 
 pub view MapStage() {
   if session.deck.passes.any(pass => pass.is_recording) {
@@ -70,7 +70,10 @@ view TapeMap() {
         }
       </div>
     </header>
-    <Strip tape={session.deck.tape} outcomes={session.outcomes} side={@side}>
+    <Strip tape={session.deck.tape} side={@side}>
+      view coloring() {
+        <Fates outcomes={session.outcomes} side={@side} length={@length}/>
+      }
       for outcome in session.outcomes {
         passage = outcome.passage
         <Patch

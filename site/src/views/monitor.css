@@ -1,5 +1,5 @@
 .monitor { padding: 0.7rem 0.9rem; border: 1px solid #3d3226; border-radius: 10px; background: #0c0f0d; box-shadow: inset 0 0 30px #000 }
-.speaker { margin: 0; font-size: 0.75rem; letter-spacing: 0.12em; text-transform: uppercase; color: #9aa89c }
+.speaker { min-height: 1lh; margin: 0; font-size: 0.75rem; letter-spacing: 0.12em; text-transform: uppercase; color: #9aa89c }
 
 /* When there are too many words to fit, it's the oldest that are cut off. */
 .caption {

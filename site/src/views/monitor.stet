@@ -5,7 +5,12 @@ import ../session
 
 pub view Monitor() {
   <section class="monitor" aria-label="Captions">
-    if session.caption is some(caption) {
+    if session.is_solo_under_way and session.caption is some(caption) {
+      <p class="speaker"></p>
+      <p class="caption">
+        for i, word in caption.words key i { <span>"{word.text} "</span> }
+      </p>
+    } else if session.caption is some(caption) {
       <p class="speaker">{heading(caption)}</p>
       <p class="caption" class.garbled={not caption.faults.is_empty()}>
         for i, word in caption.words key i {
@@ -16,7 +21,7 @@ pub view Monitor() {
       <p class="speaker">{silence()}</p>
       <p class="caption"></p>
     }
-    <Lamps/>
+    if not session.is_solo_under_way { <Lamps/> }
   </section>
 }
 

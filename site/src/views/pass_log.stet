@@ -39,17 +39,18 @@ fn row(tape: Tape, passes: [Pass], at: Size) -> Row {
     speed: "{pass.setup.speed.label} ips",
     tracks: if tracks.is_empty() { "none" } else { tracks.join(" + ") },
     counter: "{span.from} to {span.to}",
-    effect: report.effect(tape, passes, at),
+    effect: if session.is_solo_under_way { "" } else { report.effect(tape, passes, at) },
   }
 }
 
 pub view PassLog() {
   live rows =
     List.filled_by(session.deck.passes.size, at => row(session.deck.tape, session.deck.passes, at))
-  live table = data_table.table(@rows, it => "{it.number}", columns, is_paged: false)
+  live shown = columns.filter(it => it.field != "effect" or not session.is_solo_under_way)
+  live table = data_table.table(@rows, it => "{it.number}", @shown, is_paged: false)
 
   <section class="stack">
     <h2>"Your passes"</h2>
-    <data_table.Table table={@table} label="Your passes"/>
+    <data_table.Table table={@table} label="Your passes" empty="You haven't played the tape yet."/>
   </section>
 }

@@ -1,12 +1,14 @@
 import test_tabs { BrowserTab, css, wait }
-import ./volunteer { at_the_machine, run, wound }
+import ./volunteer { at_the_machine, run, solo_at_the_machine, wound }
 
 with test_tabs
 
-// Where each captured stretch is drawn, as its two counter readings and its top and bottom tracks.
-fn captured(tab: BrowserTab) -> List<Text> {
+fn captured(tab: BrowserTab) -> List<Text> { stretches(tab, ".tape .fate-captured") }
+
+// Where each stretch is drawn, as its two counter readings and its top and bottom tracks.
+fn stretches(tab: BrowserTab, selector: Str) -> List<Text> {
   tape = tab.bounding_box(css(".tape"))
-  tab.bounding_boxes(css(".tape .fate-captured")).map(box => {
+  tab.bounding_boxes(css(selector)).map(box => {
     from = ((box.x - tape.x) / tape.width * 592.0).round()
     to = ((box.x + box.width - tape.x) / tape.width * 592.0).round()
     top = ((box.y - tape.y) / tape.height * 4.0).round() + 1.0
@@ -77,4 +79,22 @@ test "the strip has a counter scale, whose readings stand where the head does at
   expect tab.texts(css(".ruler span")) == ["0", "148", "296", "444", "592"]
   expect lines(tab, ".ruler span")[1..4] == [148, 296, 444]
   expect not tab.overflows_horizontally(css("html"))
+}
+
+test "a solo's strip shows all that was recorded, good or bad, and turns over with the reel" {
+  set_time_limit(3m)
+  tab = solo_at_the_machine()
+  tab.click(each("7½ ips", "3¾ ips"))
+  run(tab, "Record", 21s)
+  expect stretches(tab, ".tape .patch") == ["0-592 on 1-1", "0-592 on 2-2"]
+  expect tab.count(css(".tape .recorded")) == 2 and lines(tab, ".tape .splice") == [130, 319]
+  tab.click("Flip reel")
+  wait(1s)
+  expect stretches(tab, ".tape .patch") == ["0-592 on 4-4", "0-592 on 3-3"]
+
+  for key in ["Track 2", "7½ ips"] { tab.click(key) }
+  run(tab, "Listen", 1s)
+  run(tab, "Record", 2s)
+  expect stretches(tab, ".tape .patch")[2..] == ["60-180 on 1-1"]
+  expect lines(tab, ".tape .splice") == [462, 273] and lines(tab, ".tape .head") == [180]
 }

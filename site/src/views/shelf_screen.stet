@@ -46,7 +46,11 @@ view CartonButton(carton: Carton) {
       if archive.best_grade(carton) is some(grade) {
         <span class="stamp grade-{grade.name}">{grade.label}</span>
       }
-      if boxes.is_under_way(carton) { <span class="stamp">"Under way"</span> }
+      if boxes.is_solo_under_way(carton) {
+        <span class="stamp">"Solo, under way"</span>
+      } else if boxes.is_under_way(carton) {
+        <span class="stamp">"Under way"</span>
+      }
     </span>
     <span class="label"><strong>{carton.title}</strong><small>{carton.lesson}</small></span>
   </button>

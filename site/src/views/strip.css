@@ -22,6 +22,7 @@
 .fate-heard { background: #b3a68f }
 .fate-torn { background: repeating-conic-gradient(#e5483a 0 25%, #47100b 0 50%) 0 0 / 8px 8px }
 .fate-unheard { background: radial-gradient(#c9a98a 1px, #2a190e 1.5px) 0 0 / 6px 6px }
+.recorded { background: #4f86b8 }
 
 .legend { display: flex; flex-wrap: wrap; gap: 0.2rem 1rem; margin: 0; padding: 0; list-style: none; font-size: 0.8rem; color: #c3b49a }
 .legend li { display: flex; align-items: center; gap: 0.35rem; margin: 0 }

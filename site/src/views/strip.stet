@@ -1,17 +1,19 @@
-// The whole tape laid out flat, with each stretch of speech colored by what has become of it.
+// The whole tape laid out flat, colored by what has become of its speech, or in a solo by what's
+// been recorded.
 import ../rules/geometry { Band, Side, Span, all_tracks }
 import ../rules/playback { Switches }
-import ../rules/survey { Fate, Outcome }
+import ../rules/survey { Fate, Outcome, Pass }
+import ../rules/takes { recorded_on }
 import ../rules/tape { Tape }
 
 pub fn percent(steps: Int, length: Size) -> F64 { (100.0 * F64(steps) / F64(length)).round_to(2) }
 
-// `children` is drawn over the tape, and the other attributes go to the tape too.
+// `coloring` is drawn under the splices and `children` over them. Other attributes go to the tape.
 pub view Strip(
   tape: Tape,
-  outcomes: List<Outcome>,
   side: Side,
   switches: Switches? = none,
+  coloring: view(),
   children: view(),
   ...div,
 ) {
@@ -25,16 +27,7 @@ pub view Strip(
       for track in all_tracks {
         <div class="lane" class.on={switches?.has(track) else false}></div>
       }
-      for outcome in outcomes {
-        for i, stretch in outcome.stretches() key i {
-          <Patch
-            class="fate fate-{stretch.fate.name}"
-            span={side.span(stretch.span, tape.length)}
-            band={side.band(outcome.passage.band)}
-            length={tape.length}
-          />
-        }
-      }
+      coloring()
       for i, splice in tape.splices key i {
         <div
           class="splice"
@@ -45,6 +38,33 @@ pub view Strip(
     </div>
     <Ruler length={tape.length}/>
   </div>
+}
+
+pub view Fates(outcomes: List<Outcome>, side: Side, length: Size) {
+  for outcome in outcomes {
+    for i, stretch in outcome.stretches() key i {
+      <Patch
+        class="fate fate-{stretch.fate.name}"
+        span={side.span(stretch.span, length)}
+        band={side.band(outcome.passage.band)}
+        length={length}
+      />
+    }
+  }
+}
+
+// A solo's one color, for whatever was recorded.
+pub view Takes(passes: List<Pass>, side: Side, length: Size) {
+  for track in all_tracks {
+    for i, span in recorded_on(passes, track) key i {
+      <Patch
+        class="fate recorded"
+        span={side.span(span, length)}
+        band={side.band(Band { top: track, bottom: track })}
+        length={length}
+      />
+    }
+  }
 }
 
 // The right reel's counter, which reads the same way whichever side is up.

@@ -18,7 +18,12 @@ pub view TransferStage() {
     <div class="column desk">
       <Monitor/>
       <Controls/>
-      if session.deck.tape.is_in_two() { <SnapNotice/> } else { <Coach/> }
+      if session.deck.tape.is_in_two() {
+        <SnapNotice/>
+      } else if not session.is_solo_under_way or not session.deck.is_ready() {
+        // Until the tape is threaded, the note is only a reminder of that.
+        <Coach/>
+      }
     </div>
   </div>
   <Progress/>

@@ -38,6 +38,32 @@ pub fn at_the_machine() -> BrowserTab {
   tab
 }
 
+// A solo of this box, with the splices at these places remade, and the tape threaded.
+pub fn solo_at_the_machine(box: Str = "The net loft", weak: List<Int> = [319]) -> BrowserTab {
+  tab = open_page(box: box)
+  tab.set_frame_rate(4)
+  tab.click("Go solo")
+  for place in weak {
+    tab.type("Wind by hand", "{place}")
+    repair(tab)
+  }
+
+  thread(tab)
+  tab
+}
+
+pub fn record_both_sides(tab: BrowserTab) {
+  tab.click("3¾ ips")
+  run(tab, "Record", 21s)
+  tab.click("Flip reel")
+  run(tab, "Record", 21s)
+}
+
+pub fn come_back(tab: BrowserTab, box: Str = "The net loft") {
+  tab.reload()
+  open_box(tab, box)
+}
+
 // Presses a key, and stops the tape after this long if it hasn't stopped by itself.
 pub fn run(tab: BrowserTab, key: Str, time: Duration) {
   tab.click(key)
