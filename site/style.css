@@ -59,6 +59,11 @@ h1, h2, h3 { font-family: var(--font-heading) }
 .grade-archival, .grade-complete { color: #22703f }
 .grade-damaged { color: #a3321f }
 
+.box-label { margin: 0; padding: 0.2rem 0.8rem; border: 1px solid #c9b68c; background: #fffaf0; list-style: none }
+.box-label li { display: flex; flex-wrap: wrap; align-items: center; justify-content: space-between; gap: 0 1rem; margin: 0; padding: 0.35rem 0 }
+.box-label li + li { border-top: 1px solid #c9b68c }
+.box-label b { font: 700 1rem var(--font-typed) }
+
 .steps { display: grid; gap: 0.2rem; margin: 0; padding: 0; list-style: none; counter-reset: step }
 .steps li { display: flex; gap: 0.7rem; margin: 0; padding: 0.4rem 0.6rem; border-radius: 6px; color: #6b5c47 }
 .steps li::before { counter-increment: step; content: counter(step); flex: 0 0 1em; font-weight: 700 }

@@ -136,9 +136,10 @@ action begin(fresh: Transfer) {
 
   session.stop()
   if has_work() {
+    work = if session.solo is none { "repairs and passes" } else { "repairs, passes and label" }
     is_sure = await dialog.confirm(
       "Give up this transfer?",
-      detail: "Your repairs and passes on “{session.find.carton.title}” will be forgotten.",
+      detail: "Your {work} on “{session.find.carton.title}” will be forgotten.",
       accept: "Give it up",
       decline: "Keep it",
       is_destructive: true,

@@ -2,9 +2,10 @@
 import ./rules/captions
 import ./rules/deck { Deck, Motion }
 import ./rules/geometry { Track }
+import ./rules/label { Line }
 import ./rules/report
 import ./rules/shelf { Carton, Find }
-import ./rules/solo { Solo }
+import ./rules/solo { Refusal, Solo }
 import ./rules/survey { survey }
 import ./rules/tape { Speed }
 import ./rules/threading { Part }
@@ -59,6 +60,14 @@ pub fn toggle(track: Track) { @deck.toggle(track) }
 pub fn start(motion: Motion) { @deck.start(motion) }
 
 pub fn stop() { @deck.stop() }
+
+pub fn add_line(line: Line) -> Refusal? {
+  if edit @solo is some(solo) { solo.add(line) } else { panic("only a solo has a label") }
+}
+
+pub fn remove_line(line: Line) {
+  if edit @solo is some(solo) { solo.remove(line) }
+}
 
 // The flip itself is done at once. The action lasts for as long as the picture takes to show it.
 pub action flip() {

@@ -89,3 +89,16 @@ pub fn repair_the_flood(tab: BrowserTab) {
   repair(tab)
   tab.click("Shelf")
 }
+
+// Fills in the Label stage's form with a line such as "A / 1+2 / 3¾", and adds it.
+pub fn add_line(tab: BrowserTab, line: Str) {
+  parts = line.split('/').list().map(part => part.trim())
+  for choice in ["Side {parts[0]}", "{parts[2]} ips"] { tab.click(choice) }
+  for track in ["1", "2", "3", "4"] {
+    if tab.is_checked("Track {track}") != parts[1].contains(track) { tab.click("Track {track}") }
+  }
+
+  tab.click("Add line")
+}
+
+pub fn label_shown(tab: BrowserTab) -> List<Text> { tab.texts(css(".box-label b")) }
