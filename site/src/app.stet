@@ -23,6 +23,8 @@ claim before session.load(next) {
   boxes.transfer_in returned next or archive.has_work returned false or dialog.confirm returned true
 }
 
+claim before session.hand_in() { dialog.confirm returned true }
+
 view Page() {
   var listener = shortcuts.Listener()
 

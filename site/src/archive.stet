@@ -53,8 +53,9 @@ fn catch_up() -> ignorable Bool {
   (carton, stage) = (session.find.carton, session.stage)
   if not boxes.read_again().has(carton) { return false }
 
-  // A question that's still up was about the older transfer, so its yes mustn't discard this one.
+  // A question that's still up was about the older transfer, so its yes mustn't count for this one.
   begin.stop()
+  hand_in.stop()
   load(boxes.transfer_in(carton))
   session.go_to(stage)
   @last_kept = @current
@@ -150,4 +151,20 @@ action begin(fresh: Transfer) {
 
   load(fresh)
   keep()
+}
+
+pub action hand_in() {
+  skip if running
+
+  is_sure = await dialog.confirm(
+    "Hand in this solo?",
+    detail: "Your passes and your label will be judged as they stand, and the verdict is final.",
+    accept: "Hand it in",
+    decline: "Not yet",
+  )
+
+  if not is_sure { return }
+  session.hand_in()
+  keep()
+  Window.focus("verdict")
 }

@@ -1,7 +1,7 @@
 import test_tabs { BrowserTab, css, open_tab, role, wait }
 import ./views/volunteer {
-  at_the_machine, come_back, open_box, open_page, record_both_sides, repair, run,
-  solo_at_the_machine, stamps_shown, thread,
+  add_line, at_the_machine, come_back, hand_in, label_shown, open_box, open_page, record_both_sides,
+  repair, run, solo_at_the_machine, stamps_shown, thread, verdict,
 }
 
 with test_tabs
@@ -122,4 +122,63 @@ test "an older save comes back as an ordinary transfer, and going solo asks and 
   expect tab.is_visible("Label") and tab.attribute("Wind by hand", "max") != "1053"
   tab.click("Another reel")
   expect tab.is_visible("Map") and not tab.is_visible("Label")
+}
+
+test "a second tab shows a solo's line and no Map, and then the same verdict" {
+  set_time_limit(3m)
+  first = open_page(box: "Unmarked box")
+  for key in ["Go solo", "Label"] { first.click(key) }
+  add_line(first, "A / 1 / 7½")
+  expect first.is_disabled("Hand in")
+  second = open_page(box: "Unmarked box")
+  expect label_shown(second) == ["A / 1 / 7½"] and not second.is_visible("Map")
+
+  thread(first)
+  run(first, "Listen", 500ms)
+  expect second.is_disabled("Hand in")
+  run(first, "Record", 500ms)
+  for key in ["Label", "Hand in", "Not yet"] { first.click(key) }
+  expect verdict(first) == [] and not first.is_visible("Map")
+  hand_in(first, [])
+  expect verdict(first)[0] == "Not passed" and verdict(second) == verdict(first)
+  expect second.is_visible("Map") and second.is_visible("Map of the tape")
+}
+
+fn ready_to_hand_in() -> BrowserTab {
+  tab = solo_at_the_machine()
+  run(tab, "Record", 1s)
+  tab.click("Label")
+  add_line(tab, "A / 1 / 7½")
+  tab
+}
+
+test "the question about handing in goes once another tab has changed the label, or handed it in" {
+  set_time_limit(3m)
+  (first, second) = (ready_to_hand_in(), open_page())
+  first.click("Hand in")
+  add_line(second, "B / 1 / 7½")
+  expect not first.is_visible("Hand it in") and label_shown(first).size == 2
+
+  for tab in [first, second] { tab.click("Hand in") }
+  second.click("Hand it in")
+  expect not first.is_visible("Hand it in") and verdict(first) == verdict(second)
+}
+
+test "a tab that never heard of a hand-in can't change its label or its verdict" {
+  set_time_limit(3m)
+  (tab, elsewhere) = (ready_to_hand_in(), open_tab("/", browser: "other"))
+  elsewhere.store(:local, "transfer/net_loft", tab.stored(:local, "transfer/net_loft"))
+  open_box(elsewhere, "The net loft")
+  hand_in(elsewhere, ["B / 2 / 1⅞"])
+  handed_in = elsewhere.stored(:local, "transfer/net_loft")
+  tab.store(:local, "transfer/net_loft", handed_in, is_heard: false)
+
+  match each(0..3) {
+    0 => add_line(tab, "A / 1+2 / 3¾")
+    1 => tab.click("Remove A / 1 / 7½")
+    else => hand_in(tab, [])
+  }
+
+  expect verdict(tab) == verdict(elsewhere) and verdict(tab).has("B / 2 / 1⅞ Wrong")
+  expect tab.stored(:local, "transfer/net_loft") == handed_in
 }

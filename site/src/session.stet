@@ -27,6 +27,7 @@ pub live is_solo_under_way = @solo is some(solo) and solo.is_under_way()
 pub live outcomes = survey(@deck.tape, @deck.passes)
 pub live preserved_count = @outcomes.count(outcome => outcome.is_preserved)
 pub live grade = report.grade(@outcomes)
+pub live verdict = @solo?.verdict(@find.tape.passages)
 pub live caption = captions.caption(@deck.tape, try @deck.current_pass())
 
 pub fn load(next: Transfer) {
@@ -67,6 +68,10 @@ pub fn add_line(line: Line) -> Refusal? {
 
 pub fn remove_line(line: Line) {
   if edit @solo is some(solo) { solo.remove(line) }
+}
+
+pub fn hand_in() {
+  if edit @solo is some(solo) { solo.hand_in(@deck) }
 }
 
 // The flip itself is done at once. The action lasts for as long as the picture takes to show it.

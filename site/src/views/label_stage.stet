@@ -1,5 +1,6 @@
 // A solo's fourth stage, which takes the Map's place until the solo is handed in.
 import icons { Icon }
+import ../archive
 import ../rules/geometry { Side, all_tracks, track_count }
 import ../rules/label { Line, line_text }
 import ../rules/playback { Setup, Switches }
@@ -32,6 +33,7 @@ pub view LabelStage() {
       <section class="paper light stack" tabindex="-1">
         <h2>"Your label"</h2>
         <Lines lines={session.solo?.lines else []} on.remove={remove(value)}/>
+        <HandIn/>
       </section>
     </div>
     <PassLog/>
@@ -98,4 +100,15 @@ view Lines(lines: List<Line>, on.remove: Line) {
       }
     </ul>
   }
+}
+
+view HandIn() {
+  live is_ready = session.solo?.can_hand_in(session.deck) else false
+
+  <div class="row">
+    <button class="primary" disabled={not @is_ready} on.click={archive.hand_in()}>"Hand in"</button>
+    if not @is_ready {
+      <span class="muted">"You need a recorded pass and a line first."</span>
+    }
+  </div>
 }

@@ -6,10 +6,12 @@ import ../session
 import ./pass_log { PassLog }
 import ./passages { Passages }
 import ./strip { Fates, Legend, Patch, Strip }
+import ./verdict_card { VerdictCard }
 
 pub view MapStage() {
   if session.deck.passes.any(pass => pass.is_recording) {
     <div class="report">
+      if session.verdict is some(verdict) { <VerdictCard verdict={verdict}/> }
       <Summary/>
       <TapeMap/>
       <Passages/>

@@ -102,3 +102,12 @@ pub fn add_line(tab: BrowserTab, line: Str) {
 }
 
 pub fn label_shown(tab: BrowserTab) -> List<Text> { tab.texts(css(".box-label b")) }
+
+pub fn hand_in(tab: BrowserTab, lines: [Str]) {
+  tab.click("Label")
+  for line in lines { add_line(tab, line) }
+  for key in ["Hand in", "Hand it in"] { tab.click(key) }
+}
+
+// The verdict's heading, its count of passages, and each line with its mark.
+pub fn verdict(tab: BrowserTab) -> List<Text> { tab.texts(css(".verdict :is(h2, p b, li)")) }
