@@ -1,5 +1,7 @@
 import test_tabs { BoundingBox, css, role }
-import ./views/volunteer { at_the_machine, open_page, run, stamps_shown }
+import ./views/volunteer {
+  add_line, at_the_machine, open_page, run, solo_at_the_machine, stamps_shown,
+}
 
 with test_tabs
 
@@ -54,6 +56,7 @@ test "all four tabs show whole on a phone" {
   set_time_limit(2m)
   tab = open_page()
   tab.resize(360, 740)
+  if each(false, true) { tab.click("Go solo") }
   expect tab.count(role(:tab)) == 4 and not tab.overflows_horizontally(css(".stages, .stages > *"))
 }
 
@@ -61,8 +64,9 @@ test "a box holds its marks, title and lesson, and nothing covers its number, at
   set_time_limit(3m)
   tab = at_the_machine()
   tab.store(:local, "stamps", `[{"carton":"net_loft","grade":"archival"}]`)
-  tab.click("Shelf")
-  expect stamps_shown(tab) == ["Archive quality", "Under way"]
+  tab.store(:local, "passed-solo/net_loft", "true")
+  for key in ["Go solo", "Give it up", "Shelf"] { tab.click(key) }
+  expect stamps_shown(tab) == ["Passed solo", "Archive quality", "Solo, under way"]
   for width in [360, 520, 900, 1280] {
     tab.resize(width, 740)
     for carton in ["net_loft", "flood", "unmarked"] {
@@ -72,4 +76,13 @@ test "a box holds its marks, title and lesson, and nothing covers its number, at
       expect parts.filter(part => part.overlaps(number) or not holds(box, part)) == []
     }
   }
+}
+
+test "pressing things at random in a solo breaks nothing" {
+  set_time_limit(3m)
+  tab = solo_at_the_machine()
+  run(tab, "Record", 1s)
+  tab.click("Label")
+  add_line(tab, "A / 1 / 7½")
+  tab.run_random_steps(60)
 }

@@ -3,6 +3,7 @@ import storage
 import widgets/dialog
 import ./boxes
 import ./inspection
+import ./passed_boxes
 import ./rules/report { Grade }
 import ./rules/shelf { Carton }
 import ./rules/stamps { Stamp, award, grade_above, grade_on }
@@ -18,7 +19,8 @@ live saved_stamps = storage.slot("stamps", List<Stamp>(), shows_notice: false)
 var unsaved_stamps = List<Stamp>()
 live stamps = @saved_stamps.value + @unsaved_stamps
 
-pub live has_failed_to_save = boxes.has_unsaved_work or not @unsaved_stamps.is_empty()
+pub live has_failed_to_save =
+  boxes.has_unsaved_work or passed_boxes.has_unsaved or not @unsaved_stamps.is_empty()
 
 pub var is_at_shelf = true
 
@@ -73,6 +75,8 @@ fn keep() {
   }
 
   if not @unsaved_stamps.is_empty() { save_stamps() }
+  if session.verdict?.is_passed == true { passed_boxes.add(session.find.carton) }
+  passed_boxes.save()
 }
 
 fn save_stamps() {

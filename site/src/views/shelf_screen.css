@@ -34,6 +34,7 @@
 .marks { display: grid; justify-items: center; gap: 0.2rem }
 .marks:has(.stamp) { padding-bottom: 0.6rem }
 .marks .stamp { background: var(--paper); font-size: min(0.85rem, 7cqw); white-space: nowrap; rotate: -4deg }
+.marks .passed { color: #24507d }
 .label { display: grid; padding: 0.45rem 0.6rem; background: var(--paper); color: var(--ink); text-align: start }
 .label strong { font: 700 1.05rem var(--font-typed) }
 .label small { color: #6b5c47 }

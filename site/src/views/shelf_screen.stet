@@ -1,6 +1,7 @@
 // The first screen, with the boxes to choose from.
 import ../archive
 import ../boxes
+import ../passed_boxes
 import ../rules/deck { Deck }
 import ../rules/shelf { Carton }
 import ../rules/threading
@@ -43,6 +44,7 @@ view CartonButton(carton: Carton) {
   <button class="carton plain light carton-{carton.name}" on.click={archive.choose(carton)}>
     <span class="lid"><span class="number">"{Int(carton) + 1}"</span></span>
     <span class="marks">
+      if passed_boxes.has(carton) { <span class="stamp passed">"Passed solo"</span> }
       if archive.best_grade(carton) is some(grade) {
         <span class="stamp grade-{grade.name}">{grade.label}</span>
       }
