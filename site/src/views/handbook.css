@@ -14,4 +14,8 @@ p { margin: 0.3rem 0 0 }
 .voice-3 { background: #8a5a10 }
 .voice-4 { background: #4c7355 }
 
+.garble { display: block; margin: 0.4rem 0 0 }
+.garble dt { font-weight: 400; color: inherit }
+.garble dd { margin: 0.1rem 0 0.4rem; padding: 0.1rem 0.5rem; border-radius: 3px; background: #0c0f0d; color: #eaf7df; font-family: var(--font-heading) }
+
 .keys { display: grid; grid-template-columns: repeat(auto-fill, minmax(9rem, 1fr)); gap: 0 2rem }

@@ -3,6 +3,7 @@ import widgets/dialog
 import widgets/shortcuts
 import ../keyboard
 import ../rules/geometry { Side, all_tracks }
+import ../rules/playback { Fault }
 
 pub view Handbook(on.close) {
   <dialog.Dialog class="handbook light" aria-label="Handbook" on.close={on.close()}>
@@ -15,6 +16,8 @@ pub view Handbook(on.close) {
       <Speeds/>
       <Flipping/>
       <Preserving/>
+      <Garble/>
+      <GoingSolo/>
     </div>
     <h3>"Keys at the Transfer stage"</h3>
     <shortcuts.Sheet class="keys" commands={keyboard.commands}/>
@@ -77,6 +80,53 @@ view Preserving() {
       "then. After that, playing it again is needless wear, and more than two seconds of that in "
       "all costs you the top grade. Torn words never come back, so it's needless to play a torn "
       "passage again once you have the rest of it."
+    </p>
+  </section>
+}
+
+table sign_of(fault: Fault) -> Str {
+  :backward => "the letters run in reverse"
+  :too_fast => "vowels drop out"
+  :too_slow => "vowels drag on"
+  :mixed    => "another voice's words cut in"
+}
+
+table sample_of(fault: Fault) -> Str {
+  :backward => "yliad sten dednem eW"
+  :too_fast => "W mndd nts dly"
+  :too_slow => "Weee meeendeeed neeets daaaiiily"
+  :mixed    => "We mended xis nets ta daily tfel"
+}
+
+view Garble() {
+  <section>
+    <h3>"Garbled captions"</h3>
+    <p>"Here's “We mended nets daily” with each fault. Several can come at once."</p>
+    <dl class="garble">
+      for fault in Fault.all {
+        <dt>"When it's " <b>{fault.label}</b> ", {sign_of(fault)}:"</dt>
+        <dd>{sample_of(fault)}</dd>
+      }
+    </dl>
+  </section>
+}
+
+view GoingSolo() {
+  <section>
+    <h3>"Going solo"</h3>
+    <p>
+      "A real machine gives no help. “Go solo” starts a box afresh with no lamps, gauge, note or "
+      "map, so go by the words, the needles and the magnetic viewer. The strip shows what you've "
+      "recorded, good or bad."
+    </p>
+    <p>
+      "Then label the box. Each line has the side on which a voice plays forward, all the tracks "
+      "that it fills with that side up, and its speed. If a voice changes speed, give it a line for "
+      "each."
+    </p>
+    <p>
+      "Handing in is final. You pass if every passage is preserved and no line is wrong or missing. "
+      "Either way the help comes back, so that you can rescue what you missed."
     </p>
   </section>
 }

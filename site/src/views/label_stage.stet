@@ -22,8 +22,8 @@ pub view LabelStage() {
       <section class="paper light stack">
         <h2>"Label the box"</h2>
         <p>
-          "Write a line for each way that the machine must be set to play this reel. Give all the "
-          "tracks that a voice fills, numbered with its own side up."
+          "Write a line for each kind of recording on the reel: the side on which it plays forward, "
+          "all the tracks that it fills with that side up, and its speed."
         </p>
         <LineForm on.add={@refusal = session.add_line(value)} on.edit={@refusal = none}/>
         <div role="status">
