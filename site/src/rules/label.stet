@@ -38,9 +38,16 @@ pub fn missing(lines: [Line], passages: [Passage]) -> List<Line> {
 }
 
 fn right_lines(passages: [Passage]) -> List<Line> {
+  claim has_no_repeat(result)
+  claim every line: Line { result.has(line) == is_true_of(line, passages) }
+
   var lines = List<Line>()
-  for passage in passages {
+  for at, passage in passages {
+    invariant has_no_repeat(lines)
+    invariant every other: Line { lines.has(other) == is_true_of(other, passages[..at]) }
+
     line = setup_for(passage)
+    prove every other: Line { describes(other, passage) == (other == line) }
     if not lines.has(line) { lines.push(line) }
   }
 
@@ -48,6 +55,10 @@ fn right_lines(passages: [Passage]) -> List<Line> {
 }
 
 fn flipped(line: Line) -> Line {
+  claim every passage: Passage {
+    describes(result, passage) == describes_from_behind(line, passage)
+  }
+
   on = line.switches.are_on
   switches = Switches { are_on: [on[3], on[2], on[1], on[0]] }
   Setup { ..line, side: line.side.other(), switches }
@@ -57,11 +68,31 @@ fn lowest_track(line: Line) -> Int { all_tracks.first_where(it => line.switches.
 
 // The owner's rules, which are written out again here so that they share no slip with the code.
 
-pub spec fn is_true_of(line: Line, passages: [Passage]) -> Bool {
+spec fn is_true_of(line: Line, passages: [Passage]) -> Bool {
   any passage in passages { describes(line, passage) }
 }
 
-pub spec fn describes(line: Line, passage: Passage) -> Bool {
+// The label neither misleads the next person nor hides a voice from them.
+pub spec fn is_true_and_complete(lines: [Line], passages: [Passage]) -> Bool {
+  (every line in lines { is_true_of(line, passages) }) and hides_no_voice(lines, passages)
+}
+
+spec fn hides_no_voice(lines: [Line], passages: [Passage]) -> Bool {
+  every passage in passages {
+    any line in lines { describes(line, passage) }
+  }
+}
+
+pub proof fn nothing_missing_is_complete(lines: [Line], passages: [Passage]) {
+  claim (every line: Line { lines.has(line) or not is_true_of(line, passages) })
+    == hides_no_voice(lines, passages)
+
+  prove every passage in passages {
+    every line: Line { describes(line, passage) == (line == setup_for(passage)) }
+  }
+}
+
+spec fn describes(line: Line, passage: Passage) -> Bool {
   line.side == passage.side and fits(line, passage)
 }
 

@@ -1,6 +1,8 @@
 // A transfer that's done without help, labeled, and handed in for a verdict.
 import ./deck { Deck }
-import ./label { Line, Mark, describes, has_no_repeat, is_true_of, mark, missing }
+import ./label {
+  Line, Mark, has_no_repeat, is_true_and_complete, mark, missing, nothing_missing_is_complete,
+}
 import ./survey { is_preserved, survey }
 import ./tape { Passage }
 
@@ -101,10 +103,22 @@ pub fn Solo.hand_in(edit self, deck: Deck) {
     identical(self, old self)
   }
 
+  // Nobody is trusted with a real reel for less, and nobody who did it all is turned down.
+  claim if old @can_hand_in(deck) {
+    @verdict(deck.tape.passages)?.is_passed
+      == (is_true_and_complete(@lines, deck.tape.passages)
+        and every index in 0..deck.tape.passages.size {
+          is_preserved(deck.tape, deck.passes, index)
+        })
+  }
+
   if @can_hand_in(deck) { @preserved = preserved_on(deck) }
 }
 
 fn preserved_on(deck: Deck) -> Size {
+  claim (result == deck.tape.passages.size)
+    == every index in 0..deck.tape.passages.size { is_preserved(deck.tape, deck.passes, index) }
+
   survey(deck.tape, deck.passes).count(outcome => outcome.is_preserved)
 }
 
@@ -127,39 +141,13 @@ pub fn Solo.verdict(self, passages: [Passage]) -> Verdict? {
   }
 
   claim if result is some(verdict) {
-    verdict.is_passed
-      == (@preserved == passages.size
-        and every line: Line { @lines.has(line) == is_true_of(line, passages) })
+    verdict.is_passed == (@preserved == passages.size and is_true_and_complete(@lines, passages))
   }
 
   preserved = try @preserved
   marks = @lines.map(line => (line, mark(line, passages)))
   lacking = missing(@lines, passages)
+  proof nothing_missing_is_complete(@lines, passages)
   is_passed = preserved == passages.size and marks.all(it => it.1 == :right) and lacking.is_empty()
   Verdict { is_passed, preserved, passage_count: passages.size, marks, missing: lacking }
-}
-
-// Nobody is trusted with a real reel who left words on this one, or whose label would mislead the
-// next person or hide a voice from them. And nobody who did the whole job is turned down.
-pub proof fn passes_just_the_whole_job(solo: Solo, deck: Deck) {
-  require solo.can_hand_in(deck)
-
-  spec passages = deck.tape.passages
-  spec is_safe = every index in 0..passages.size { is_preserved(deck.tape, deck.passes, index) }
-  spec is_true = every line in solo.lines {
-    any passage in passages { describes(line, passage) }
-  }
-
-  spec is_complete = every passage in passages {
-    any line in solo.lines { describes(line, passage) }
-  }
-
-  claim handed_in(solo, deck).verdict(passages) is some(verdict)
-    and verdict.is_passed == (is_safe and is_true and is_complete)
-}
-
-spec fn handed_in(solo: Solo, deck: Deck) -> Solo {
-  var after = solo
-  after.hand_in(deck)
-  after
 }

@@ -5,7 +5,7 @@ import ./survey { Pass }
 // The stretches of one of the tape's own tracks that have been recorded, in order.
 pub fn recorded_on(passes: [Pass], track: Track) -> List<Span> {
   claim every spot: Int {
-    (any span in result { span.has(spot) }) == any pass in passes {
+    covers(result, spot) == any pass in passes {
       pass.is_recording
         and pass.span.from <= spot < pass.span.to
         and pass.setup.switches.are_on[if pass.setup.side == :a { track - 1 } else { 4 - track }]
@@ -17,8 +17,17 @@ pub fn recorded_on(passes: [Pass], track: Track) -> List<Span> {
 }
 
 fn joined(sorted: [Span]) -> List<Span> {
+  proved require every later in 0..sorted.size {
+    every earlier in 0..later { sorted[earlier].from <= sorted[later].from }
+  }
+
+  claim every spot: Int { covers(result, spot) == covers(sorted, spot) }
+
   var spans = List<Span>()
-  for span in sorted {
+  for at, span in sorted {
+    invariant every spot: Int { covers(spans, spot) == covers(sorted[..at], spot) }
+    invariant if spans.last() is some(last) { at > 0 and last.from <= sorted[at - 1].from }
+
     if spans.last() is some(last) and span.from <= last.to {
       spans[spans.size - 1].to = max(last.to, span.to)
     } else {
@@ -27,6 +36,10 @@ fn joined(sorted: [Span]) -> List<Span> {
   }
 
   spans
+}
+
+spec fn covers(spans: [Span], spot: Int) -> Bool {
+  any span in spans { span.has(spot) }
 }
 
 test "takes that touch or overlap are one stretch" {
