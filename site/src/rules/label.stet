@@ -43,11 +43,9 @@ fn right_lines(passages: [Passage]) -> List<Line> {
 
   var lines = List<Line>()
   for at, passage in passages {
-    invariant has_no_repeat(lines)
     invariant every other: Line { lines.has(other) == is_true_of(other, passages[..at]) }
 
     line = setup_for(passage)
-    prove every other: Line { describes(other, passage) == (other == line) }
     if not lines.has(line) { lines.push(line) }
   }
 

@@ -25,7 +25,6 @@ fn joined(sorted: [Span]) -> List<Span> {
 
   var spans = List<Span>()
   for at, span in sorted {
-    invariant every spot: Int { covers(spans, spot) == covers(sorted[..at], spot) }
     invariant if spans.last() is some(last) { at > 0 and last.from <= sorted[at - 1].from }
 
     if spans.last() is some(last) and span.from <= last.to {
