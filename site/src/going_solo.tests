@@ -89,6 +89,41 @@ test "a finished solo earns no stamp, and neither opening it nor giving it up te
   expect stamps_shown(tab) == []
 }
 
+// Records both sides of a fresh solo at this speed, labels it so, and returns every screen.
+fn screens_after(tab: BrowserTab, speed: Str) -> List<Text> {
+  tab.click("Go solo")
+  if tab.is_visible("Give it up") { tab.click("Give it up") }
+  tab.type("Wind by hand", "319")
+  repair(tab)
+  thread(tab)
+  tab.click("{speed} ips")
+  for side in ["A", "B"] {
+    run(tab, "Record", 21s)
+    for key in ["Flip reel", "Label"] { tab.click(key) }
+    add_line(tab, "{side} / 1+2 / {speed}")
+    tab.click("Transfer")
+  }
+
+  tab.click("1⅞ ips")
+  var screens = List<Text>()
+  for screen in ["Inspect", "Thread", "Transfer", "Label", "Shelf"] {
+    tab.click(screen)
+    screens.push(tab.screen().replace("7½", "3¾"))
+  }
+
+  open_box(tab, "The net loft")
+  screens + [tab.screen().replace("7½", "3¾")]
+}
+
+test "no screen tells a perfect solo from a worthless one, but for the speed that it names" {
+  set_time_limit(4m)
+  tab = open_page()
+  tab.set_frame_rate(4)
+  expect screens_after(tab, "7½") == screens_after(tab, "3¾")
+  hand_in(tab, [])
+  expect verdict(tab)[0] == "Passed solo"
+}
+
 test "a Map that's open in another tab gives way to Label when this tab goes solo" {
   set_time_limit(3m)
   (first, second) = (at_the_machine(), open_page())
