@@ -198,7 +198,14 @@ pub fn Line.words(self) -> Text {
   faults = Fault.all.filter(fault => @faults.has(fault)).map(fault => fault.label)
   var parts = List<Text>()
   if @gained > 0 { parts.push("captured {seconds(@gained)}") }
-  if not faults.is_empty() { parts.push("sounded {faults.join(" and ")}") }
+  match faults {
+    [] => {}
+    [only] => parts.push("sounded {only}")
+    [first, second] => parts.push("sounded {first} and {second}")
+    [first, second, third] => parts.push("sounded {first}, {second} and {third}")
+    else => parts.push("sounded backward, too fast, too slow and mixed")
+  }
+
   if @replayed > 0 { parts.push("played {seconds(@replayed)} again") }
   if parts.is_empty() { "captured nothing new" } else { parts.join(", ") }
 }

@@ -183,7 +183,10 @@ fn why_missed(tape: Tape, passes: [Pass], outcome: Outcome) -> Text {
 }
 
 fn fault_list(faults: [Fault]) -> Text {
-  Fault.all.filter(fault => faults.has(fault)).map(fault => fault.label).join(" and ")
+  labels = Fault.all.filter(fault => faults.has(fault)).map(fault => fault.label)
+  if labels.size <= 2 { return labels.join(" and ") }
+  last = labels.size - 1
+  "{labels[..last].join(", ")} and {labels[last]}"
 }
 
 pub fn remedy(passage: Passage, length: Size) -> Text {

@@ -122,6 +122,19 @@ test "each fault on words that are still missing is named" {
   expect findings(deck)[0] == "Missed: recorded too fast and too slow"
 }
 
+test "three or four faults are listed with commas, in the log and in a passage's line" {
+  var deck = ready(:net_loft)
+  deck.toggle(3)
+  record_at(edit deck, :fast, 0, 592)
+  expect effects(deck) == ["sounded backward, too fast and mixed"]
+  expect findings(deck)[..3].all(line => line == "Missed: recorded too fast and mixed")
+  expect findings(deck)[3..].all(line => line == "Missed: recorded backward, too fast and mixed")
+
+  record_at(edit deck, :slow, 0, 592)
+  expect findings(deck)[0] == "Missed: recorded too fast, too slow and mixed"
+  expect findings(deck)[3] == "Missed: recorded backward, too fast, too slow and mixed"
+}
+
 test "a mix isn't blamed once those words have been captured alone" {
   var deck = ready(:market)
   record_at(edit deck, :medium, 0, 120)

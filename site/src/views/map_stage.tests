@@ -163,7 +163,7 @@ test "a long line of the log can be read to its end on a tablet" {
   set_time_limit(2m)
   tab = map_with_a_long_line()
   tab.resize(820, 1180)
-  line = css("td", text: "sounded backward and too fast and mixed, played 4.4 s again")
+  line = css("td", text: "sounded backward, too fast and mixed, played 4.4 s again")
   expect not tab.overflows_horizontally(line)
 }
 
