@@ -128,5 +128,6 @@ view GoingSolo() {
       "Handing in is final. You pass if every passage is preserved and no line is wrong or missing. "
       "Either way the help comes back, so that you can rescue what you missed."
     </p>
+    <p>"Only the unmarked box is a blind test, since the other reels can be learned first."</p>
   </section>
 }

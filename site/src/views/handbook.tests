@@ -18,3 +18,9 @@ test "the handbook explains going solo, and its garble is what the captions real
   shown = faulty.filter_map(pass => caption(sample_tape(), pass))
   expect tab.texts(css(".garble dd")) == shown.map(it => it.words.map(word => word.text).join(" "))
 }
+
+test "the handbook says which box is a blind test" with test_tabs {
+  tab = open_page()
+  tab.click("Handbook")
+  expect tab.has_text(css(".handbook"), "Only the unmarked box is a blind test")
+}
