@@ -1,5 +1,6 @@
 // The transfer that's in each box, which the browser keeps from one visit to the next.
 import json
+import ./rules/counts { Count, count_of }
 import ./rules/shelf { Carton }
 import ./rules/transfer { Saved, Transfer, read_saved }
 
@@ -54,6 +55,8 @@ pub fn is_solo_under_way(carton: Carton) -> Bool {
 pub fn is_under_way(carton: Carton) -> Bool {
   @contents[carton].transfer is some(kept) and kept.has_work() and kept.grade() == :unfinished
 }
+
+pub fn count_in(carton: Carton) -> Count? { count_of(try @contents[carton].transfer) }
 
 pub fn was_damaged(carton: Carton) -> Bool { @contents[carton].was_damaged }
 

@@ -8,6 +8,8 @@
 .showpiece :global(.take-up .spinning) { animation-duration: 5.4s }
 @keyframes spin { from { rotate: 360deg } to { rotate: 0deg } }
 
+.so-far { margin: 0 0 1rem; padding: 0 1.2rem; color: var(--paper) }
+
 .shelf {
   display: grid;
   grid-template-columns: repeat(5, minmax(0, 1fr));
@@ -38,11 +40,13 @@
 .label { display: grid; padding: 0.45rem 0.6rem; background: var(--paper); color: var(--ink); text-align: start }
 .label strong { font: 700 1.05rem var(--font-typed) }
 .label small { color: #6b5c47 }
+.label .count { margin-top: 0.2rem; font-size: 0.87rem; font-weight: 700 }
 
 @media (max-width: 56rem) {
   .hero { grid-template-columns: 1fr; gap: 1rem; margin-bottom: 1.4rem }
   .showpiece { order: -1; max-width: 26rem }
   .shelf { grid-template-columns: repeat(auto-fill, minmax(9.5rem, 1fr)); gap: 0.8rem; padding: 0 }
+  .so-far { padding: 0 }
 }
 
 @media (prefers-reduced-motion: reduce) {

@@ -2,6 +2,7 @@
 import ../archive
 import ../boxes
 import ../passed_boxes
+import ../rules/counts { Count, total_of }
 import ../rules/deck { Deck }
 import ../rules/shelf { Carton }
 import ../rules/threading
@@ -18,6 +19,9 @@ fn playing_deck() -> Deck {
 }
 
 pub view ShelfScreen() {
+  // The boxes and the line above them are drawn from this one list, so they can't disagree.
+  live counts = Carton.all.map(carton => boxes.count_in(carton))
+
   <main>
     <section class="hero">
       <div class="stack">
@@ -34,13 +38,21 @@ pub view ShelfScreen() {
       </div>
       <div class="showpiece"><Machine deck={showpiece}/></div>
     </section>
+    if total_of(@counts) is some(total) {
+      <p class="so-far">
+        "So far: {total.preserved} of {total.passages} passages preserved, "
+        "on {total.reels.with_noun("reel")}."
+      </p>
+    }
     <ul class="shelf" aria-label="Boxes">
-      for carton in Carton.all { <li><CartonButton carton={carton}/></li> }
+      for at, carton in Carton.all key at {
+        <li><CartonButton carton={carton} count={@counts[at]}/></li>
+      }
     </ul>
   </main>
 }
 
-view CartonButton(carton: Carton) {
+view CartonButton(carton: Carton, count: Count?) {
   <button class="carton plain light carton-{carton.name}" on.click={archive.choose(carton)}>
     <span class="lid"><span class="number">"{Int(carton) + 1}"</span></span>
     <span class="marks">
@@ -54,6 +66,12 @@ view CartonButton(carton: Carton) {
         <span class="stamp">"Under way"</span>
       }
     </span>
-    <span class="label"><strong>{carton.title}</strong><small>{carton.lesson}</small></span>
+    <span class="label">
+      <strong>{carton.title}</strong>
+      <small>{carton.lesson}</small>
+      if count is some(shown) {
+        <span class="count">"{shown.preserved} of {shown.passages} preserved"</span>
+      }
+    </span>
   </button>
 }

@@ -1,0 +1,152 @@
+import test_tabs { BrowserTab, css }
+import ./volunteer {
+  at_the_machine, open_box, open_page, record_both_sides, repair, run, stamps_shown, thread, wound,
+}
+
+with test_tabs
+
+// The line above the boxes, and then each box's count.
+fn counts_shown(tab: BrowserTab) -> List<Text> {
+  expect tab.is_visible(css(".shelf"))
+  tab.texts(css(".so-far, .carton .count"))
+}
+
+// What the shelf says when The net loft alone has a count.
+fn net_loft_has(preserved: Int) -> List<Text> {
+  ["So far: {preserved} of 6 passages preserved, on 1 reel.", "{preserved} of 6 preserved"]
+}
+
+fn ready_to_record() -> BrowserTab {
+  tab = at_the_machine()
+  tab.set_frame_rate(4)
+  tab.click("3¾ ips")
+  tab
+}
+
+fn prepare(tab: BrowserTab, box: Str, weak: [Int]) {
+  open_box(tab, box)
+  for place in weak {
+    tab.type("Wind by hand", "{place}")
+    repair(tab)
+  }
+
+  thread(tab)
+}
+
+test "repairs and listening give no count and no line" {
+  set_time_limit(2m)
+  tab = open_page()
+  tab.click("Shelf")
+  expect counts_shown(tab) == []
+  prepare(tab, "The net loft", [319])
+  tab.click("3¾ ips")
+  run(tab, "Listen", 21s)
+  tab.click("Shelf")
+  expect stamps_shown(tab) == ["Under way"] and counts_shown(tab) == []
+}
+
+test "a count starts at 0, follows the recording, and outlasts a reload" {
+  set_time_limit(2m)
+  tab = ready_to_record()
+  for (time, counter, preserved) in [(4s, 120, 0), (4s, 240, 1), (13s, 592, 3)] {
+    run(tab, "Record", time)
+    expect wound(tab).1 == counter
+    tab.click("Shelf")
+    expect stamps_shown(tab) == ["Under way"] and counts_shown(tab) == net_loft_has(preserved)
+    open_box(tab, "The net loft")
+  }
+
+  tab.reload()
+  expect counts_shown(tab) == net_loft_has(3)
+}
+
+test "the line adds up the boxes, and leaves out one whose save is damaged" {
+  set_time_limit(3m)
+  tab = ready_to_record()
+  run(tab, "Record", 21s)
+  tab.click("Shelf")
+  prepare(tab, "The flood", [146, 1010])
+  run(tab, "Wind on", 5s)
+  tab.click("Flip reel")
+  run(tab, "Record", 21s)
+  tab.click("Shelf")
+  expect counts_shown(tab)
+    == ["So far: 6 of 10 passages preserved, on 2 reels.", "3 of 6 preserved", "3 of 4 preserved"]
+
+  prepare(tab, "Used twice", [102, 424])
+  run(tab, "Record", 500ms)
+  expect wound(tab).1 == 30
+  tab.click("Shelf")
+  expect counts_shown(tab)[0] == "So far: 6 of 17 passages preserved, on 3 reels."
+  expect tab.texts(css(".carton-flood .count")) == ["3 of 4 preserved"]
+  expect tab.texts(css(".carton-reused .count")) == ["0 of 7 preserved"]
+
+  tab.store(:local, "transfer/flood", "damaged")
+  if each(true, false) { tab.reload() }
+  expect counts_shown(tab)
+    == ["So far: 3 of 13 passages preserved, on 2 reels.", "3 of 6 preserved", "0 of 7 preserved"]
+}
+
+test "a count goes when its transfer is given up, and the stamp stays" {
+  set_time_limit(3m)
+  tab = at_the_machine()
+  tab.set_frame_rate(4)
+  record_both_sides(tab)
+  tab.click("Shelf")
+  expect stamps_shown(tab) == ["Archive quality"] and counts_shown(tab) == net_loft_has(6)
+  open_box(tab, "The net loft")
+  for key in ["Start over", "Keep it", "Shelf"] { tab.click(key) }
+  expect stamps_shown(tab) == ["Archive quality"] and counts_shown(tab) == net_loft_has(6)
+  open_box(tab, "The net loft")
+  for key in ["Start over", "Give it up", "Shelf"] { tab.click(key) }
+  expect stamps_shown(tab) == ["Archive quality"] and counts_shown(tab) == []
+
+  prepare(tab, "The net loft", [319])
+  tab.click("3¾ ips")
+  run(tab, "Record", 21s)
+  tab.click("Shelf")
+  expect stamps_shown(tab) == ["Archive quality", "Under way"]
+  expect counts_shown(tab) == net_loft_has(3)
+}
+
+test "a torn passage isn't counted as preserved, but is still among those on the reel" {
+  set_time_limit(3m)
+  tab = open_page()
+  tab.set_frame_rate(4)
+  thread(tab)
+  tab.click("3¾ ips")
+  run(tab, "Record", 12s)
+  tab.click("Shelf")
+  expect counts_shown(tab) == net_loft_has(1)
+
+  open_box(tab, "The net loft")
+  tab.click("Take it to the bench")
+  repair(tab)
+  thread(tab)
+  record_both_sides(tab)
+  tab.click("Shelf")
+  expect stamps_shown(tab) == ["Words lost"] and counts_shown(tab) == net_loft_has(4)
+}
+
+test "a take with three faults is told of with commas, and counts for nothing" {
+  set_time_limit(2m)
+  tab = at_the_machine()
+  tab.click("Track 3")
+  run(tab, "Record", 11s)
+  tab.click("Map")
+  expect tab.texts(css("tbody td")).last() == "sounded backward, too fast and mixed"
+  expect tab.texts(css(".finding"))
+    == List<Text>.filled(3, "Missed: recorded too fast and mixed")
+      + List<Text>.filled(3, "Missed: recorded backward, too fast and mixed")
+  tab.click("Shelf")
+  expect counts_shown(tab) == net_loft_has(0)
+}
+
+test "a screen reader gets the count as part of the box's button" {
+  set_time_limit(2m)
+  tab = ready_to_record()
+  run(tab, "Record", 7s)
+  tab.click("Shelf")
+  expect tab.name_of(css(".carton-net_loft"))
+    == "1 Under way The net loft Speed, and the other side 1 of 6 preserved"
+}
