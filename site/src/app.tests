@@ -1,6 +1,6 @@
-import test_tabs { BoundingBox, css, role }
+import test_tabs { css, role }
 import ./views/volunteer {
-  add_line, at_the_machine, open_page, run, solo_at_the_machine, stamps_shown,
+  add_line, at_the_machine, holds, open_page, run, solo_at_the_machine, stamps_shown,
 }
 
 with test_tabs
@@ -43,13 +43,6 @@ test "the unmarked box's extra button fits a phone" {
     tab.resize(width, 740)
     expect tab.is_visible("Another reel") and not tab.overflows_horizontally(css("html"))
   }
-}
-
-fn holds(outer: BoundingBox, inner: BoundingBox) -> Bool {
-  outer.x <= inner.x
-    and outer.y <= inner.y
-    and inner.x + inner.width <= outer.x + outer.width
-    and inner.y + inner.height <= outer.y + outer.height
 }
 
 test "all four tabs show whole on a phone" {

@@ -1,6 +1,8 @@
-import test_tabs { BrowserTab, css }
+import test_tabs { BrowserTab, css, open_tab, wait }
+import ../rules/shelf { Carton }
 import ./volunteer {
-  at_the_machine, open_box, open_page, record_both_sides, repair, run, stamps_shown, thread, wound,
+  at_the_machine, hand_in, holds, open_box, open_page, record_both_sides, repair, run, stamps_shown,
+  thread, wound,
 }
 
 with test_tabs
@@ -149,4 +151,105 @@ test "a screen reader gets the count as part of the box's button" {
   tab.click("Shelf")
   expect tab.name_of(css(".carton-net_loft"))
     == "1 Under way The net loft Speed, and the other side 1 of 6 preserved"
+}
+
+test "a second tab follows the work, without stopping the tape, but only as far as it's saved" {
+  set_time_limit(3m)
+  (first, second) = (ready_to_record(), open_tab("/"))
+  first.click("Record")
+  wait(7s)
+  expect first.is_enabled("Stop") and counts_shown(second) == net_loft_has(1)
+  wait(14s)
+  expect wound(first) == (0, 592) and counts_shown(second) == net_loft_has(3)
+
+  first.set_storage_full(true)
+  first.click("Flip reel")
+  run(first, "Record", 21s)
+  first.click("Shelf")
+  expect counts_shown(first) == net_loft_has(6) and counts_shown(second) == net_loft_has(3)
+}
+
+test "leaving a running tape for the shelf counts what was recorded since the last save" {
+  set_time_limit(2m)
+  (first, second) = (ready_to_record(), open_tab("/"))
+  run(first, "Record", 5750ms)
+  first.click("Record")
+  wait(300ms)
+  expect wound(first).1 >= 180 and counts_shown(second) == net_loft_has(0)
+  always(
+    () => not first.is_visible(css(".shelf")) or counts_shown(first) == net_loft_has(1),
+    () => first.click("Shelf"),
+  )
+  expect counts_shown(first) == net_loft_has(1) and counts_shown(second) == net_loft_has(1)
+}
+
+fn all_saved(tab: BrowserTab) -> List<Text?> {
+  keys = Carton.all.flat_map(carton => ["transfer/{carton.name}", "passed-solo/{carton.name}"])
+  (keys + ["stamps"]).map(key => tab.stored(:local, key))
+}
+
+test "showing the counts saves nothing, even of a finished box that has yet to be stamped" {
+  set_time_limit(3m)
+  tab = at_the_machine()
+  tab.set_frame_rate(4)
+  record_both_sides(tab)
+  tab.store(:local, "stamps", "[]")
+  tab.store(:local, "transfer/flood", "damaged")
+  saved = all_saved(tab)
+
+  tab.click("Shelf")
+  other = open_tab("/")
+  tab.reload()
+  wait(2s)
+  expect counts_shown(tab) == net_loft_has(6) and counts_shown(other) == net_loft_has(6)
+  expect all_saved(tab) == saved
+}
+
+test "a solo is left out of the counts and the line until it's handed in" {
+  set_time_limit(3m)
+  (tab, shelf) = (ready_to_record(), open_tab("/"))
+  run(tab, "Record", 1s)
+  expect counts_shown(shelf) == net_loft_has(0)
+  for key in ["Go solo", "Give it up", "Shelf"] { tab.click(key) }
+  prepare(tab, "The net loft", [319])
+  tab.click("3¾ ips")
+  always(() => counts_shown(shelf) == [], () => run(tab, "Record", 21s))
+
+  tab.click("Shelf")
+  prepare(tab, "Used twice", [])
+  run(tab, "Record", 500ms)
+  tab.reload()
+  expect counts_shown(tab) == ["So far: 0 of 7 passages preserved, on 1 reel.", "0 of 7 preserved"]
+  expect not tab.name_of(css(".carton-net_loft")).contains("preserved")
+
+  open_box(tab, "The net loft")
+  hand_in(tab, ["A / 1+2 / 3¾"])
+  expect counts_shown(shelf)
+    == ["So far: 3 of 13 passages preserved, on 2 reels.", "3 of 6 preserved", "0 of 7 preserved"]
+  for key in ["Transfer", "Flip reel"] { tab.click(key) }
+  run(tab, "Record", 21s)
+  expect counts_shown(shelf)
+    == ["So far: 6 of 13 passages preserved, on 2 reels.", "6 of 6 preserved", "0 of 7 preserved"]
+}
+
+test "a count and the line fit, and cover nothing, at any width" {
+  set_time_limit(3m)
+  tab = ready_to_record()
+  tab.store(:local, "stamps", `[{"carton":"net_loft","grade":"archival"}]`)
+  tab.store(:local, "passed-solo/net_loft", each("true", "false"))
+  run(tab, "Record", 21s)
+  tab.click("Shelf")
+  expect stamps_shown(tab).reversed()[..2] == ["Under way", "Archive quality"]
+  expect counts_shown(tab) == net_loft_has(3)
+  for width in [360, 520, 900, 1280] {
+    tab.resize(width, 740)
+    expect not tab.overflows_horizontally(css("html, .so-far, .label, .count"))
+    (box, line) = (tab.bounding_box(css(".carton-net_loft")), tab.bounding_box(css(".so-far")))
+    (count, lesson) =
+      (tab.bounding_box(css(".count")), tab.bounding_box(css(".carton-net_loft small")))
+    parts = tab.bounding_boxes(css(".carton-net_loft :is(.number, .stamp, strong, small)"))
+    expect holds(box, count) and count.y >= lesson.y + lesson.height
+    expect parts.filter(part => part.overlaps(count) or not holds(box, part)) == []
+    expect line.y + line.height <= box.y
+  }
 }

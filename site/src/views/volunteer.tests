@@ -1,5 +1,5 @@
 // The steps that page tests share.
-import test_tabs { BrowserTab, css, open_tab, wait }
+import test_tabs { BoundingBox, BrowserTab, css, open_tab, wait }
 
 // A whole transfer is quick at ten frames a second, and without sound it doesn't need Chromium.
 pub fn open_page(box: Str = "The net loft") -> BrowserTab {
@@ -111,3 +111,10 @@ pub fn hand_in(tab: BrowserTab, lines: [Str]) {
 
 // The verdict's heading, its count of passages, and each line with its mark.
 pub fn verdict(tab: BrowserTab) -> List<Text> { tab.texts(css(".verdict :is(h2, p b, li)")) }
+
+pub fn holds(outer: BoundingBox, inner: BoundingBox) -> Bool {
+  outer.x <= inner.x
+    and outer.y <= inner.y
+    and inner.x + inner.width <= outer.x + outer.width
+    and inner.y + inner.height <= outer.y + outer.height
+}
