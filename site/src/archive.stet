@@ -105,6 +105,16 @@ task keep_while_running {
   }
 }
 
+// The shelf's counts have to be true even in a tab that was frozen, and heard of no change.
+task catch_up_at_shelf {
+  run while @is_at_shelf
+
+  loop {
+    catch_up()
+    await Window.wait_for(["visibilitychange"])
+  }
+}
+
 pub fn go_to_shelf() {
   session.stop()
   boxes.forget_damage(session.find.carton)

@@ -253,3 +253,27 @@ test "a count and the line fit, and cover nothing, at any width" {
     expect line.y + line.height <= box.y
   }
 }
+
+test "a tab that never heard of a newer transfer has its count when the shelf is next seen" {
+  set_time_limit(2m)
+  tab = ready_to_record()
+  run(tab, "Record", 1s)
+  older = tab.stored(:local, "transfer/net_loft")
+  run(tab, "Record", 6s)
+  newer = tab.stored(:local, "transfer/net_loft")
+  tab.store(:local, "transfer/net_loft", older)
+  tab.click("Shelf")
+  expect counts_shown(tab) == net_loft_has(0)
+
+  open_box(tab, each("The net loft", "The flood"))
+  is_left_at_shelf = each(true, false)
+  if is_left_at_shelf {
+    tab.click("Shelf")
+    tab.hide()
+  }
+
+  tab.store(:local, "transfer/net_loft", newer, is_heard: false)
+  if is_left_at_shelf { tab.show() } else { tab.click("Shelf") }
+  expect counts_shown(tab) == net_loft_has(1)
+  expect tab.stored(:local, "transfer/net_loft") == newer
+}
