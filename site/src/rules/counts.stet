@@ -1,5 +1,5 @@
 // How far along each box is, and the shelf as a whole.
-import ./survey { is_preserved, survey }
+import ./survey { is_preserved, is_wholly_captured }
 import ./transfer { Transfer }
 
 pub data Count { preserved: Int, passages: Int }
@@ -18,8 +18,12 @@ pub fn count_of(transfer: Transfer) -> Count? {
   // Until it's handed in, nothing may show how much of a solo is preserved.
   if transfer.is_solo_under_way() { return none }
   if not transfer.deck.passes.any(pass => pass.is_recording) { return none }
-  outcomes = survey(transfer.deck.tape, transfer.deck.passes)
-  Count { preserved: outcomes.count(outcome => outcome.is_preserved), passages: outcomes.size }
+  var count = Count { preserved: 0, passages: transfer.deck.tape.passages.size }
+  for index in 0..transfer.deck.tape.passages.size {
+    if is_wholly_captured(transfer.deck.tape, transfer.deck.passes, index) { count.preserved += 1 }
+  }
+
+  count
 }
 
 // Nobody takes a box for done while any of its words are torn, or were never recorded.

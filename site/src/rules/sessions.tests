@@ -7,7 +7,7 @@ import ./report {
 }
 import ./samples { sample_tape, threaded }
 import ./shelf { Carton }
-import ./survey { Fate, survey }
+import ./survey { Fate, is_wholly_captured, survey }
 import ./takes { recorded_on }
 import ./tape { Joint, Passage, Splice, Tape }
 import ./threading
@@ -121,6 +121,8 @@ fn Session.compare_maps(edit self) {
 
     fates = @model.fates[outcome.index]
     expect line.starts_with("Preserved") == fates.all(fate => fate.is_captured)
+    expect is_wholly_captured(@deck.tape, @deck.passes, outcome.index)
+      == fates.all(fate => fate.is_captured)
     expect line.ends_with("played again") == (@model.wear[outcome.index] > 0)
     for (fate, words) in reasons { expect line.contains(words) == fates.has(fate) }
     expect transcript(outcome) == @model.transcript(outcome.index, outcome.passage)

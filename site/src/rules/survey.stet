@@ -108,6 +108,19 @@ pub spec fn is_preserved(tape: Tape, passes: [Pass], index: Size) -> Bool {
   every spot in span.from..span.to { was_captured(tape, passes, index, spot) }
 }
 
+// This stops at the first gap, so it's far quicker than a survey.
+pub fn is_wholly_captured(tape: Tape, passes: [Pass], index: Size) -> Bool {
+  require index < tape.passages.size
+  claim result == is_preserved(tape, passes, index)
+
+  span = tape.passages[index].span
+  for spot in span.from..span.to {
+    if not passes.any(pass => pass.captures(tape, index, spot)) { return false }
+  }
+
+  true
+}
+
 // How many untorn spots of this passage were played by passes that began when it had nothing left
 // to give. A spot counts each time that it's played, and a tear as if it had always been there.
 pub spec fn needless_plays(tape: Tape, passes: [Pass], index: Size) -> Int {
