@@ -34,6 +34,8 @@ pub proof fn a_full_count_lacks_nothing(transfer: Transfer, index: Size, spot: S
   require tape.is_torn(spot) or not passes.any(pass => pass.is_recording and pass.span.has(spot))
 
   claim if count_of(transfer) is some(count) { count.preserved < count.passages }
+
+  prove not is_preserved(tape, passes, index)
 }
 
 pub data Total { preserved: Int, passages: Int, reels: Size }
