@@ -39,3 +39,42 @@ I drove the built page in Chromium, with real clicks, keys and storage. Below, "
 - A log of 1,000 passes, whose Map opened in under a second. Scrolling a log of 120 showed every row.
 
 I didn't play an unmarked reel, listen to the sound, or try a screen reader, a touch screen or another browser.
+
+## 2027-01-09, at da70ed9
+
+A second look, at what the review above left out. I drove the built page in Chromium, with its touch and high-contrast emulation where a case says so. The code hasn't changed, so that review's three bugs are still open, and I didn't repeat them. I found no new way to lose work, and no wrong grade, count or verdict.
+
+### Bugs, worst first
+
+**1. Words that played mixed are captioned as clear once the other voice stops. In a solo, nothing then says that the take was bad.**
+- Input: open Market day and go solo. Remake the splices at 146 and 315, and thread. Record from 0 at 3¾ ips with tracks 1 and 3, and stop at 220.
+- Right answer: the words that played over Salim's still look mixed, or are dropped, so that only "n our oven." reads as clear. The brief has captions show speech as "mixed with another voice", and README.md says that a solo's captions have "only the words as they sound". The handbook tells a solo learner to "go by the words".
+- What it did: the caption was jumbled for as long as both voices ran. Then it was rewritten as "On Sundays the whole street brought its dinners to cook in our oven.", which is just what a perfect take shows, and it stayed up with the tape stopped. After hand-in, that passage was "Missed: partly recorded mixed", with only "n our oven." captured. Nell's second line does the same at 410.
+- Outside a solo, the same clean sentence comes with her name and the "clear" lamp, but the note does say that part was missed. The lamp is as README.md describes it. The fault is in the earlier words.
+
+**2. On a phone, the tape's end can't be picked up again partway through threading.**
+- Input: on a touch screen 390 pixels wide, open The net loft and press Thread. Drag the loose end to each part in turn, lifting the finger after each, and putting it down again on the very middle of the green end.
+- Right answer: each drag leads the tape to its part. The page says "Drag the loose end of the tape along its path", and the same drags work with a mouse at 360 pixels, and by touch at 768.
+- What it did: the drags to the capstan gap and the shut-off arm did nothing, and gave no message. The touch went to a nearby part's label. That's with a fingertip 24 pixels across. At 360 pixels the drag to the heads failed too, and at 412 only the one to the shut-off arm did. With a pinpoint touch, two failed at 360 and one at 390.
+- One unbroken drag works, and so does tapping each part.
+
+**3. On some unmarked reels, one of the Map's tags covers the next.** This one is minor.
+- Input: record any pass on an unmarked reel that has short passages at 1⅞ ips on a long tape, and open the Map in a window 920 pixels wide. One such reel has the seed 828986884, with an oozing splice at 324 and yellowed ones at 790 and 1015.
+- Right answer: the tags read "1 ▶ at 1⅞" and "2 ▶ at 1⅞". README.md lists, among what's tested, that none of the map's words are cut off.
+- What it did: the second tag hid the first one's fraction, so that it read "1 ▶ at 1", a speed that doesn't exist. Of 100 drawn reels, tags overlapped on 12 at 920 pixels, on 13 at 360, and on 1 at 1280, some only slightly.
+
+### For the owner to decide
+
+- **In high-contrast mode, the lamps and the map's colors vanish.** With forced colors on, all five lamps look alike, the legends have no swatches, the strip has no head, and captured speech is as blank as garbled speech. The note, the gauge and each passage's line still tell the story. Should the page support that mode?
+- **A screen reader gets nothing from the needles.** Each is just an image named "Level on track 1", and so on, with no level. Yet the note says "Switch on one whose needle moves", and the handbook says to go by the needles in a solo. I read Chromium's accessibility tree, and didn't use a screen reader.
+- **The magnetic viewer always numbers tracks with side A up, and its note doesn't say so.** Turn Used twice to side B, and wind the bench to 100. The note says "on track 2", while the machine plays that voice on track 3. The only hint is the A on the bench's reel. A label is numbered with the line's own side up, so this could cost a solo, though it may be meant as part of the test.
+
+### Tried, with nothing found
+
+- Ten solos on unmarked reels, with the clock at double speed, taking the passages in random order by the Map's remedies for the same reel. Four had a reload before the label. The eight whole ones passed with "Archive quality", and the two that skipped a passage failed. The viewer, captions, label marks and shelf agreed each time.
+- The sound, measured at the output. It's silent after Stop, while winding, when muted, in the handbook and at the shelf, and muting works with full storage. I didn't listen to it.
+- A double click on a box, whose second click lands on the strip, and Enter held on Hand in and Start over. None of them did anything unasked.
+- Shortcuts after the focused key has become disabled, and after a click outside the page's controls.
+- Recording with 500 passes in the log and the processor slowed four times. The tape kept its speed, at about 35 frames a second.
+
+I didn't try a real phone or another browser.
