@@ -1,5 +1,5 @@
 import test_tabs { BrowserTab, css, wait }
-import ./volunteer { open_page, thread }
+import ./volunteer { open_page, repair, run, solo_at_the_machine, thread, wound }
 
 with test_tabs
 
@@ -41,6 +41,63 @@ test "the other side's voice is backward, and mixes with this side's" {
   tab.click("Track 2")
   backward = audition(tab, 7s)
   expect backward[1].starts_with(".yaw eht fo erus") and backward[2..] == ["backward", "as spoken◀"]
+}
+
+// Records on for this long, and returns the counter.
+fn record_for(tab: BrowserTab, time: Duration) -> Int {
+  run(tab, "Record", time)
+  wound(tab).1
+}
+
+fn repaired(box: Str, weak: [Int]) -> BrowserTab {
+  tab = open_page(box: box)
+  for place in weak {
+    tab.type("Wind by hand", "{place}")
+    repair(tab)
+  }
+
+  thread(tab)
+  tab
+}
+
+test "in a solo, a take that was mixed doesn't read like a good one once the other voice stops" {
+  set_time_limit(3m)
+  tab = solo_at_the_machine(box: "Market day", weak: [146, 315])
+  is_mixed = each(true, false)
+  for key in ["3¾ ips", "Track 2", "Track 3"] { tab.click(key) }
+  if not is_mixed { tab.click("Track 1") }
+
+  expect record_for(tab, 6s) == 180
+  expect tab.texts(css(".caption"))[0].starts_with("A nod was a bid, On and Sundays so") == is_mixed
+  expect record_for(tab, 1500ms) == 225
+  whole = "On Sundays the whole street brought its dinners to cook in our oven."
+  expect tab.texts(css(".monitor")) == [if is_mixed { "n our oven." } else { whole }]
+  expect record_for(tab, 6s) == 405
+  start = if is_mixed { "" } else { "If a dish looked thin, my mother slipped in a chop. " }
+  expect tab.texts(css(".monitor")) == ["{start}She never said whose."]
+}
+
+test "the words that outlast another voice have their speaker's name, the lamp and the note" {
+  set_time_limit(2m)
+  tab = repaired("Market day", [146, 315])
+  for key in ["3¾ ips", "Track 2", "Track 3"] { tab.click(key) }
+  expect record_for(tab, 7500ms) == 225
+  expect tab.texts(css(".speaker, .caption, .lamps .lit, .pace li:has(b)"))
+    == ["Nell Trewin", "n our oven.", "clear", "as spoken▶"]
+  note = "Clear, but you missed part of this passage. Press Cue, and record it again."
+  expect tab.has_text(css(".coach"), note)
+  tab.click("Cue")
+  wait(2s)
+  expect wound(tab).1 == 70
+}
+
+test "a voice that cuts in takes the earlier words with it, and a letter that it half covered" {
+  set_time_limit(2m)
+  tab = repaired("Used twice", [102, 424])
+  expect record_for(tab, 3800ms) == 228
+  expect tab.texts(css(".caption")) == ["The foghorn blew every thirty seconds, so we"]
+  expect record_for(tab, 1700ms) == 330
+  expect tab.texts(css(".caption")) == ["gap"]
 }
 
 fn moving_needles(tab: BrowserTab) -> List<Int> {
