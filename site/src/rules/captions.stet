@@ -37,6 +37,20 @@ pub fn caption(tape: Tape, pass: Pass) -> Caption? {
     }
   }
 
+  // No word is shown without every voice that has been heard since it began. So a caption of one
+  // voice has no word that was played mixed.
+  claim if result is some(shown) {
+    every word in shown.words {
+      every time in word.time..pass.span.size() {
+        every index, passage in tape.passages {
+          if is_heard(tape, passage, pass.setup, pass.spot_after(time)) {
+            any voice in shown.voices { voice.index == index }
+          }
+        }
+      }
+    }
+  }
+
   // The gauge shows each voice's own direction and pace.
   claim if result is some(shown) {
     every voice in shown.voices {

@@ -1,4 +1,6 @@
+import ./geometry { Span, Track }
 import ./samples { listened, sample_tape }
+import ./shelf { Carton }
 import ./tape { Splice }
 
 fn shown(pass: Pass, tape: Tape = sample_tape()) -> Text {
@@ -30,4 +32,102 @@ test "a caption stays for a moment after its last word" {
 test "torn words are left out" {
   torn = sample_tape(splices: [Splice { at: 26, joint: :renewed, has_torn: true }])
   expect shown(listened(:a, :medium, [1], 0, 60), tape: torn) == "[] We ······ ···· daily"
+}
+
+// `time` is when it began to cross the head. A letter that began on torn tape is a dot.
+data Letter { voice: Size, index: Size, time: Int, is_torn: Bool }
+
+// A plain caption, which is written a step at a time and wiped when a voice drops out of a mix.
+data Slate {
+  letters: List<Letter> = [],
+  begun: Set<(Size, Size)> = Set(),
+  voices: List<Size> = [],
+  // When those voices were last heard.
+  heard_at: Int = -1,
+}
+
+fn Slate.play(edit self, tape: Tape, pass: Pass, time: Int) {
+  spot = pass.spot_after(time)
+  var voices = List<Size>()
+  for voice, passage in tape.passages {
+    if not passage.span.has(spot) or not pass.setup.picks_up(passage.band) { continue }
+    index = letter_index(passage, spot)
+    if not @begun.has((voice, index)) {
+      @letters.push(Letter { voice, index, time, is_torn: tape.is_torn(spot) })
+    }
+
+    @begun.add((voice, index))
+    if not tape.is_torn(spot) { voices.push(voice) }
+  }
+
+  if voices.is_empty() { return }
+  if @voices.any(voice => not voices.has(voice)) {
+    wiped_at = @heard_at
+    @letters.retain(letter => letter.time > wiped_at)
+  }
+
+  @voices = voices
+  @heard_at = time
+}
+
+fn Slate.words_of(self, tape: Tape, setup: Setup, voice: Size) -> List<Text> {
+  passage = tape.passages[voice]
+  var text = ""
+  for letter in @letters.filter(letter => letter.voice == voice) {
+    written = Char(passage.words[letter.index])
+    text += if letter.is_torn and written != ' ' {
+      "·"
+    } else {
+      distorted(written, pace(setup.speed, passage.speed))
+    }
+  }
+
+  text.split(' ').list().filter(word => not word.is_empty()).map(word => "{word}")
+}
+
+// Compares the caption with the slate wherever this pass might have been stopped.
+fn compare_with_slate(tape: Tape, whole: Pass, stride: Size) {
+  var slate = Slate {}
+  for time in 0..whole.span.size() {
+    slate.play(tape, whole, time)
+    if time % stride != 0 { continue }
+    spot = Size(whole.spot_after(time))
+    span = Span { from: min(whole.start(), spot), to: max(whole.start(), spot + 1) }
+    found = caption(tape, Pass { ..whole, span }) else continue
+    expect found.voices.map(voice => voice.index) == slate.voices
+    for at, voice in slate.voices {
+      expect found.words.filter(word => word.voice == at).map(word => word.text)
+        == slate.words_of(tape, whole.setup, voice)
+    }
+  }
+}
+
+type Stride = Size where 3 <= it <= 20
+
+test "on any reel, a caption has just the letters that began since a voice last dropped out" (
+  carton: Carton,
+  seed: u32,
+  setup: Setup,
+  start: u16,
+  tear: u16?,
+  stride: Stride,
+) {
+  set_time_limit(2m)
+  boxed = carton.open(seed).tape
+  var splices = List<Splice>()
+  if tear is some(place) {
+    splices.push(Splice { at: place % (boxed.length - 23), joint: :renewed, has_torn: true })
+  }
+
+  tape = Tape.of(boxed.length, boxed.passages, splices) else panic("the tear fits")
+  span = setup.side.span(Span { from: start % tape.length, to: tape.length }, tape.length)
+  compare_with_slate(tape, Pass { setup, span, is_recording: true }, stride)
+}
+
+test "a caption agrees with the slate at every step of the sample, wherever that's torn" {
+  set_time_limit(2m)
+  tape =
+    sample_tape(splices: [Splice { at: each(0, 45, 60, 140), joint: :renewed, has_torn: true }])
+  tracks: List<Track> = each([1, 2], [2, 3], [1, 4], [3, 4])
+  compare_with_slate(tape, listened(each(:a, :b), :medium, tracks, 0, 200), 1)
 }
