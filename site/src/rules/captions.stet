@@ -68,10 +68,13 @@ pub fn caption(tape: Tape, pass: Pass) -> Caption? {
   }
 
   spot = try last_voiced_spot(tape, pass)
+  start = time_of_last_drop_out(tape, pass, spot)
   var found = Caption { voices: [], faults: [], words: [] }
   for index, passage in tape.passages {
+    invariant every word in found.words { word.time >= start }
+
     if not is_heard(tape, passage, pass.setup, spot) { continue }
-    found.words.append(words_heard(tape, passage, pass, found.voices.size))
+    found.words.append(words_heard(tape, passage, pass, start, found.voices.size))
     found.voices.push(Voice {
       index,
       speaker: passage.speaker,
@@ -82,6 +85,13 @@ pub fn caption(tape: Tape, pass: Pass) -> Caption? {
 
   found.faults = Fault.all.filter(fault => any_voice_has(tape, pass.setup, spot, fault))
   found.words.sort_by(word => word.time)
+  prove every word in found.words { word.time >= start }
+  prove every index, passage in tape.passages {
+    if is_heard(tape, passage, pass.setup, spot) {
+      any voice in found.voices { voice.index == index }
+    }
+  }
+
   found
 }
 
@@ -126,14 +136,38 @@ spec fn is_voiced(tape: Tape, pass: Pass, time: Int) -> Bool {
   any passage in tape.passages { is_heard(tape, passage, pass.setup, pass.spot_after(time)) }
 }
 
-// The letters come in the order in which they crossed the head.
-fn words_heard(tape: Tape, passage: Passage, pass: Pass, voice: Size) -> List<Word> {
+// How far into the pass it was when the last voice stopped, of those that aren't heard at this
+// spot. Words from before then would look clearer than they sounded.
+fn time_of_last_drop_out(tape: Tape, pass: Pass, spot: Int) -> Int {
+  claim every time in result..pass.span.size() {
+    every passage in tape.passages {
+      if is_heard(tape, passage, pass.setup, pass.spot_after(time)) {
+        is_heard(tape, passage, pass.setup, spot)
+      }
+    }
+  }
+
+  for time in reverse 0..pass.span.size() {
+    for passage in tape.passages {
+      was_heard = is_heard(tape, passage, pass.setup, pass.spot_after(time))
+      if was_heard and not is_heard(tape, passage, pass.setup, spot) { return time + 1 }
+    }
+  }
+
+  0
+}
+
+// The letters that began at `start` or later, in the order in which they crossed the head.
+fn words_heard(tape: Tape, passage: Passage, pass: Pass, start: Int, voice: Size) -> List<Word> {
+  claim every word in result { word.time >= start }
+
   var words = List<Word>()
   var last_index = -1, is_in_word = false
   for time in 0..pass.span.size() {
     spot = pass.spot_after(time)
     if not passage.span.has(spot) or letter_index(passage, spot) == last_index { continue }
     last_index = letter_index(passage, spot)
+    if time < start { continue }
     letter = passage.words[last_index]
     if letter != ' ' and not is_in_word { words.push(Word { voice, time, text: "" }) }
     is_in_word = letter != ' '

@@ -24,6 +24,23 @@ test "two voices' words are shuffled together" {
     == "[backward, mixed] We mended xis nets ta daily tfel"
 }
 
+test "when a voice stops, the one that goes on starts afresh, at its next whole letter" {
+  market = Carton.market.open(0).tape
+  for end in 214..=228 {
+    expect shown(listened(:a, :medium, [1, 3], 0, end), tape: market) == "[] n our oven."
+  }
+
+  for end in 396..=430 {
+    expect shown(listened(:a, :medium, [1, 3], 0, end), tape: market) == "[] She never said whose."
+  }
+
+  reused = Carton.reused.open(0).tape
+  expect shown(listened(:a, :fast, [1, 2], 0, 230), tape: reused)
+    == "[] The foghorn blew every thirty seconds, so we l"
+  expect shown(listened(:a, :fast, [1, 2], 0, each(314, 316, 320)), tape: reused) == "[] "
+  expect shown(listened(:a, :fast, [1, 2], 0, each(329..=331)), tape: reused) == "[] gap"
+}
+
 test "a caption stays for a moment after its last word" {
   expect shown(listened(:a, :medium, [2], 0, 99)) == "[] We mended nets daily"
   expect shown(listened(:a, :medium, [2], 0, 100)) == "silence"

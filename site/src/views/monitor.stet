@@ -6,7 +6,9 @@ import ../session
 pub view Monitor() {
   <section class="monitor" aria-label="Captions">
     if session.is_solo_under_way and session.caption is some(caption) {
-      <p class="speaker"></p>
+      <p class="speaker">
+        if caption.words.is_empty() and session.deck.motion == :stopped { {silence()} }
+      </p>
       <p class="caption">
         for i, word in caption.words key i { <span>"{word.text} "</span> }
       </p>

@@ -100,6 +100,12 @@ test "a voice that cuts in takes the earlier words with it, and a letter that it
   expect tab.texts(css(".caption")) == ["gap"]
 }
 
+test "a solo's screen says that it's stopped, if the mix has left it no words" {
+  set_time_limit(2m)
+  tab = solo_at_the_machine(box: "Used twice", weak: [102, 424])
+  expect record_for(tab, 5250ms) == 315 and tab.texts(css(".monitor")) == ["Stopped"]
+}
+
 fn moving_needles(tab: BrowserTab) -> List<Int> {
   [1, 2, 3, 4].filter(track => {
     style = tab.attribute(css("[aria-label='Level on track {track}'] .needle"), "style") else ""
