@@ -1,11 +1,7 @@
-import test_tabs { BrowserTab, css, role }
-import ./volunteer { at_the_machine, open_box, repair_the_flood, run, stamps_shown, wound }
+import test_tabs { css }
+import ./volunteer { at_the_machine, notices, open_box, repair_the_flood, run, stamps_shown, wound }
 
 with test_tabs
-
-fn notices(tab: BrowserTab) -> List<Text> {
-  tab.texts(role(:alert)).filter(it => not it.is_empty())
-}
 
 test "a box whose save is unreadable or impossible starts afresh, alone, and says so" {
   set_time_limit(2m)

@@ -1,5 +1,5 @@
 // The steps that page tests share.
-import test_tabs { BoundingBox, BrowserTab, css, open_tab, wait }
+import test_tabs { BoundingBox, BrowserTab, css, open_tab, role, wait }
 
 // A whole transfer is quick at ten frames a second, and without sound it doesn't need Chromium.
 pub fn open_page(box: Str = "The net loft") -> BrowserTab {
@@ -81,6 +81,10 @@ pub fn wound(tab: BrowserTab) -> (Int, Int) {
 pub fn summary(tab: BrowserTab) -> List<Text> { tab.texts(css(".summary :is(h2, .best, dd)")) }
 
 pub fn stamps_shown(tab: BrowserTab) -> List<Text> { tab.texts(css(".carton .stamp")) }
+
+pub fn notices(tab: BrowserTab) -> List<Text> {
+  tab.texts(role(:alert)).filter(it => not it.is_empty())
+}
 
 // Goes from the shelf to remake The flood's first splice, and back again.
 pub fn repair_the_flood(tab: BrowserTab) {
