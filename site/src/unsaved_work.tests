@@ -1,8 +1,17 @@
 // What becomes of work that the browser wouldn't save, when another tab uses the same box.
+import json
+import random
 import test_tabs { BrowserTab, css, open_tab }
+import ./rules/samples { line, threaded }
+import ./rules/sessions
+import ./rules/shelf { Carton }
+import ./rules/solo { Solo }
+import ./rules/survey { Pass }
+import ./rules/tape { Splice }
+import ./rules/transfer { Saved, SavedSolo, Transfer }
 import ./views/volunteer {
-  add_line, at_the_machine, come_back, hand_in, notices, open_box, record_both_sides, run,
-  solo_at_the_machine, summary, verdict, wound,
+  add_line, at_the_machine, come_back, hand_in, notices, open_box, open_page, record_both_sides,
+  repair, run, solo_at_the_machine, summary, verdict, wound,
 }
 
 with test_tabs
@@ -99,4 +108,216 @@ test "when both tabs have worked, the saved transfer wins, and the tab that lost
   first.reload()
   expect notices(first) == []
   expect marks_on(first, "net_loft") == ["Archive quality", "Under way", "3 of 6 preserved"]
+}
+
+table Deed | is_work: Bool {
+  repair   | true
+  snap     | true
+  pass     | true
+  relabel  | true
+  hand_in  | true
+  give_up  | true
+  look     | false
+  inspect  | false
+  reset    | false
+}
+
+fn carry_out(tab: BrowserTab, deed: Deed) {
+  match deed {
+    :repair | :inspect => {
+      tab.click("Inspect")
+      tab.type("Wind by hand", if deed == :repair { "319" } else { "130" })
+      if deed == :repair { repair(tab) } else { tab.click("Repair this splice") }
+    }
+    :snap => run(tab, "Wind on", 2s)
+    :pass => run(tab, "Listen", 250ms)
+    :relabel => for key in ["Label", "Remove A / 1 / 7½"] { tab.click(key) }
+    :hand_in => hand_in(tab, [])
+    :give_up => for key in ["Start over", "Give it up"] { tab.click(key) }
+    :look => tab.click("Thread")
+    :reset => {
+      for key in ["Track 3", "1⅞ ips"] { tab.click(key) }
+      run(tab, "Rewind", 1s)
+      tab.click("Flip reel")
+    }
+  }
+}
+
+const key_of_box = "transfer/net_loft"
+
+// A tab on a solo in which any deed can be done. It has a short pass, a line and a weak splice.
+fn on_a_solo(browser: Str = "tab") -> BrowserTab {
+  find = Carton.net_loft.open(0)
+  var deck = threaded(find.tape), solo = Solo()
+  sessions.make(edit deck, :record(30))
+  _ = solo.add(line(:a, [1], :fast))
+  transfer = Transfer { ..Transfer(find), deck, solo, stage: :transfer }
+
+  tab = open_tab("/", browser: browser)
+  tab.set_frame_rate(4)
+  tab.store(:local, "is-muted", "true")
+  tab.store(:local, key_of_box, json.encode(transfer.saved()))
+  open_box(tab, "The net loft")
+  tab
+}
+
+data SavedWork { splices: List<Splice>, passes: List<Pass>, solo: SavedSolo? }
+
+fn saved_work(tab: BrowserTab) -> SavedWork {
+  saved = json.decode<Saved>(tab.stored(:local, key_of_box) else "")
+  SavedWork { splices: saved.splices, passes: saved.passes, solo: saved.solo }
+}
+
+// This is a change that's no work, from wherever the tab was.
+fn change_stage(tab: BrowserTab) {
+  for stage in ["Inspect", "Thread"] { tab.click(stage) }
+}
+
+// The work that's saved after this deed, in a browser where nothing goes wrong.
+fn work_after(deed: Deed) -> SavedWork {
+  tab = on_a_solo(browser: "untroubled")
+  carry_out(tab, deed)
+  saved_work(tab)
+}
+
+// The first tab can't save its deed, and then the second saves one.
+fn expect_fair_outcome(mine: Deed, theirs: Deed) {
+  (first, second) = (on_a_solo(), on_a_solo())
+  first.set_storage_full(true)
+  carry_out(first, mine)
+  first.set_storage_full(false)
+  carry_out(second, theirs)
+  expect notices(first).has(is_gone) == (mine.is_work and theirs.is_work)
+
+  change_stage(first)
+  expect saved_work(first) == work_after(if theirs.is_work { theirs } else { mine })
+  expect not notices(first).has(wont_save) and not notices(second).has(is_gone)
+}
+
+test "each kind of work outlasts another tab's look, and nothing else is called lost work" {
+  set_time_limit(10m)
+  mine = each(Deed.all)
+  expect_fair_outcome(mine, if mine.is_work { :look } else { :pass })
+}
+
+test "unsaved work gives way to each kind of work in another tab, and to nothing else" {
+  set_time_limit(10m)
+  theirs = each(Deed.all)
+  expect_fair_outcome(if theirs == :repair { :pass } else { :repair }, theirs)
+}
+
+test "the same goes for work in a tab that was frozen, and never heard of the other's save" {
+  set_time_limit(5m)
+  (mine, theirs) = (each(Deed.relabel, :give_up), each(Deed.look, :repair))
+  (frozen, other) = (on_a_solo(), on_a_solo(browser: "other"))
+  if mine == :relabel { frozen.click("Label") }
+  other.store(:local, key_of_box, frozen.stored(:local, key_of_box))
+  carry_out(other, theirs)
+  frozen.store(:local, key_of_box, other.stored(:local, key_of_box), is_heard: false)
+
+  carry_out(frozen, mine)
+  expect notices(frozen) == if theirs.is_work { [is_gone] } else { [] }
+  expect saved_work(frozen) == work_after(if theirs.is_work { theirs } else { mine })
+}
+
+test "unsaved work isn't lost when its box's save is cleared away or damaged" {
+  set_time_limit(2m)
+  tab = on_a_solo()
+  tab.set_storage_full(true)
+  carry_out(tab, :repair)
+  tab.set_storage_full(false)
+  tab.store(:local, key_of_box, each(none, some("damaged")))
+  change_stage(tab)
+  expect saved_work(tab) == work_after(:repair) and notices(tab) == []
+}
+
+// `toggle` remakes the weak splice, or gives the transfer up if that's been done, so work can undo
+// other work. `go_solo` is work only if it has to ask.
+type Act = toggle | go_solo | look | step_out
+data Turn { is_first: Bool, act: Act, is_full: Bool }
+
+// What the rules say of one tab.
+data Expected {
+  is_repaired: Bool = false,
+  is_solo: Bool = false,
+  is_waiting: Bool = false,
+  has_unsaved_work: Bool = false,
+  is_told: Bool = false,
+}
+
+fn act_on(tab: BrowserTab, act: Act, edit expected: Expected) {
+  match act {
+    :toggle if not expected.is_repaired => {
+      carry_out(tab, :repair)
+      expected.is_repaired = true
+      expected.has_unsaved_work = true
+    }
+    :toggle | :go_solo => {
+      tab.click(if act == :go_solo { "Go solo" } else { "Start over" })
+      if expected.is_repaired {
+        tab.click("Give it up")
+        expected.has_unsaved_work = true
+      }
+
+      expected.is_repaired = false
+      expected.is_solo = act == :go_solo
+    }
+    :look => {}
+    :step_out => {
+      tab.click("Shelf")
+      open_box(tab, "The net loft")
+      expected.is_told = false
+    }
+  }
+
+  // Whatever the act, the turn has a change in it.
+  for stage in ["Thread", "Inspect"] { tab.click(stage) }
+  expected.is_waiting = true
+}
+
+fn take_turns(turns: [Turn]) {
+  tabs = [open_page(), open_page()]
+  var expected = [Expected {}, Expected {}]
+  for turn in turns {
+    (one, other) = if turn.is_first { (0, 1) } else { (1, 0) }
+    for tab in tabs { tab.set_storage_full(turn.is_full) }
+    act_on(tabs[one], turn.act, edit expected[one])
+    if not turn.is_full {
+      saved = copy expected[one]
+      expected[one] = Expected { ..saved, is_waiting: false, has_unsaved_work: false }
+      if saved.has_unsaved_work or not expected[other].has_unsaved_work {
+        is_told = expected[other].is_told or expected[other].has_unsaved_work
+        expected[other] = Expected { ..expected[one], is_told }
+      }
+    }
+
+    for at, tab in tabs {
+      shown = notices(tab)
+      expect tab.is_visible(css(".pins .renewed")) == expected[at].is_repaired
+      expect tab.is_visible("Label") == expected[at].is_solo
+      expect shown.has(is_gone) == expected[at].is_told
+      expect shown.has(wont_save) == expected[at].is_waiting
+    }
+  }
+}
+
+// A few long sessions get further than many short ones, for the time that they take.
+test "however two tabs take turns, unsaved work goes only to other work, and never untold" {
+  set_time_limit(5m)
+  var rng = random.new(each(0..10))
+  take_turns(List.filled_by(25, _ => Turn {
+    is_first: rng.chance(0.5),
+    act: Act.all[rng.below(Act.all.size)],
+    is_full: rng.chance(0.6),
+  }))
+}
+
+test "work counts even if its own tab has undone it, whether it's the saved work or the unsaved" {
+  set_time_limit(3m)
+  take_turns([
+    Turn { is_first: true, act: :toggle, is_full: true },
+    Turn { is_first: false, act: :toggle, is_full: true },
+    Turn { is_first: false, act: :toggle, is_full: true },
+    Turn { is_first: each(true, false), act: :look, is_full: false },
+  ])
 }
