@@ -20,7 +20,7 @@ var unsaved_stamps = List<Stamp>()
 live stamps = @saved_stamps.value + @unsaved_stamps
 
 pub live has_failed_to_save =
-  boxes.has_unsaved_work or passed_boxes.has_unsaved or not @unsaved_stamps.is_empty()
+  boxes.has_unsaved or passed_boxes.has_unsaved or not @unsaved_stamps.is_empty()
 
 pub var is_at_shelf = true
 
@@ -65,10 +65,12 @@ fn catch_up() -> ignorable Bool {
 }
 
 fn keep() {
+  boxes.put(@current)
+  @last_kept = @current
+
   // A tab that was frozen may not have heard of a change.
   if catch_up() { return }
-  boxes.save(@current)
-  @last_kept = @current
+  boxes.save()
 
   if @current.earned_stamp() is some(grade) {
     award(edit @unsaved_stamps, session.find.carton, grade)
@@ -117,7 +119,7 @@ task catch_up_at_shelf {
 
 pub fn go_to_shelf() {
   session.stop()
-  boxes.forget_damage(session.find.carton)
+  boxes.end_notices(session.find.carton)
   @is_at_shelf = true
 }
 

@@ -1,7 +1,7 @@
 // What becomes of work that the browser wouldn't save, when another tab uses the same box.
 import json
 import random
-import test_tabs { BrowserTab, css, open_tab }
+import test_tabs { BrowserTab, css, open_tab, wait }
 import ./rules/samples { line, threaded }
 import ./rules/sessions
 import ./rules/shelf { Carton }
@@ -229,6 +229,30 @@ test "unsaved work isn't lost when its box's save is cleared away or damaged" {
   tab.store(:local, key_of_box, each(none, some("damaged")))
   change_stage(tab)
   expect saved_work(tab) == work_after(:repair) and notices(tab) == []
+}
+
+test "work counts even from a tab whose version of the page doesn't count it" {
+  set_time_limit(2m)
+  tab = on_a_solo()
+  tab.set_storage_full(true)
+  carry_out(tab, :pass)
+  older = tab.stored(:local, key_of_box)?.replace(`,"work_count":0`, "") else ""
+  tab.set_storage_full(false)
+  tab.store(:local, key_of_box, older.replace("brittle", "renewed"))
+  expect not older.contains("work_count") and notices(tab) == [is_gone]
+}
+
+test "a tape that's been running unsaved runs on when another tab looks, and is saved as it goes" {
+  set_time_limit(2m)
+  (first, second) = (on_a_solo(), on_a_solo())
+  first.set_storage_full(true)
+  first.click("Record")
+  wait(2s)
+  first.set_storage_full(false)
+  for key in ["Thread", "Transfer"] { second.click(key) }
+  expect first.is_enabled("Stop") and wound(first).1 == 150 and wound(second).1 == 30
+  wait(1s)
+  expect wound(second).1 == 210 and notices(first) == [] and notices(second) == []
 }
 
 // `toggle` remakes the weak splice, or gives the transfer up if that's been done, so work can undo

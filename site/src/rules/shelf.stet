@@ -1,4 +1,5 @@
 // The boxes on the shelf, and the tape that's in each.
+import json { Json }
 import random
 import ./geometry { Band, Side }
 import ./interviews { Interview }
@@ -12,6 +13,8 @@ pub table Carton | title: Str     | scribble: Str                             | 
   reused         | "Used twice"   | "Lighthouse. DO NOT RECORD OVER (Davy!!)" | "All three speeds"
   unmarked       | "Unmarked box" | "?"                                       | "A reel drawn at random"
 }
+
+Carton is Json
 
 // A reel that was put away without being rewound has its red tail leader on the outside.
 pub data Find { carton: Carton, seed: Int, tape: Tape, is_tail_out: Bool = false }

@@ -43,6 +43,14 @@ pub fn Transfer.has_work(self) -> Bool {
   has_line or not @deck.passes.is_empty() or @deck.tape != @find.tape
 }
 
+// Only a repair, a snap, a pass, a change to the label, a hand-in or giving up work changes this.
+pub data Work { splices: List<Splice>, passes: List<Pass>, solo: Solo? }
+
+pub fn Transfer.work(self) -> Work? {
+  if not @has_work() { return none }
+  Work { splices: @deck.tape.splices, passes: @deck.passes, solo: @solo }
+}
+
 pub fn Transfer.grade(self) -> Grade { report.grade(survey(@deck.tape, @deck.passes)) }
 
 // The grade that this transfer earns its box just now, if any.
@@ -73,11 +81,14 @@ pub data Saved {
   solo: SavedSolo? = none,
   // This differs from one save to the next, so another tab notices even a mere start or stop.
   revision: u32,
+  // How many of the box's saves have had new work, so another tab notices even work that was
+  // undone.
+  work_count: u32 = 0,
 }
 
 Saved is Json { is_saved = true }
 
-pub fn Transfer.saved(self, revision: u32 = 0) -> Saved {
+pub fn Transfer.saved(self, revision: u32 = 0, work_count: u32 = 0) -> Saved {
   Saved {
     seed: @find.seed,
     splices: @deck.tape.splices,
@@ -89,6 +100,7 @@ pub fn Transfer.saved(self, revision: u32 = 0) -> Saved {
     stage: @stage,
     solo: @solo.map(solo => SavedSolo { lines: solo.lines, preserved: solo.preserved }),
     revision,
+    work_count,
   }
 }
 
@@ -101,7 +113,8 @@ pub fn read_saved(carton: Carton, text: Str) -> Transfer? {
 fn Saved.restore(self, find: Find) -> Transfer? {
   // Nothing is made up or quietly put right, and the interviews are the box's own.
   claim if result is some(transfer) {
-    transfer.saved(revision: @revision) == Saved { ..self, seed: find.seed }
+    transfer.saved(revision: @revision, work_count: @work_count)
+        == Saved { ..self, seed: find.seed }
       and transfer.deck.tape.passages == find.tape.passages
       and transfer.deck.tape.length == find.tape.length
       and transfer.deck.motion == :stopped
@@ -130,14 +143,14 @@ fn Inspected.fits(self, tape: Tape) -> Bool {
 }
 
 // However the machine was worked, it isn't taken for impossible, and only its motor has changed.
-pub proof fn comes_back_as_it_was_left(left: Transfer, revision: u32) {
+pub proof fn comes_back_as_it_was_left(left: Transfer, revision: u32, work_count: u32) {
   spec (boxed, tape) = (left.find.tape, left.deck.tape)
 
   require boxed.length == tape.length and boxed.passages == tape.passages
   require boxed.could_become(tape) and left.inspected.fits(tape)
   require if left.solo is some(solo) { solo.fits(left.deck) }
 
-  claim left.saved(revision: revision).restore(left.find) == stopped(left)
+  claim left.saved(revision: revision, work_count: work_count).restore(left.find) == stopped(left)
 }
 
 spec fn stopped(transfer: Transfer) -> Transfer {

@@ -1,4 +1,4 @@
-// Says when work couldn't be saved, or couldn't be read back.
+// Says when work couldn't be saved, couldn't be read back, or has given way to another tab's.
 import ../archive
 import ../boxes
 import ../rules/shelf { Carton }
@@ -6,15 +6,23 @@ import ../session
 
 pub view SavingNotices() {
   if archive.has_failed_to_save {
-    <p class="saving-notice alert warning" role="alert">
+    <Notice>
       "This browser won't save your work. You can carry on, but a reload or closing the tab will lose what isn't saved."
-    </p>
+    </Notice>
   }
   for carton in Carton.all {
-    if boxes.was_damaged(carton) and (archive.is_at_shelf or carton == session.find.carton) {
-      <p class="saving-notice alert warning" role="alert">
-        "What was saved for “{carton.title}” is damaged, so that box starts afresh."
-      </p>
+    if not archive.is_at_shelf and carton != session.find.carton { continue }
+    if boxes.was_damaged(carton) {
+      <Notice>"What was saved for “{carton.title}” is damaged, so that box starts afresh."</Notice>
+    }
+    if boxes.has_lost_work(carton) {
+      <Notice>
+        "Another tab changed “{carton.title}”, so the work that this tab couldn't save there is gone."
+      </Notice>
     }
   }
+}
+
+view Notice(children: view()) {
+  <p class="saving-notice alert warning" role="alert">children()</p>
 }
