@@ -11,7 +11,7 @@ import ./rules/tape { Splice }
 import ./rules/transfer { Saved, SavedSolo, Transfer }
 import ./views/volunteer {
   add_line, at_the_machine, come_back, hand_in, notices, open_box, open_page, record_both_sides,
-  repair, run, solo_at_the_machine, summary, verdict, wound,
+  repair, run, solo_at_the_machine, stamps_shown, summary, thread, verdict, wound,
 }
 
 with test_tabs
@@ -108,6 +108,33 @@ test "when both tabs have worked, the saved transfer wins, and the tab that lost
   first.reload()
   expect notices(first) == []
   expect marks_on(first, "net_loft") == ["Archive quality", "Under way", "3 of 6 preserved"]
+}
+
+test "a stamp that was waiting is saved beside one that another tab has saved meanwhile" {
+  set_time_limit(3m)
+  (second, first) = (another_tab(), with_side_b_unsaved())
+  first.set_storage_full(false)
+  open_box(second, "The flood")
+  for place in ["146", "1010"] {
+    second.type("Wind by hand", place)
+    repair(second)
+  }
+
+  thread(second)
+  run(second, "Wind on", 5s)
+  second.click("Flip reel")
+  run(second, "Record", 16s)
+  expect wound(second).1 == 960
+  second.click("3¾ ips")
+  run(second, "Record", 9s)
+  both: List<Text> = ["Archive quality", "Archive quality"]
+  expect stamps_shown(first) == both
+
+  open_box(first, "The net loft")
+  expect notices(first) == []
+  for key in ["Start over", "Give it up"] { first.click(key) }
+  first.reload()
+  expect stamps_shown(first) == both
 }
 
 table Deed | is_work: Bool {
