@@ -1,4 +1,5 @@
 // The shelf: which box is open, and the best grade that each has been given.
+import json
 import storage
 import widgets/dialog
 import ./boxes
@@ -13,7 +14,11 @@ import ./session
 // A reload may lose a second of running at most, and this leaves room for a timer that's late.
 const time_between_saves = 500ms
 
-live saved_stamps = storage.slot("stamps", List<Stamp>(), shows_notice: false)
+const stamps_key = "stamps"
+
+// This is only for reading. Once a slot's own save has failed, it stops following other tabs, and
+// can't save again if one of them does.
+live saved_stamps = storage.slot(stamps_key, List<Stamp>())
 
 // A stamp waits here for as long as the browser won't save it.
 var unsaved_stamps = List<Stamp>()
@@ -50,10 +55,10 @@ fn load(next: Transfer) {
 
 live other_tabs = storage.watch(boxes.key_prefix, on.outside_change: catch_up())
 
-// Takes in other tabs' work, and returns whether that replaced the transfer on the machine.
-fn catch_up() -> ignorable Bool {
+// Takes in other tabs' work, which may replace the transfer on the machine.
+fn catch_up() {
   (carton, stage) = (session.find.carton, session.stage)
-  if not boxes.read_again().has(carton) { return false }
+  if not boxes.read_again().has(carton) { return }
 
   // A question that's still up was about the older transfer, so its yes mustn't count for this one.
   begin.stop()
@@ -61,33 +66,32 @@ fn catch_up() -> ignorable Bool {
   load(boxes.transfer_in(carton))
   session.go_to(stage)
   @last_kept = @current
-  true
 }
 
 fn keep() {
-  boxes.put(@current)
-  @last_kept = @current
-
-  // A tab that was frozen may not have heard of a change.
-  if catch_up() { return }
-  boxes.save()
-
+  // What this transfer has earned stands, even if another tab's is about to replace it.
   if @current.earned_stamp() is some(grade) {
     award(edit @unsaved_stamps, session.find.carton, grade)
   }
 
-  if not @unsaved_stamps.is_empty() { save_stamps() }
   if session.verdict?.is_passed == true { passed_boxes.add(session.find.carton) }
+  boxes.put(@current)
+  @last_kept = @current
+
+  // A tab that was frozen may not have heard of a change.
+  catch_up()
+  boxes.save()
+  if not @unsaved_stamps.is_empty() { save_stamps() }
   passed_boxes.save()
 }
 
 fn save_stamps() {
-  waiting = @unsaved_stamps
-  @saved_stamps.change(saved => {
-    for stamp in waiting { award(edit saved, stamp.carton, stamp.grade) }
-  })
-
-  if not @saved_stamps.has_failed { @unsaved_stamps.clear() }
+  @saved_stamps.read_again()
+  var all = copy @saved_stamps.value
+  for stamp in @unsaved_stamps { award(edit all, stamp.carton, stamp.grade) }
+  if not Storage.set(:local, stamps_key, json.encode(all)) { return }
+  @saved_stamps.read_again()
+  @unsaved_stamps.clear()
 }
 
 live at_rest = if session.deck.motion == :stopped { some(@current) } else { none }

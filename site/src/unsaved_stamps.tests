@@ -162,10 +162,10 @@ test "a tab that never heard of newer work keeps the marks that its own work ear
   (tab, is_solo) = (at_the_shelf(), each(false, true))
   save_elsewhere(tab, if is_solo { perfect_solo() } else { nearly_finished(top_stamp) })
   open_box(tab, "The net loft")
-  if not is_solo { tab.click("Record") }
+  tab.click(if is_solo { "Label" } else { "Record" })
   save_elsewhere(tab, Transfer(Carton.net_loft.open(0)), is_heard: false)
   if is_solo {
-    hand_in(tab, [])
+    for key in ["Hand in", "Hand it in"] { tab.click(key) }
   } else {
     wait(250ms)
     tab.click("Stop")
