@@ -1,5 +1,5 @@
-import test_tabs { css, role, wait }
-import ./volunteer { open_page }
+import test_tabs { BrowserTab, css, role, wait }
+import ./volunteer { come_back, open_page }
 
 with test_tabs
 
@@ -46,11 +46,11 @@ const warning = "There are splices on this reel that you haven't looked at."
 
 test "there's a warning until every splice has been seen" {
   tab = open_page()
-  for (place, is_warned) in [("130", true), ("319", false)] {
+  for (place, is_shown) in [("130", true), ("319", false)] {
     tab.click("Inspect")
     tab.type("Wind by hand", place)
     tab.click("Thread")
-    expect tab.is_visible(warning) == is_warned
+    expect tab.is_visible(warning) == is_shown
   }
 }
 
@@ -65,6 +65,39 @@ test "the warning stays for a splice that was skipped, and goes for one that was
   expect tab.is_visible("Splice 2")
   tab.click("Thread")
   expect not tab.is_visible(warning)
+}
+
+fn rest_at(tab: BrowserTab, place: Int, time: Duration) {
+  tab.type("Wind by hand", "{place}")
+  wait(time)
+}
+
+// Goes to see whether Thread warns, and comes back to the bench.
+fn is_warned(tab: BrowserTab) -> Bool {
+  tab.click("Thread")
+  is_shown = tab.is_visible(warning)
+  tab.click("Inspect")
+  is_shown
+}
+
+test "a sweep of the slider isn't a look at the splices, and nor is a glance" {
+  set_time_limit(2m)
+  tab = open_page()
+  for step in 1..=50 { rest_at(tab, 592 * step / 50, 20ms) }
+  expect is_warned(tab)
+
+  for (place, time) in [(130, 1s), (319, 200ms), (592, 1s)] { rest_at(tab, place, time) }
+  expect is_warned(tab)
+  rest_at(tab, 319, 1s)
+  expect not is_warned(tab)
+  come_back(tab)
+  expect not is_warned(tab)
+
+  tab.click("Start over")
+  for (place, time) in [(130, 1s), (319, 0s)] { rest_at(tab, place, time) }
+  expect is_warned(tab)
+  tab.click("Repair this splice")
+  expect not is_warned(tab)
 }
 
 // `near` stops by one of The net loft's two splices, which few random places would.
