@@ -102,35 +102,88 @@ test "a sweep of the slider isn't a look at the splices, and nor is a glance" {
 
 // `near` stops by one of The net loft's two splices, which few random places would.
 // `leave` starts the winder, and goes to another stage while it turns.
-type Winding = to(Place) | near(Bool, Offset) | next | leave
+type Winding = to(Place) | near(Bool, Offset) | next | leave | repair | hide_tab | check
 type Place = Int where 0 <= it <= 592
 type Offset = Int where -20 <= it <= 20
-type Windings = List<Winding> where it.size <= 6
 
-test "however it's wound, there's a warning until each splice's card has been up" (
+// Each winding is followed by a rest of some beats, which never add up to just half a second.
+const beat = 150ms
+type Beats = Int where 0 <= it <= 4
+type Windings = List<(Winding, Beats)> where it.size <= 6
+
+// Times the card that's on the page, and notes those that have been up for long enough.
+data Stopwatch { card: Text? = none, up_for: Duration = 0s, seen: Set<Text> = Set() }
+
+fn Stopwatch.watch(edit self, tab: BrowserTab, time: Duration) {
+  card = tab.texts(css(".splice h3")).first()
+  @up_for = time + (if card == @card { @up_for } else { 0s })
+  @card = card
+  wait(time)
+  if card is some(name) and @up_for >= 500ms { @seen.add(name) }
+}
+
+fn Stopwatch.follow(edit self, tab: BrowserTab, winding: Winding) {
+  match winding {
+    :to(place) => tab.type("Wind by hand", "{place}")
+    :near(is_first, offset) =>
+      tab.type("Wind by hand", "{offset + (if is_first { 130 } else { 319 })}")
+    :next | :leave => if tab.is_enabled("Wind to the next splice") {
+      tab.click("Wind to the next splice")
+      if winding == :leave { tab.click("Thread") }
+      wait(1s)
+      @watch(tab, 1s)
+      tab.click("Inspect")
+    }
+    :repair => if @card is some(name) {
+      place = tab.value("Wind by hand")
+      tab.click("Repair this splice")
+      @seen.add(name)
+      for it in ["0", place] { tab.type("Wind by hand", it) }
+    }
+    :hide_tab => {
+      tab.hide()
+      wait(1s)
+      tab.show()
+      @up_for = 0s
+    }
+    :check => {
+      expect is_warned(tab) == (@seen.size < 2)
+      @up_for = 0s
+    }
+  }
+}
+
+// One splice is seen first, so that the warning tells of the other, whose card is then up.
+fn wind_and_check(is_first_seen: Bool, windings: [(Winding, Beats)]) {
+  tab = open_page()
+  var stopwatch = Stopwatch {}
+  opening: List<(Winding, Beats)> = [(:near(is_first_seen, 0), 4), (:near(not is_first_seen, 0), 2)]
+  for (winding, beats) in opening + windings {
+    stopwatch.follow(tab, winding)
+    stopwatch.watch(tab, beat * beats)
+  }
+
+  stopwatch.follow(tab, :check)
+}
+
+test "however it's wound, there's a warning until each card has been up for half a second" (
+  is_first_seen: Bool,
   windings: Windings,
 ) {
   set_time_limit(5m)
-  tab = open_page()
-  var cards = Set<Text>()
-  for winding in windings {
-    match winding {
-      :to(place) => tab.type("Wind by hand", "{place}")
-      :near(is_first, offset) =>
-        tab.type("Wind by hand", "{offset + (if is_first { 130 } else { 319 })}")
-      :next | :leave => if tab.is_enabled("Wind to the next splice") {
-        tab.click("Wind to the next splice")
-        if winding == :leave { tab.click("Thread") }
-        wait(2s)
-      }
-    }
+  wind_and_check(is_first_seen, windings)
+}
 
-    for card in tab.texts(css(".splice h3")) { cards.add(card) }
-    tab.click("Thread")
-    expect tab.is_visible(warning) == (cards.size < 2)
-    tab.click("Inspect")
-    for card in tab.texts(css(".splice h3")) { cards.add(card) }
-  }
+test "the half second runs on through a nudge of the slider, but starts again after any break" {
+  set_time_limit(2m)
+  between = each(Winding.near(false, 9), :to(400), :near(true, 0), :check, :hide_tab)
+  wind_and_check(true, [(between, 0), (:near(false, 0), each(2, 4))])
+}
+
+test "half a second is enough, and a little less isn't" {
+  (tab, time) = (open_page(), each(490ms, 510ms))
+  for place in [130, 319] { rest_at(tab, place, time) }
+  expect is_warned(tab) == (time < 500ms)
 }
 
 test "a splice isn't seen by winding past it, or by having seen it before starting over" {
