@@ -87,7 +87,9 @@ test "a snapped tape is still in two after a reload, and its tear outlasts the r
 test "the splices looked at and half a threading are kept, but half a repair starts again" {
   set_time_limit(3m)
   tab = open_page()
-  for place in ["130", "319"] { tab.type("Wind by hand", place) }
+  tab.type("Wind by hand", "130")
+  wait(1s)
+  tab.type("Wind by hand", "319")
   for key in ["Repair this splice", "Swab it off with alcohol", "Thread", "Tension arm"] {
     tab.click(key)
   }

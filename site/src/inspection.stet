@@ -67,7 +67,9 @@ pub fn show_snapped_splice() {
 }
 
 pub fn begin_repair() {
-  splice = session.deck.tape.splices[@splice_in_view else return]
+  index = @splice_in_view else return
+  splice = session.deck.tape.splices[index]
+  mark_seen(index)
   wind_by_hand(splice.at)
   if splice.joint.is_weak {
     @repair_step = :clean

@@ -44,29 +44,6 @@ test "the tape can be dragged along its path, and stays put if it's dropped on t
 
 const warning = "There are splices on this reel that you haven't looked at."
 
-test "there's a warning until every splice has been seen" {
-  tab = open_page()
-  for (place, is_shown) in [("130", true), ("319", false)] {
-    tab.click("Inspect")
-    tab.type("Wind by hand", place)
-    tab.click("Thread")
-    expect tab.is_visible(warning) == is_shown
-  }
-}
-
-test "the warning stays for a splice that was skipped, and goes for one that was shown" {
-  tab = open_page()
-  tab.type("Wind by hand", each("319", "592"))
-  tab.click("Thread")
-  expect tab.is_visible(warning)
-
-  tab.click("Start over")
-  for place in ["130", "310"] { tab.type("Wind by hand", place) }
-  expect tab.is_visible("Splice 2")
-  tab.click("Thread")
-  expect not tab.is_visible(warning)
-}
-
 fn rest_at(tab: BrowserTab, place: Int, time: Duration) {
   tab.type("Wind by hand", "{place}")
   wait(time)
@@ -78,6 +55,29 @@ fn is_warned(tab: BrowserTab) -> Bool {
   is_shown = tab.is_visible(warning)
   tab.click("Inspect")
   is_shown
+}
+
+test "there's a warning until every splice has been seen" {
+  tab = open_page()
+  for (place, is_shown) in [(130, true), (319, false)] {
+    tab.click("Inspect")
+    rest_at(tab, place, 1s)
+    tab.click("Thread")
+    expect tab.is_visible(warning) == is_shown
+  }
+}
+
+test "the warning stays for a splice that was skipped, and goes for one that was shown" {
+  tab = open_page()
+  rest_at(tab, each(319, 592), 1s)
+  tab.click("Thread")
+  expect tab.is_visible(warning)
+
+  tab.click("Start over")
+  for place in [130, 310] { rest_at(tab, place, 1s) }
+  expect tab.is_visible("Splice 2")
+  tab.click("Thread")
+  expect not tab.is_visible(warning)
 }
 
 test "a sweep of the slider isn't a look at the splices, and nor is a glance" {
@@ -188,7 +188,7 @@ test "half a second is enough, and a little less isn't" {
 
 test "a splice isn't seen by winding past it, or by having seen it before starting over" {
   tab = open_page()
-  for place in ["130", "319"] { tab.type("Wind by hand", place) }
+  for place in [130, 319] { rest_at(tab, place, 1s) }
   tab.click("Start over")
   tab.type("Wind by hand", "592")
   tab.click("Look at splice 1")
