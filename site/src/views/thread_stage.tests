@@ -1,5 +1,5 @@
-import test_tabs { BrowserTab, css, role, wait }
-import ./volunteer { come_back, open_page }
+import test_tabs { BrowserTab, css, open_blank_tab, role, wait }
+import ./volunteer { come_back, open_box, open_page }
 
 with test_tabs
 
@@ -39,6 +39,34 @@ test "the tape can be dragged along its path, and stays put if it's dropped on t
   }
 
   tab.pointer_up()
+  expect tab.is_visible("The tape is threaded.")
+}
+
+// The Thread stage, on a touch screen that's this wide.
+fn on_a_phone(width: Int) -> BrowserTab {
+  tab = open_blank_tab()
+  tab.add_touch_screen()
+  tab.resize(width, 800)
+  tab.visit("/")
+  open_box(tab, "The net loft")
+  tab.click("Thread")
+  tab
+}
+
+test "on a phone, a finger picks the tape up again after each part, and tapping the parts works" {
+  set_time_limit(3m)
+  tab = on_a_phone(each(360, 390, 412))
+  for passed, part in path {
+    (end, goal) = (tab.bounding_box(css(".tape-end")), tab.bounding_box(part.label))
+    tab.finger_down(css(".tape-end"), end.width / 2.0, end.height / 2.0)
+    tab.finger_move(part.label, goal.width / 2.0, goal.height / 2.0)
+    tab.finger_up()
+    expect tab.count(css(".steps .done")) == passed + 1
+  }
+
+  expect tab.is_visible("The tape is threaded.")
+  for key in ["Start over", "Thread"] { tab.click(key) }
+  for part in path { tab.tap(part.label) }
   expect tab.is_visible("The tape is threaded.")
 }
 
