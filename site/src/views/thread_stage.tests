@@ -1,5 +1,5 @@
-import test_tabs { BrowserTab, css, open_blank_tab, role, wait }
-import ./volunteer { come_back, open_box, open_page }
+import test_tabs { BoundingBox, BrowserTab, css, open_blank_tab, role, wait }
+import ./volunteer { come_back, holds, open_box, open_page }
 
 with test_tabs
 
@@ -68,6 +68,34 @@ test "on a phone, a finger picks the tape up again after each part, and tapping 
   for key in ["Start over", "Thread"] { tab.click(key) }
   for part in path { tab.tap(part.label) }
   expect tab.is_visible("The tape is threaded.")
+}
+
+// A browser may give a touch to any button that's this near, and a test's finger is only a point.
+const fingertip_reach = 15.0
+
+test "at every step and width, nothing that can be pressed is within a fingertip of the loose end" {
+  set_time_limit(5m)
+  tab = on_a_phone(360)
+  for part in path {
+    // The picture is at its smallest at 360, and again at 897, where the notes move beside it.
+    for width in [360, 375, 390, 412, 480, 540, 600, 768, 896, 897, 1024, 1280, 1920] {
+      tab.resize(width, 800)
+      end = tab.bounding_box(css(".tape-end"))
+      fingertip = BoundingBox {
+        x: end.x + end.width / 2.0 - fingertip_reach,
+        y: end.y + end.height / 2.0 - fingertip_reach,
+        width: 2.0 * fingertip_reach,
+        height: 2.0 * fingertip_reach,
+      }
+
+      pressable = tab.bounding_boxes(css("button, button *"))
+      expect pressable.filter(it => it.overlaps(fingertip) or it.overlaps(end)) == []
+      picture = tab.bounding_box(css(".picture"))
+      expect (tab.bounding_boxes(css(".part span")) + [end]).all(it => holds(picture, it))
+    }
+
+    tab.click(part.label)
+  }
 }
 
 const warning = "There are splices on this reel that you haven't looked at."
