@@ -72,12 +72,13 @@ fn last_hold(reels: Reels, passed: Size) -> Point {
   }
 }
 
-// Where the end of the tape hangs while nobody is holding it.
+// Where the end of the tape hangs while nobody is holding it. Each place is a fingertip clear of the
+// parts' buttons and labels, even on a phone, where they take up more of the picture.
 pub table resting_end(passed: Size) -> Point {
   0    => Point { x: 52.0, y: 330.0 }
-  1    => Point { x: 205.0, y: 436.0 }
-  2    => Point { x: 420.0, y: 424.0 }
-  3    => Point { x: 548.0, y: 424.0 }
+  1    => Point { x: 224.0, y: 395.0 }
+  2    => Point { x: 412.0, y: 396.0 }
+  3    => Point { x: 540.0, y: 400.0 }
   else => Point { x: 672.0, y: 352.0 }
 }
 

@@ -5,6 +5,9 @@
 .tape-end { fill: var(--head-leader); stroke: #7be0a144; stroke-width: 22; cursor: grab }
 .tape-end.tail { fill: var(--tail-leader); stroke: #f0806f44 }
 
+/* Chromium gives a broad touch to the nearest thing that answers a press, and this makes the end one. */
+.tape-end:active { cursor: grabbing }
+
 .part {
   position: absolute;
   translate: -50% -50%;
@@ -32,4 +35,5 @@
   white-space: nowrap;
 }
 .part-behind_heads span, .part-capstan span { top: auto; bottom: calc(100% + 4px) }
+.part-shutoff_arm span { left: 0; translate: none }
 .part-under_roller span { top: 20%; left: calc(100% + 4px); translate: none }

@@ -32,7 +32,7 @@ test "the tape can be dragged along its path, and stays put if it's dropped on t
   tab.point_at(machine, 290.0, 390.0)
   expect tab.count(css(".steps .done")) == 1
 
-  tab.point_at(machine, 205.0, 436.0)
+  tab.point_at(machine, 224.0, 395.0)
   tab.pointer_down()
   for (x, y) in [(320.0, 395.0), (478.0, 392.0), (605.0, 385.0), (534.0, 170.0)] {
     tab.point_at(machine, x, y)
