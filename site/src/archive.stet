@@ -55,8 +55,9 @@ fn load(next: Transfer) {
 
 live other_tabs = storage.watch(boxes.key_prefix, on.outside_change: catch_up())
 
-// Takes in other tabs' work, which may replace the transfer on the machine.
+// Takes in other tabs' stamps and work, which may replace the transfer on the machine.
 fn catch_up() {
+  @saved_stamps.read_again()
   (carton, stage) = (session.find.carton, session.stage)
   if not boxes.read_again().has(carton) { return }
 
@@ -111,7 +112,7 @@ task keep_while_running {
   }
 }
 
-// The shelf's counts have to be true even in a tab that was frozen, and heard of no change.
+// The shelf's counts and stamps have to be true even in a tab that was frozen, and heard of no change.
 task catch_up_at_shelf {
   run while @is_at_shelf
 

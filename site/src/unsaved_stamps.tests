@@ -176,3 +176,30 @@ test "a tab that never heard of newer work keeps the marks that its own work ear
   expect stamps_shown(tab)
     == if is_solo { ["Passed solo", "Archive quality"] } else { ["Archive quality"] }
 }
+
+fn with_top_stamp_waiting() -> BrowserTab {
+  tab = at_the_shelf()
+  save_elsewhere(tab, nearly_finished(top_stamp))
+  tab.set_storage_full(true)
+  open_box(tab, "The net loft")
+  run(tab, "Record", 250ms)
+  tab.click("Shelf")
+  tab.set_storage_full(false)
+  tab
+}
+
+test "a tab that was frozen shows the stamps that were saved meanwhile, along with its own" {
+  tab = with_top_stamp_waiting()
+  tab.hide()
+  tab.store(:local, "stamps", `[{"carton":"flood","grade":"complete"}]`, is_heard: false)
+  tab.show()
+  expect grades_shown(tab) == ["Archive quality", "Complete"]
+}
+
+test "damaged stamps get no notice, and don't stop a waiting one from being saved" {
+  tab = with_top_stamp_waiting()
+  tab.store(:local, "stamps", `[{"carton":"flo`)
+  expect notices(tab).size == 1 and is_waiting(tab)
+  open_box(tab, "Market day")
+  expect notices(tab) == [] and grades_shown(at_the_shelf()) == ["Archive quality"]
+}
