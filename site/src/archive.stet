@@ -112,7 +112,8 @@ task keep_while_running {
   }
 }
 
-// The shelf's counts and stamps have to be true even in a tab that was frozen, and heard of no change.
+// The shelf's counts and stamps have to be true even in a tab that was frozen, and heard of no
+// change.
 task catch_up_at_shelf {
   run while @is_at_shelf
 

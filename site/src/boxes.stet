@@ -45,7 +45,8 @@ fn read_box(carton: Carton) -> Contents {
 
 // A tab that has an older version of the page doesn't count its work, so the work is compared too.
 fn Contents.has_work_since(self, earlier: Stored) -> Bool {
-  @transfer is not none and (@stored.work_count != earlier.work_count or @stored.work != earlier.work)
+  @transfer is not none
+    and (@stored.work_count != earlier.work_count or @stored.work != earlier.work)
 }
 
 // Takes in what other tabs have saved, and returns the boxes whose transfers that has replaced.

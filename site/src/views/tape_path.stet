@@ -72,8 +72,8 @@ fn last_hold(reels: Reels, passed: Size) -> Point {
   }
 }
 
-// Where the end of the tape hangs while nobody is holding it. Each place is a fingertip clear of the
-// parts' buttons and labels, even on a phone, where they take up more of the picture.
+// Where the end of the tape hangs while nobody is holding it. Each place is a fingertip clear of
+// the parts' buttons and labels, even on a phone, where they take up more of the picture.
 pub table resting_end(passed: Size) -> Point {
   0    => Point { x: 52.0, y: 330.0 }
   1    => Point { x: 224.0, y: 395.0 }
