@@ -1,5 +1,5 @@
 import test_tabs { css, role }
-import ./views/volunteer {
+import ./testing/volunteer {
   add_line, at_the_machine, holds, open_page, run, solo_at_the_machine, stamps_shown,
 }
 

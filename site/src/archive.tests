@@ -1,6 +1,6 @@
 import test_tabs { BrowserTab, css, open_tab, wait }
 import ./rules/report { Grade }
-import ./views/volunteer {
+import ./testing/volunteer {
   at_the_machine, open_box, open_page, record_both_sides, repair, run, stamps_shown, summary,
   thread, wound,
 }

@@ -1,5 +1,5 @@
 import test_tabs { BrowserTab, css, open_tab, wait }
-import ./views/volunteer {
+import ./testing/volunteer {
   at_the_machine, come_back, open_box, open_page, repair, repair_the_flood, run, stamps_shown,
   summary, thread, wound,
 }

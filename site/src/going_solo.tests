@@ -1,5 +1,5 @@
 import test_tabs { BrowserTab, css, open_tab, role, wait }
-import ./views/volunteer {
+import ./testing/volunteer {
   add_line, at_the_machine, come_back, hand_in, label_shown, open_box, open_page, record_both_sides,
   repair, run, solo_at_the_machine, stamps_shown, summary, thread, verdict,
 }

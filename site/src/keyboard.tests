@@ -1,5 +1,5 @@
 import test_tabs { BrowserTab, css, wait }
-import ./views/volunteer { at_the_machine, run, wound }
+import ./testing/volunteer { at_the_machine, run, wound }
 
 with test_tabs
 

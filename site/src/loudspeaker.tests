@@ -1,5 +1,5 @@
 import test_tabs { css, open_tab, role }
-import ./views/volunteer { at_the_machine, open_box, run }
+import ./testing/volunteer { at_the_machine, open_box, run }
 
 with test_tabs
 

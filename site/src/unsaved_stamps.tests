@@ -4,13 +4,13 @@ import random
 import test_tabs { BrowserTab, css, open_tab, wait }
 import ./rules/plain_model { Move }
 import ./rules/report { Grade }
-import ./rules/samples { line, threaded }
+import ./testing/samples { line, threaded }
 import ./rules/sessions
 import ./rules/shelf { Carton }
 import ./rules/solo { Solo }
 import ./rules/stamps { Stamp }
 import ./rules/transfer { Transfer }
-import ./views/volunteer { hand_in, notices, open_box, run, stamps_shown }
+import ./testing/volunteer { hand_in, notices, open_box, run, stamps_shown }
 
 with test_tabs
 

@@ -2,14 +2,14 @@
 import json
 import random
 import test_tabs { BrowserTab, css, open_tab, wait }
-import ./rules/samples { line, threaded }
+import ./testing/samples { line, threaded }
 import ./rules/sessions
 import ./rules/shelf { Carton }
 import ./rules/solo { Solo }
 import ./rules/survey { Pass }
 import ./rules/tape { Splice }
 import ./rules/transfer { Saved, SavedSolo, Transfer }
-import ./views/volunteer {
+import ./testing/volunteer {
   add_line, at_the_machine, come_back, hand_in, notices, open_box, open_page, record_both_sides,
   repair, run, solo_at_the_machine, stamps_shown, summary, thread, verdict, wound,
 }

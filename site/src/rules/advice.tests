@@ -1,6 +1,6 @@
 import ./captions { caption }
 import ./deck { Motion }
-import ./samples { sample_tape, threaded }
+import ../testing/samples { sample_tape, threaded }
 import ./survey { survey }
 import ./tape { Speed, Splice }
 

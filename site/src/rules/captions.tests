@@ -1,5 +1,5 @@
 import ./geometry { Span, Track }
-import ./samples { listened, sample_tape }
+import ../testing/samples { listened, sample_tape }
 import ./shelf { Carton }
 import ./tape { Splice }
 

@@ -1,5 +1,5 @@
 import ./plain_model { Move }
-import ./samples { line }
+import ../testing/samples { line }
 import ./sessions
 import ./shelf { Carton }
 import ./solo { Solo }

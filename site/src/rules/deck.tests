@@ -1,4 +1,4 @@
-import ./samples { listened, recorded, sample_tape, threaded }
+import ../testing/samples { listened, recorded, sample_tape, threaded }
 import ./tape { Splice }
 import ./threading
 

@@ -1,6 +1,6 @@
 import ./geometry { Side }
 import ./plain_model { Model }
-import ./samples { line }
+import ../testing/samples { line }
 import ./shelf { Carton }
 import ./tape { Speed }
 

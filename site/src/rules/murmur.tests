@@ -1,4 +1,4 @@
-import ./samples { threaded }
+import ../testing/samples { threaded }
 import ./shelf { Carton }
 
 test "a voice is an octave higher at twice its speed, and silent once the tape stops" {

@@ -1,4 +1,4 @@
-import ./samples { on, sample_tape }
+import ../testing/samples { on, sample_tape }
 
 fn speakers(side: Side, tracks: [Track], spot: Int) -> List<Text> {
   setup = Setup { side, speed: :medium, switches: on(tracks) }

@@ -1,4 +1,4 @@
-import ./samples { bo, listened, recorded, sample_tape }
+import ../testing/samples { bo, listened, recorded, sample_tape }
 import ./survey { survey }
 import ./tape { Splice }
 

@@ -5,7 +5,7 @@ import ./playback { Fault }
 import ./report {
   captured_time, effect, finding, grade, missed_time, remedy, replay_time, transcript,
 }
-import ./samples { sample_tape, threaded }
+import ../testing/samples { sample_tape, threaded }
 import ./shelf { Carton }
 import ./survey { Fate, is_wholly_captured, survey }
 import ./takes { recorded_on }

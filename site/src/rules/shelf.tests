@@ -1,5 +1,5 @@
 import ./playback { setup_for }
-import ./samples { threaded }
+import ../testing/samples { threaded }
 import ./survey { survey }
 
 test "every line is ASCII" {

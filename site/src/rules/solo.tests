@@ -1,5 +1,5 @@
 import ./plain_model { Move }
-import ./samples { line, threaded }
+import ../testing/samples { line, threaded }
 import ./sessions
 import ./shelf { Carton }
 import ./tape { Speed }

@@ -1,4 +1,4 @@
-import ./samples { listened, recorded, sample_tape }
+import ../testing/samples { listened, recorded, sample_tape }
 import ./tape { Splice }
 
 fn preserved(passes: [Pass]) -> List<Text> {

@@ -1,4 +1,4 @@
-import ./samples { ann, bo, sample_tape }
+import ../testing/samples { ann, bo, sample_tape }
 
 test "a tape can't hold two recordings in one place, or anything past its end" {
   expect Tape.of(200, [ann, bo], []) is not none

@@ -1,6 +1,6 @@
 import json
 import ./plain_model { Move }
-import ./samples { line }
+import ../testing/samples { line }
 import ./sessions
 import ./shelf { Carton }
 import ./tape { Speed }

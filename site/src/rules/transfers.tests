@@ -2,7 +2,7 @@
 // them. On The net loft, passage 1 lies from 48 to 180, and a second is 30 steps.
 import ./deck { Deck, Motion }
 import ./report { captured_time, effect, finding, grade, missed_time, replay_time, seconds_text }
-import ./samples { threaded }
+import ../testing/samples { threaded }
 import ./shelf { Carton }
 import ./survey { survey }
 import ./tape { Speed }

@@ -1,7 +1,7 @@
 import test_tabs { css }
 import ../rules/captions { caption }
-import ../rules/samples { listened, sample_tape }
-import ./volunteer { open_page }
+import ../testing/samples { listened, sample_tape }
+import ../testing/volunteer { open_page }
 
 test "the handbook explains going solo, and its garble is what the captions really show"
     with test_tabs {

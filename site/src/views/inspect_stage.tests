@@ -1,5 +1,5 @@
 import test_tabs { css, wait }
-import ./volunteer { open_page }
+import ../testing/volunteer { open_page }
 
 with test_tabs
 

@@ -1,5 +1,5 @@
 import test_tabs { BrowserTab, css }
-import ./volunteer { add_line, come_back, label_shown, open_page }
+import ../testing/volunteer { add_line, come_back, label_shown, open_page }
 
 with test_tabs
 

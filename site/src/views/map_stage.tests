@@ -1,5 +1,5 @@
 import test_tabs { BrowserTab, css }
-import ./volunteer { at_the_machine, open_page, repair, run, thread, wound }
+import ../testing/volunteer { at_the_machine, open_page, repair, run, thread, wound }
 
 with test_tabs
 

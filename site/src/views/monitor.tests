@@ -1,5 +1,5 @@
 import test_tabs { BrowserTab, css, wait }
-import ./volunteer { open_page, repair, run, solo_at_the_machine, thread, wound }
+import ../testing/volunteer { open_page, repair, run, solo_at_the_machine, thread, wound }
 
 with test_tabs
 

@@ -1,5 +1,5 @@
 import test_tabs { BrowserTab, css, wait }
-import ./volunteer { at_the_machine, run, solo_at_the_machine, wound }
+import ../testing/volunteer { at_the_machine, run, solo_at_the_machine, wound }
 
 with test_tabs
 

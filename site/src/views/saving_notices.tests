@@ -1,5 +1,7 @@
 import test_tabs { css }
-import ./volunteer { at_the_machine, notices, open_box, repair_the_flood, run, stamps_shown, wound }
+import ../testing/volunteer {
+  at_the_machine, notices, open_box, repair_the_flood, run, stamps_shown, wound,
+}
 
 with test_tabs
 

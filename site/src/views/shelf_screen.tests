@@ -1,6 +1,6 @@
 import test_tabs { BrowserTab, css, open_tab, wait }
 import ../rules/shelf { Carton }
-import ./volunteer {
+import ../testing/volunteer {
   at_the_machine, hand_in, holds, open_box, open_page, record_both_sides, repair, run, stamps_shown,
   thread, wound,
 }

@@ -1,5 +1,5 @@
 import test_tabs { css, role, wait }
-import ./volunteer { open_page, repair, thread, wound }
+import ../testing/volunteer { open_page, repair, thread, wound }
 
 with test_tabs
 

@@ -1,5 +1,5 @@
 import test_tabs { BoundingBox, BrowserTab, css, open_blank_tab, role, wait }
-import ./volunteer { come_back, holds, open_box, open_page }
+import ../testing/volunteer { come_back, holds, open_box, open_page }
 
 with test_tabs
 

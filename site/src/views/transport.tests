@@ -1,5 +1,5 @@
 import test_tabs { css, wait }
-import ./volunteer { open_box, open_page, thread, wound }
+import ../testing/volunteer { open_box, open_page, thread, wound }
 
 with test_tabs
 

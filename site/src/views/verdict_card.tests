@@ -1,5 +1,5 @@
 import test_tabs { css, wait }
-import ./volunteer {
+import ../testing/volunteer {
   come_back, hand_in, open_box, record_both_sides, repair, run, solo_at_the_machine, stamps_shown,
   summary, thread, verdict, wound,
 }

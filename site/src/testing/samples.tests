@@ -5,12 +5,12 @@
 //   track 2       Ann →→→→→→               Di →→→→→→
 //   track 3            ←←←←←←←←←← Bo
 //   track 4            ←←←←←←←←←← Bo
-import ./deck { Deck }
-import ./geometry { Band, Side, Span, Track }
-import ./playback { Setup, Switches }
-import ./survey { Pass }
-import ./tape { Passage, Speed, Splice, Tape }
-import ./threading
+import ../rules/deck { Deck }
+import ../rules/geometry { Band, Side, Span, Track }
+import ../rules/playback { Setup, Switches }
+import ../rules/survey { Pass }
+import ../rules/tape { Passage, Speed, Splice, Tape }
+import ../rules/threading
 
 pub const ann = Passage {
   speaker: "Ann",
