@@ -4,12 +4,12 @@ import random
 import test_tabs { BrowserTab, css, open_tab, wait }
 import ./rules/plain_model { Move }
 import ./rules/report { Grade }
-import ./testing/samples { line, threaded }
-import ./rules/sessions
 import ./rules/shelf { Carton }
 import ./rules/solo { Solo }
 import ./rules/stamps { Stamp }
 import ./rules/transfer { Transfer }
+import ./testing/deck_moves { make, net_loft_side_a, transfer_after }
+import ./testing/samples { line }
 import ./testing/volunteer { hand_in, notices, open_box, run, stamps_shown }
 
 with test_tabs
@@ -17,9 +17,9 @@ with test_tabs
 // A quarter of a second's recording finishes this, with the stamp's grade.
 fn nearly_finished(stamp: Stamp) -> Transfer {
   var moves: List<Move> = if stamp.carton == :net_loft {
-    [:repair(1), :speed(:medium), :record(592)]
+    net_loft_side_a
   } else {
-    [:repair(0), :repair(2), :wind_to(1218), :flip, :record(960)]
+    [:repair(0), :repair(2), :thread, :wind_to(1218), :flip, :record(960)]
   }
 
   if stamp.grade == :complete { moves += [Move.wind_to(0), :listen(960)] }
@@ -29,10 +29,7 @@ fn nearly_finished(stamp: Stamp) -> Transfer {
     [Move.speed(:medium), :record(206)]
   }
 
-  find = stamp.carton.open(0)
-  var deck = threaded(find.tape)
-  for move in moves { sessions.make(edit deck, move) }
-  Transfer { ..Transfer(find), deck, stage: :transfer }
+  Transfer { ..transfer_after(stamp.carton, moves), stage: :transfer }
 }
 
 fn save_elsewhere(tab: BrowserTab, transfer: Transfer, work_count: u32 = 0, is_heard: Bool = true) {
@@ -114,7 +111,7 @@ const top_stamp = Stamp { carton: :net_loft, grade: :archival }
 // All that's left is to hand it in, and it will pass.
 fn perfect_solo() -> Transfer {
   var transfer = nearly_finished(top_stamp), solo = Solo()
-  sessions.make(edit transfer.deck, :record(52))
+  make(edit transfer.deck, :record(52))
   _ = solo.add(line(:a, [1, 2], :medium))
   _ = solo.add(line(:b, [1, 2], :medium))
   Transfer { ..transfer, solo }

@@ -2,13 +2,12 @@
 import json
 import random
 import test_tabs { BrowserTab, css, open_tab, wait }
-import ./testing/samples { line, threaded }
-import ./rules/sessions
-import ./rules/shelf { Carton }
 import ./rules/solo { Solo }
 import ./rules/survey { Pass }
 import ./rules/tape { Splice }
 import ./rules/transfer { Saved, SavedSolo, Transfer }
+import ./testing/deck_moves { transfer_after }
+import ./testing/samples { line }
 import ./testing/volunteer {
   add_line, at_the_machine, come_back, hand_in, notices, open_box, open_page, record_both_sides,
   repair, run, solo_at_the_machine, stamps_shown, summary, thread, verdict, wound,
@@ -174,11 +173,13 @@ const key_of_box = "transfer/net_loft"
 
 // A tab on a solo in which any deed can be done. It has a short pass, a line and a weak splice.
 fn on_a_solo(browser: Str = "tab") -> BrowserTab {
-  find = Carton.net_loft.open(0)
-  var deck = threaded(find.tape), solo = Solo()
-  sessions.make(edit deck, :record(30))
+  var solo = Solo()
   _ = solo.add(line(:a, [1], :fast))
-  transfer = Transfer { ..Transfer(find), deck, solo, stage: :transfer }
+  transfer = Transfer {
+    ..transfer_after(:net_loft, [:thread, :record(30)]),
+    solo,
+    stage: :transfer,
+  }
 
   tab = open_tab("/", browser: browser)
   tab.set_frame_rate(4)

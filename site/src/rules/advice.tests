@@ -1,6 +1,6 @@
+import ../testing/samples { sample_tape, threaded }
 import ./captions { caption }
 import ./deck { Motion }
-import ../testing/samples { sample_tape, threaded }
 import ./survey { survey }
 import ./tape { Speed, Splice }
 

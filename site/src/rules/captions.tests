@@ -1,5 +1,5 @@
-import ./geometry { Span, Track }
 import ../testing/samples { listened, sample_tape }
+import ./geometry { Span, Track }
 import ./shelf { Carton }
 import ./tape { Splice }
 

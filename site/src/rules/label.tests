@@ -1,6 +1,6 @@
+import ../testing/samples { line }
 import ./geometry { Side }
 import ./plain_model { Model }
-import ../testing/samples { line }
 import ./shelf { Carton }
 import ./tape { Speed }
 

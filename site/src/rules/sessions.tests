@@ -1,16 +1,16 @@
 // Generated sessions, each of which is worked on both the deck and the plain model.
-import ./deck { Deck, Motion }
+import ../testing/deck_moves { make }
+import ../testing/samples { sample_tape, threaded }
+import ./deck { Deck }
 import ./plain_model { Model, Move }
 import ./playback { Fault }
 import ./report {
   captured_time, effect, finding, grade, missed_time, remedy, replay_time, transcript,
 }
-import ../testing/samples { sample_tape, threaded }
 import ./shelf { Carton }
 import ./survey { Fate, is_wholly_captured, survey }
 import ./takes { recorded_on }
 import ./tape { Joint, Passage, Splice, Tape }
-import ./threading
 
 data Session { deck: Deck, model: Model }
 
@@ -24,28 +24,6 @@ fn Session.make(edit self, moves: [Move]) {
     expect @deck.is_ready() == @model.is_threaded
     expect @deck.tape.splices.map(splice => splice.joint) == @model.joints
   }
-}
-
-pub fn make(edit deck: Deck, move: Move) {
-  match move {
-    :listen(steps) => run(edit deck, :playing, steps)
-    :record(steps) => run(edit deck, :recording, steps)
-    :wind_to(counter) => run(edit deck, :winding(counter), deck.tape.length)
-    :flip => deck.flip()
-    :speed(speed) => deck.set_speed(speed)
-    :toggle(track) => deck.toggle(track)
-    :repair(index) => if index < deck.tape.splices.size { deck.renew_splice(index) }
-    :mend => for index, splice in copy deck.tape.splices {
-      if splice.joint == :snapped { deck.renew_splice(index) }
-    }
-    :thread => for part in threading.path { _ = deck.lead_tape_to(part) }
-  }
-}
-
-fn run(edit deck: Deck, motion: Motion, steps: Size) {
-  deck.start(motion)
-  deck.run(steps)
-  deck.stop()
 }
 
 // Makes generated moves, with their distances brought down to a little more than the tape's length.

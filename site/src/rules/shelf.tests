@@ -1,5 +1,5 @@
-import ./playback { setup_for }
 import ../testing/samples { threaded }
+import ./playback { setup_for }
 import ./survey { survey }
 
 test "every line is ASCII" {

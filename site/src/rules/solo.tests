@@ -1,18 +1,10 @@
+import ../testing/deck_moves { net_loft_both_sides, net_loft_side_a, transfer_after }
+import ../testing/samples { line }
 import ./plain_model { Move }
-import ../testing/samples { line, threaded }
-import ./sessions
 import ./shelf { Carton }
 import ./tape { Speed }
 
 const right_lines: List<Line> = [line(:a, [1, 2], :medium), line(:b, [1, 2], :medium)]
-const side_a: List<Move> = [:repair(1), :speed(:medium), :record(592)]
-const side_b: List<Move> = [:flip, :record(592)]
-
-fn net_loft_after(moves: [Move]) -> Deck {
-  var deck = threaded(Carton.net_loft.open(0).tape)
-  for move in moves { sessions.make(edit deck, move) }
-  deck
-}
 
 fn labeled(lines: [Line]) -> Solo {
   var solo = Solo()
@@ -21,7 +13,7 @@ fn labeled(lines: [Line]) -> Solo {
 }
 
 fn verdict_on(moves: [Move], lines: [Line]) -> Verdict {
-  deck = net_loft_after(moves)
+  deck = transfer_after(:net_loft, moves).deck
   var solo = labeled(lines)
   solo.hand_in(deck)
   solo.verdict(deck.tape.passages) else panic("it was handed in")
@@ -46,26 +38,27 @@ test "any reel's right lines fit on a label" (carton: Carton, seed: u32) {
 
 test "handing in needs a recorded pass and a line, and is final" {
   var solo = labeled(right_lines[..1])
-  deck = net_loft_after([:record(1)])
-  expect not solo.can_hand_in(net_loft_after([:listen(100)])) and not Solo().can_hand_in(deck)
+  deck = transfer_after(:net_loft, [:thread, :record(1)]).deck
+  only_heard = transfer_after(:net_loft, [:thread, :listen(100)]).deck
+  expect not solo.can_hand_in(only_heard) and not Solo().can_hand_in(deck)
   expect solo.verdict(deck.tape.passages) is none
   solo.hand_in(deck)
 
   before = copy solo
   expect solo.add(right_lines[1]) == :handed_in
   solo.remove(right_lines[0])
-  solo.hand_in(net_loft_after(side_a + side_b))
+  solo.hand_in(transfer_after(:net_loft, net_loft_both_sides).deck)
   expect solo == before and solo.preserved == 0
 }
 
 test "a pass needs every passage and just the right lines, in any order, whatever the wear" {
-  both = side_a + side_b
+  both = net_loft_both_sides
   expect verdict_on(both, right_lines.reversed()).is_passed
   expect verdict_on(both + [:flip, :listen(592)], right_lines).is_passed
   expect not verdict_on(both, right_lines[..1]).is_passed
   expect not verdict_on(both, right_lines + [line(:a, [1, 2], :fast)]).is_passed
 
   // Tom's last word ends at 544.
-  all_but_a_step = verdict_on(side_a + [:flip, :record(543)], right_lines)
+  all_but_a_step = verdict_on(net_loft_side_a + [:flip, :record(543)], right_lines)
   expect not all_but_a_step.is_passed and all_but_a_step.preserved == 5
 }

@@ -1,7 +1,7 @@
 import json
-import ./plain_model { Move }
+import ../testing/deck_moves { make, net_loft_side_a, transfer_after }
 import ../testing/samples { line }
-import ./sessions
+import ./plain_model { Move }
 import ./shelf { Carton }
 import ./tape { Speed }
 
@@ -11,14 +11,10 @@ fn work(edit transfer: Transfer, move: Move) {
     return
   }
 
-  sessions.make(edit transfer.deck, move)
+  make(edit transfer.deck, move)
 }
 
-fn net_loft_after(moves: [Move]) -> Text {
-  var transfer = Transfer(Carton.net_loft.open(0))
-  for move in moves { work(edit transfer, move) }
-  json.encode(transfer.saved())
-}
+fn saved_after(moves: [Move]) -> Text { json.encode(transfer_after(:net_loft, moves).saved()) }
 
 test "a transfer reads back as it was, after every move" (
   carton: Carton,
@@ -65,8 +61,7 @@ test "a line is work, and a solo with none isn't" {
 }
 
 test "a repair, a snap or a pass is work, and threading, winding and settings aren't" {
-  var transfer = Transfer(Carton.net_loft.open(0))
-  for move in [Move.thread, :speed(:slow), :toggle(3), :wind_to(100)] { work(edit transfer, move) }
+  var transfer = transfer_after(:net_loft, [:thread, :speed(:slow), :toggle(3), :wind_to(100)])
   expect not transfer.has_work()
   work(edit transfer, each(Move.repair(1), :wind_to(400), :listen(1)))
   expect transfer.has_work()
@@ -81,7 +76,7 @@ fn expect_refused(text: Str, changes: [(Str, Str)]) {
 }
 
 test "a saved transfer that couldn't have happened is refused" {
-  expect_refused(net_loft_after([:thread, :record(200)]), [
+  expect_refused(saved_after([:thread, :record(200)]), [
     (`"counter":200`, `"counter":593`),
     (`"counter":200`, `"counter":-1`),
     (`"counter":200`, `"counter":320`),
@@ -100,8 +95,8 @@ test "a saved transfer that couldn't have happened is refused" {
     (`"fast"`, `"faster"`),
   ])
 
-  expect_refused(net_loft_after([:repair(1), :thread, :record(600)]), [(`"to":592`, `"to":593`)])
-  expect_refused(net_loft_after([:thread, :record(600)]), [
+  expect_refused(saved_after([:repair(1), :thread, :record(600)]), [(`"to":592`, `"to":593`)])
+  expect_refused(saved_after([:thread, :record(600)]), [
     (`"parts_threaded":0`, `"parts_threaded":1`),
     (`"counter":319`, `"counter":300`),
     (`"has_torn":true`, `"has_torn":false`),
@@ -109,9 +104,7 @@ test "a saved transfer that couldn't have happened is refused" {
 }
 
 test "a saved solo that couldn't have happened is refused" {
-  var transfer = Transfer(Carton.net_loft.open(0))
-  for move in [Move.repair(1), :thread, :speed(:medium), :record(600)] { work(edit transfer, move) }
-  var saved = transfer.saved()
+  var saved = transfer_after(:net_loft, net_loft_side_a).saved()
   twelve = Speed.all.flat_map(speed => [1, 2, 3, 4].map(track => line(:a, [track], speed)))
   saved.solo = SavedSolo { lines: twelve, preserved: 3 }
   expect_refused(json.encode(saved), [(`"preserved":3`, `"preserved":4`)])
@@ -140,7 +133,7 @@ test "a tear beyond a splice that's still weak is refused" {
 }
 
 test "text that's cut short, or is another box's, is refused" {
-  text = net_loft_after([:thread, :record(200)])
+  text = saved_after([:thread, :record(200)])
   for size in 0..text.size { expect read_saved(:net_loft, text[..size]) is none }
   expect Carton.all.filter(carton => read_saved(carton, text) is not none) == [:net_loft]
 }

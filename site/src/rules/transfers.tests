@@ -1,8 +1,8 @@
 // Transfers of the shelf's reels, worked on the deck to the exact step, and what the map says of
 // them. On The net loft, passage 1 lies from 48 to 180, and a second is 30 steps.
+import ../testing/samples { threaded }
 import ./deck { Deck, Motion }
 import ./report { captured_time, effect, finding, grade, missed_time, replay_time, seconds_text }
-import ../testing/samples { threaded }
 import ./shelf { Carton }
 import ./survey { survey }
 import ./tape { Speed }
