@@ -1,8 +1,8 @@
 import test_tabs { BrowserTab, css, open_tab, wait }
 import ./rules/report { Grade }
 import ./testing/volunteer {
-  at_the_machine, open_box, open_page, record_both_sides, repair, run, stamps_shown, summary,
-  thread, wound,
+  at_the_machine, few_frames, grades_shown, open_box, open_page, prepare, record_both_sides, repair,
+  repair_at, run, stamps_shown, summary, thread, wound,
 }
 
 with test_tabs
@@ -98,8 +98,7 @@ test "a better grade replaces a saved one, and a grade from another tab isn't lo
 test "a repair alone, or a pass alone, is work that isn't given up without a question" {
   tab = open_page()
   if each(true, false) {
-    tab.type("Wind by hand", "319")
-    repair(tab)
+    repair_at(tab, 319)
   } else {
     thread(tab)
     run(tab, "Listen", 1s)
@@ -111,8 +110,7 @@ test "a repair alone, or a pass alone, is work that isn't given up without a que
 
 // All that's missing is the start of passage 1, and the tape is at the start of side A.
 fn before_the_last_take() -> BrowserTab {
-  tab = at_the_machine()
-  tab.set_frame_rate(4)
+  tab = at_the_machine(frame_rate: few_frames)
   tab.click("3¾ ips")
   run(tab, "Listen", 3s)
   expect wound(tab).1 == 90
@@ -139,6 +137,8 @@ test "a last take that runs on over safe passages costs the box its top stamp" {
 test "a last take that's stopped in time earns the top stamp" {
   set_time_limit(2m)
   tab = before_the_last_take()
+
+  // This has a frame for each step, so that the tape can be stopped at an exact one.
   tab.set_frame_rate(30)
   tab.click("Record")
   wait(6s)
@@ -155,8 +155,6 @@ fn listen_to_it_again(tab: BrowserTab) {
   if tab.is_enabled("Rewind") { run(tab, "Rewind", 3s) }
   run(tab, "Listen", 5s)
 }
-
-fn grades_shown(tab: BrowserTab) -> List<Text> { stamps_shown(tab).filter(it => it != "Under way") }
 
 test "a box shows the best grade that it has had with the tape stopped, wherever the stops come" {
   set_time_limit(5m)
@@ -184,8 +182,7 @@ test "a box shows the best grade that it has had with the tape stopped, wherever
 
 test "a top stamp stands when both of two tabs listen to the reel again" {
   set_time_limit(3m)
-  tabs = [at_the_machine(), open_page()]
-  for tab in tabs { tab.set_frame_rate(4) }
+  tabs = [at_the_machine(frame_rate: few_frames), open_page(frame_rate: few_frames)]
   record_both_sides(tabs[0])
 
   first = each(0, 1)
@@ -198,14 +195,11 @@ test "a top stamp stands when both of two tabs listen to the reel again" {
 
 test "a second transfer in the same tab can't cost the first its stamp" {
   set_time_limit(2m)
-  tab = at_the_machine()
-  tab.set_frame_rate(4)
+  tab = at_the_machine(frame_rate: few_frames)
   record_both_sides(tab)
   tab.click("Start over")
   tab.click("Give it up")
-  tab.type("Wind by hand", "319")
-  repair(tab)
-  thread(tab)
+  prepare(tab)
   record_both_sides(tab)
   listen_to_it_again(tab)
   tab.click("Shelf")

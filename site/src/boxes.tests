@@ -1,7 +1,7 @@
 import test_tabs { BrowserTab, css, open_tab, wait }
 import ./testing/volunteer {
-  at_the_machine, come_back, open_box, open_page, repair, repair_the_flood, run, stamps_shown,
-  summary, thread, wound,
+  at_the_machine, come_back, few_frames, open_box, open_page, repair, repair_at, repair_the_flood,
+  run, stamps_shown, summary, thread, wound,
 }
 
 with test_tabs
@@ -145,8 +145,7 @@ test "the unmarked box keeps its reel until another is asked for" {
 
 test "two tabs take turns at one transfer" {
   set_time_limit(3m)
-  (first, second) = (at_the_machine(), open_page())
-  for tab in [first, second] { tab.set_frame_rate(4) }
+  (first, second) = (at_the_machine(frame_rate: few_frames), open_page(frame_rate: few_frames))
   first.click("3¾ ips")
   run(first, "Record", 21s)
   first.click("Map")
@@ -178,8 +177,7 @@ test "a tab that never heard of a newer transfer takes it up, whatever is presse
   (tab, elsewhere) = (open_page(), open_tab("/", browser: "other"))
   thread(tab)
   open_box(elsewhere, "The net loft")
-  elsewhere.type("Wind by hand", "319")
-  repair(elsewhere)
+  repair_at(elsewhere, 319)
   newer = elsewhere.stored(:local, "transfer/net_loft")
   tab.store(:local, "transfer/net_loft", newer, is_heard: false)
 
@@ -216,7 +214,7 @@ table Key | label: Str {
 type Tenths = Int where 0 <= it <= 12
 type Turns = List<(Bool, Key, Tenths)> where it.size <= 6
 
-fn take_turns(turns: Turns) {
+fn press_in_turn(turns: Turns) {
   tabs = [at_the_machine(), open_page()]
   for (is_first, key, tenths) in turns {
     tab = tabs[if is_first { 0 } else { 1 }]
@@ -235,10 +233,10 @@ test "however two tabs' presses overlap, one tape runs at most, and they end up 
   turns: Turns,
 ) {
   set_time_limit(10m)
-  take_turns(turns)
+  press_in_turn(turns)
 }
 
 test "starting a tape stops the other tab's, even from the very spot that it last saved" {
   set_time_limit(3m)
-  take_turns([(true, :record, 0), (false, :record, 5), (true, :rewind, 0)])
+  press_in_turn([(true, :record, 0), (false, :record, 5), (true, :rewind, 0)])
 }

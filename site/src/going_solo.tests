@@ -1,7 +1,8 @@
 import test_tabs { BrowserTab, css, open_tab, role, wait }
 import ./testing/volunteer {
-  add_line, at_the_machine, come_back, hand_in, label_shown, open_box, open_page, record_both_sides,
-  repair, run, solo_at_the_machine, stamps_shown, summary, thread, verdict,
+  add_line, at_the_machine, come_back, few_frames, hand_in, label_shown, open_box, open_page,
+  prepare, record_both_sides, repair, run, solo_at_the_machine, stamps_shown, summary, thread,
+  verdict,
 }
 
 with test_tabs
@@ -18,9 +19,7 @@ test "a solo has captions, but no lamps, gauge, note, count or word on what a pa
   tab.click("Shelf")
   expect stamps_shown(tab) == ["Solo, under way"]
   open_box(tab, "The net loft")
-  tab.type("Wind by hand", "319")
-  repair(tab)
-  thread(tab)
+  prepare(tab)
 
   tab.click("Record")
   always(() => help_shown(tab) == [] and not tab.has_text(css("body"), "preserved"), () => wait(2s))
@@ -93,9 +92,7 @@ test "a finished solo earns no stamp, and neither opening it nor giving it up te
 fn screens_after(tab: BrowserTab, speed: Str) -> List<Text> {
   tab.click("Go solo")
   if tab.is_visible("Give it up") { tab.click("Give it up") }
-  tab.type("Wind by hand", "319")
-  repair(tab)
-  thread(tab)
+  prepare(tab)
   tab.click("{speed} ips")
   for side in ["A", "B"] {
     run(tab, "Record", 21s)
@@ -117,8 +114,7 @@ fn screens_after(tab: BrowserTab, speed: Str) -> List<Text> {
 
 test "no screen tells a perfect solo from a worthless one, but for the speed that it names" {
   set_time_limit(4m)
-  tab = open_page()
-  tab.set_frame_rate(4)
+  tab = open_page(frame_rate: few_frames)
   expect screens_after(tab, "7½") == screens_after(tab, "3¾")
   hand_in(tab, [])
   expect verdict(tab)[0] == "Passed solo"

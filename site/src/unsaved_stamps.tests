@@ -1,7 +1,7 @@
 // Stamps and "Passed solo" marks that the browser wouldn't save, while other tabs go on saving.
 import json
 import random
-import test_tabs { BrowserTab, css, open_tab, wait }
+import test_tabs { BrowserTab, css, wait }
 import ./rules/plain_model { Move }
 import ./rules/report { Grade }
 import ./rules/shelf { Carton }
@@ -10,7 +10,9 @@ import ./rules/stamps { Stamp }
 import ./rules/transfer { Transfer }
 import ./testing/deck_moves { make, net_loft_side_a, transfer_after }
 import ./testing/samples { line }
-import ./testing/volunteer { hand_in, notices, open_box, run, stamps_shown }
+import ./testing/volunteer {
+  at_the_shelf, grades_shown, hand_in, notices, open_box, run, stamps_shown,
+}
 
 with test_tabs
 
@@ -37,19 +39,8 @@ fn save_elsewhere(tab: BrowserTab, transfer: Transfer, work_count: u32 = 0, is_h
   tab.store(:local, "transfer/{transfer.find.carton.name}", text, is_heard: is_heard)
 }
 
-fn at_the_shelf() -> BrowserTab {
-  tab = open_tab("/")
-  tab.set_frame_rate(4)
-  tab.store(:local, "is-muted", "true")
-  tab
-}
-
 fn is_waiting(tab: BrowserTab) -> Bool {
   notices(tab).any(notice => notice.starts_with("This browser won't save"))
-}
-
-fn grades_shown(tab: BrowserTab) -> List<Text> {
-  tab.texts(css(".carton :is(.grade-complete, .grade-archival)"))
 }
 
 fn best_of(earned: [Stamp]) -> List<Text> {

@@ -1,7 +1,7 @@
 // What becomes of work that the browser wouldn't save, when another tab uses the same box.
 import json
 import random
-import test_tabs { BrowserTab, css, open_tab, wait }
+import test_tabs { BrowserTab, css, wait }
 import ./rules/solo { Solo }
 import ./rules/survey { Pass }
 import ./rules/tape { Splice }
@@ -9,8 +9,9 @@ import ./rules/transfer { Saved, SavedSolo, Transfer }
 import ./testing/deck_moves { transfer_after }
 import ./testing/samples { line }
 import ./testing/volunteer {
-  add_line, at_the_machine, come_back, hand_in, notices, open_box, open_page, record_both_sides,
-  repair, run, solo_at_the_machine, stamps_shown, summary, thread, verdict, wound,
+  add_line, at_the_machine, at_the_shelf, come_back, few_frames, hand_in, notices, open_box,
+  open_page, prepare, record_both_sides, repair_at, run, solo_at_the_machine, stamps_shown, summary,
+  verdict, wound,
 }
 
 with test_tabs
@@ -27,8 +28,7 @@ fn marks_on(tab: BrowserTab, carton: Str) -> List<Text> {
 
 // This tab is at the shelf, and the storage is full.
 fn with_side_b_unsaved() -> BrowserTab {
-  tab = at_the_machine()
-  tab.set_frame_rate(4)
+  tab = at_the_machine(frame_rate: few_frames)
   tab.click("3¾ ips")
   run(tab, "Record", 21s)
   tab.click("Flip reel")
@@ -38,15 +38,9 @@ fn with_side_b_unsaved() -> BrowserTab {
   tab
 }
 
-fn another_tab() -> BrowserTab {
-  tab = open_tab("/")
-  tab.set_frame_rate(4)
-  tab
-}
-
 test "a tab keeps its unsaved passes when another only looks, and saves them at its next change" {
   set_time_limit(3m)
-  (second, first) = (another_tab(), with_side_b_unsaved())
+  (second, first) = (at_the_shelf(), with_side_b_unsaved())
   is_elsewhere = each(false, true)
   if is_elsewhere { open_box(first, "The flood") }
   first.set_storage_full(false)
@@ -65,7 +59,7 @@ test "a tab keeps its unsaved passes when another only looks, and saves them at 
 
 test "an unsaved verdict isn't undone when another tab looks at the solo" {
   set_time_limit(3m)
-  (second, first) = (another_tab(), solo_at_the_machine())
+  (second, first) = (at_the_shelf(), solo_at_the_machine())
   record_both_sides(first)
   first.click("Label")
   add_line(first, "A / 1+2 / 3¾")
@@ -87,7 +81,7 @@ test "an unsaved verdict isn't undone when another tab looks at the solo" {
 
 test "when both tabs have worked, the saved transfer wins, and the tab that lost is told" {
   set_time_limit(3m)
-  (second, first) = (another_tab(), with_side_b_unsaved())
+  (second, first) = (at_the_shelf(), with_side_b_unsaved())
   first.set_storage_full(false)
   open_box(second, "The net loft")
   run(second, "Record", 3500ms)
@@ -111,15 +105,10 @@ test "when both tabs have worked, the saved transfer wins, and the tab that lost
 
 test "a stamp that was waiting is saved beside one that another tab has saved meanwhile" {
   set_time_limit(3m)
-  (second, first) = (another_tab(), with_side_b_unsaved())
+  (second, first) = (at_the_shelf(), with_side_b_unsaved())
   first.set_storage_full(false)
   open_box(second, "The flood")
-  for place in ["146", "1010"] {
-    second.type("Wind by hand", place)
-    repair(second)
-  }
-
-  thread(second)
+  prepare(second)
   run(second, "Wind on", 5s)
   second.click("Flip reel")
   run(second, "Record", 16s)
@@ -150,10 +139,14 @@ table Deed | is_work: Bool {
 
 fn carry_out(tab: BrowserTab, deed: Deed) {
   match deed {
-    :repair | :inspect => {
+    :repair => {
       tab.click("Inspect")
-      tab.type("Wind by hand", if deed == :repair { "319" } else { "130" })
-      if deed == :repair { repair(tab) } else { tab.click("Repair this splice") }
+      repair_at(tab, 319)
+    }
+    :inspect => {
+      tab.click("Inspect")
+      tab.type("Wind by hand", "130")
+      tab.click("Repair this splice")
     }
     :snap => run(tab, "Wind on", 2s)
     :pass => run(tab, "Listen", 250ms)
@@ -181,9 +174,7 @@ fn on_a_solo(browser: Str = "tab") -> BrowserTab {
     stage: :transfer,
   }
 
-  tab = open_tab("/", browser: browser)
-  tab.set_frame_rate(4)
-  tab.store(:local, "is-muted", "true")
+  tab = at_the_shelf(browser: browser)
   tab.store(:local, key_of_box, json.encode(transfer.saved()))
   open_box(tab, "The net loft")
   tab
@@ -327,7 +318,7 @@ fn act_on(tab: BrowserTab, act: Act, edit expected: Expected) {
   expected.is_waiting = true
 }
 
-fn take_turns(turns: [Turn]) {
+fn work_in_turn(turns: [Turn]) {
   tabs = [open_page(), open_page()]
   var expected = [Expected {}, Expected {}]
   for turn in turns {
@@ -357,7 +348,7 @@ fn take_turns(turns: [Turn]) {
 test "however two tabs take turns, unsaved work goes only to other work, and never untold" {
   set_time_limit(5m)
   var rng = random.new(each(0..10))
-  take_turns(List.filled_by(25, _ => Turn {
+  work_in_turn(List.filled_by(25, _ => Turn {
     is_first: rng.chance(0.5),
     act: Act.all[rng.below(Act.all.size)],
     is_full: rng.chance(0.6),
@@ -366,7 +357,7 @@ test "however two tabs take turns, unsaved work goes only to other work, and nev
 
 test "work counts even if its own tab has undone it, whether it's the saved work or the unsaved" {
   set_time_limit(3m)
-  take_turns([
+  work_in_turn([
     Turn { is_first: true, act: :toggle, is_full: true },
     Turn { is_first: false, act: :toggle, is_full: true },
     Turn { is_first: false, act: :toggle, is_full: true },

@@ -1,12 +1,39 @@
 // The steps that page tests share.
 import test_tabs { BoundingBox, BrowserTab, css, open_tab, role, wait }
 
-// A whole transfer is quick at ten frames a second, and without sound it doesn't need Chromium.
-pub fn open_page(box: Str = "The net loft") -> BrowserTab {
-  tab = open_tab("/")
-  tab.set_frame_rate(10)
+// A test has to run every frame, so it takes far fewer than a screen does. At the usual rate it can
+// stop the tape at any tenth of a second. One that plays whole sides is quicker with few frames,
+// which are the fewest at which the tape keeps its speed.
+const usual_frames = 10
+pub const few_frames = 4
+
+// A new tab, which shares its storage with the others in its browser. It's muted, since sound would
+// need Chromium.
+pub fn at_the_shelf(frame_rate: Int = few_frames, browser: Str = "tab") -> BrowserTab {
+  tab = open_tab("/", browser: browser)
+  tab.set_frame_rate(frame_rate)
+  tab.store(:local, "is-muted", "true")
+  tab
+}
+
+// A new tab with this box open.
+pub fn open_page(box: Str = "The net loft", frame_rate: Int = usual_frames) -> BrowserTab {
+  tab = at_the_shelf(frame_rate: frame_rate)
   open_box(tab, box)
-  if tab.attribute("Sound", "aria-pressed") == "true" { tab.click("Sound") }
+  tab
+}
+
+pub fn at_the_machine(box: Str = "The net loft", frame_rate: Int = usual_frames) -> BrowserTab {
+  tab = open_page(box: box, frame_rate: frame_rate)
+  prepare(tab)
+  tab
+}
+
+// Most solos are played whole, so this has few frames.
+pub fn solo_at_the_machine(box: Str = "The net loft") -> BrowserTab {
+  tab = open_page(box: box, frame_rate: few_frames)
+  tab.click("Go solo")
+  prepare(tab)
   tab
 }
 
@@ -29,27 +56,24 @@ pub fn repair(tab: BrowserTab) {
   tab.click("Splicing tape, on the shiny back")
 }
 
-// The first reel, repaired and threaded.
-pub fn at_the_machine() -> BrowserTab {
-  tab = open_page()
-  tab.type("Wind by hand", "319")
+pub fn repair_at(tab: BrowserTab, place: Int) {
+  tab.type("Wind by hand", "{place}")
   repair(tab)
-  thread(tab)
-  tab
 }
 
-// A solo of this box, with the splices at these places remade, and the tape threaded.
-pub fn solo_at_the_machine(box: Str = "The net loft", weak: List<Int> = [319]) -> BrowserTab {
-  tab = open_page(box: box)
-  tab.set_frame_rate(4)
-  tab.click("Go solo")
-  for place in weak {
-    tab.type("Wind by hand", "{place}")
-    repair(tab)
-  }
+table weak_splices(box: Str) -> List<Int> {
+  "The net loft" => [319]
+  "The flood"    => [146, 1010]
+  "Market day"   => [146, 315]
+  "Used twice"   => [102, 424]
+  else           => panic("only a titled reel's splices are known")
+}
 
+// Remakes the weak splices of the box that's open, and threads its tape.
+pub fn prepare(tab: BrowserTab) {
+  box = tab.texts(css("h1"))[0].replace(" Solo", "")
+  for place in weak_splices(box) { repair_at(tab, place) }
   thread(tab)
-  tab
 }
 
 pub fn record_both_sides(tab: BrowserTab) {
@@ -82,6 +106,11 @@ pub fn summary(tab: BrowserTab) -> List<Text> { tab.texts(css(".summary :is(h2, 
 
 pub fn stamps_shown(tab: BrowserTab) -> List<Text> { tab.texts(css(".carton .stamp")) }
 
+// The same, without "Under way".
+pub fn grades_shown(tab: BrowserTab) -> List<Text> {
+  stamps_shown(tab).filter(it => it != "Under way")
+}
+
 pub fn notices(tab: BrowserTab) -> List<Text> {
   tab.texts(role(:alert)).filter(it => not it.is_empty())
 }
@@ -89,8 +118,7 @@ pub fn notices(tab: BrowserTab) -> List<Text> {
 // Goes from the shelf to remake The flood's first splice, and back again.
 pub fn repair_the_flood(tab: BrowserTab) {
   open_box(tab, "The flood")
-  tab.type("Wind by hand", "146")
-  repair(tab)
+  repair_at(tab, 146)
   tab.click("Shelf")
 }
 

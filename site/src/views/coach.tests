@@ -1,5 +1,5 @@
 import test_tabs { BrowserTab, css, wait }
-import ../testing/volunteer { at_the_machine, open_page, repair, run, thread, wound }
+import ../testing/volunteer { at_the_machine, open_page, repair_at, run, thread, wound }
 
 with test_tabs
 
@@ -74,8 +74,7 @@ test "Cue goes to the start of the passage that the note means, and not of the n
 // Walter's first passage lies from 48 to 340, and Davy's is mixed with it from 238 to 313.
 fn record_past_davy() -> BrowserTab {
   tab = open_page(box: "Used twice")
-  tab.type("Wind by hand", "102")
-  repair(tab)
+  repair_at(tab, 102)
   thread(tab)
   run(tab, "Record", 5400ms)
   expect wound(tab).1 == 324 and tab.texts(css(".speaker")) == ["Walter Penn"]

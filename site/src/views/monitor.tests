@@ -1,5 +1,5 @@
 import test_tabs { BrowserTab, css, wait }
-import ../testing/volunteer { open_page, repair, run, solo_at_the_machine, thread, wound }
+import ../testing/volunteer { at_the_machine, open_page, run, solo_at_the_machine, thread, wound }
 
 with test_tabs
 
@@ -49,20 +49,9 @@ fn record_for(tab: BrowserTab, time: Duration) -> Int {
   wound(tab).1
 }
 
-fn repaired(box: Str, weak: [Int]) -> BrowserTab {
-  tab = open_page(box: box)
-  for place in weak {
-    tab.type("Wind by hand", "{place}")
-    repair(tab)
-  }
-
-  thread(tab)
-  tab
-}
-
 test "in a solo, a take that was mixed doesn't read like a good one once the other voice stops" {
   set_time_limit(3m)
-  tab = solo_at_the_machine(box: "Market day", weak: [146, 315])
+  tab = solo_at_the_machine(box: "Market day")
   is_mixed = each(true, false)
   for key in ["3¾ ips", "Track 2", "Track 3"] { tab.click(key) }
   if not is_mixed { tab.click("Track 1") }
@@ -79,7 +68,7 @@ test "in a solo, a take that was mixed doesn't read like a good one once the oth
 
 test "the words that outlast another voice have their speaker's name, the lamp and the note" {
   set_time_limit(2m)
-  tab = repaired("Market day", [146, 315])
+  tab = at_the_machine(box: "Market day")
   for key in ["3¾ ips", "Track 2", "Track 3"] { tab.click(key) }
   expect record_for(tab, 7500ms) == 225
   expect tab.texts(css(".speaker, .caption, .lamps .lit, .pace li:has(b)"))
@@ -93,7 +82,7 @@ test "the words that outlast another voice have their speaker's name, the lamp a
 
 test "a voice that cuts in takes the earlier words with it, and a letter that it half covered" {
   set_time_limit(2m)
-  tab = repaired("Used twice", [102, 424])
+  tab = at_the_machine(box: "Used twice")
   expect record_for(tab, 3800ms) == 228
   expect tab.texts(css(".caption")) == ["The foghorn blew every thirty seconds, so we"]
   expect record_for(tab, 1700ms) == 330
@@ -102,7 +91,7 @@ test "a voice that cuts in takes the earlier words with it, and a letter that it
 
 test "a solo's screen says that it's stopped, if the mix has left it no words" {
   set_time_limit(2m)
-  tab = solo_at_the_machine(box: "Used twice", weak: [102, 424])
+  tab = solo_at_the_machine(box: "Used twice")
   expect record_for(tab, 5250ms) == 315 and tab.texts(css(".monitor")) == ["Stopped"]
 }
 

@@ -1,6 +1,6 @@
 import test_tabs { css }
 import ../testing/volunteer {
-  at_the_machine, notices, open_box, repair_the_flood, run, stamps_shown, wound,
+  at_the_machine, few_frames, notices, open_box, repair_the_flood, run, stamps_shown, wound,
 }
 
 with test_tabs
@@ -30,8 +30,7 @@ test "a box whose save is unreadable or impossible starts afresh, alone, and say
 
 test "if the browser won't save, the page works on and says so, and saves it all once it can" {
   set_time_limit(2m)
-  tab = at_the_machine()
-  tab.set_frame_rate(4)
+  tab = at_the_machine(frame_rate: few_frames)
   tab.set_storage_full(true)
   tab.click("3¾ ips")
   expect notices(tab).size == 1 and notices(tab)[0].starts_with("This browser won't save")

@@ -1,8 +1,8 @@
 import test_tabs { BrowserTab, css, open_tab, wait }
 import ../rules/shelf { Carton }
 import ../testing/volunteer {
-  at_the_machine, hand_in, holds, open_box, open_page, record_both_sides, repair, run, stamps_shown,
-  thread, wound,
+  at_the_machine, few_frames, hand_in, holds, open_box, open_page, prepare, record_both_sides,
+  repair, run, stamps_shown, thread, wound,
 }
 
 with test_tabs
@@ -19,20 +19,9 @@ fn net_loft_has(preserved: Int) -> List<Text> {
 }
 
 fn ready_to_record() -> BrowserTab {
-  tab = at_the_machine()
-  tab.set_frame_rate(4)
+  tab = at_the_machine(frame_rate: few_frames)
   tab.click("3¾ ips")
   tab
-}
-
-fn prepare(tab: BrowserTab, box: Str, weak: [Int]) {
-  open_box(tab, box)
-  for place in weak {
-    tab.type("Wind by hand", "{place}")
-    repair(tab)
-  }
-
-  thread(tab)
 }
 
 test "repairs and listening give no count and no line" {
@@ -40,7 +29,8 @@ test "repairs and listening give no count and no line" {
   tab = open_page()
   tab.click("Shelf")
   expect counts_shown(tab) == []
-  prepare(tab, "The net loft", [319])
+  open_box(tab, "The net loft")
+  prepare(tab)
   tab.click("3¾ ips")
   run(tab, "Listen", 21s)
   tab.click("Shelf")
@@ -67,7 +57,8 @@ test "the line adds up the boxes, and leaves out one whose save is damaged" {
   tab = ready_to_record()
   run(tab, "Record", 21s)
   tab.click("Shelf")
-  prepare(tab, "The flood", [146, 1010])
+  open_box(tab, "The flood")
+  prepare(tab)
   run(tab, "Wind on", 5s)
   tab.click("Flip reel")
   run(tab, "Record", 21s)
@@ -75,7 +66,8 @@ test "the line adds up the boxes, and leaves out one whose save is damaged" {
   expect counts_shown(tab)
     == ["So far: 6 of 10 passages preserved, on 2 reels.", "3 of 6 preserved", "3 of 4 preserved"]
 
-  prepare(tab, "Used twice", [102, 424])
+  open_box(tab, "Used twice")
+  prepare(tab)
   run(tab, "Record", 500ms)
   expect wound(tab).1 == 30
   tab.click("Shelf")
@@ -91,8 +83,7 @@ test "the line adds up the boxes, and leaves out one whose save is damaged" {
 
 test "a count goes when its transfer is given up, and the stamp stays" {
   set_time_limit(3m)
-  tab = at_the_machine()
-  tab.set_frame_rate(4)
+  tab = at_the_machine(frame_rate: few_frames)
   record_both_sides(tab)
   tab.click("Shelf")
   expect stamps_shown(tab) == ["Archive quality"] and counts_shown(tab) == net_loft_has(6)
@@ -103,7 +94,8 @@ test "a count goes when its transfer is given up, and the stamp stays" {
   for key in ["Start over", "Give it up", "Shelf"] { tab.click(key) }
   expect stamps_shown(tab) == ["Archive quality"] and counts_shown(tab) == []
 
-  prepare(tab, "The net loft", [319])
+  open_box(tab, "The net loft")
+  prepare(tab)
   tab.click("3¾ ips")
   run(tab, "Record", 21s)
   tab.click("Shelf")
@@ -113,8 +105,7 @@ test "a count goes when its transfer is given up, and the stamp stays" {
 
 test "a torn passage isn't counted as preserved, but is still among those on the reel" {
   set_time_limit(3m)
-  tab = open_page()
-  tab.set_frame_rate(4)
+  tab = open_page(frame_rate: few_frames)
   thread(tab)
   tab.click("3¾ ips")
   run(tab, "Record", 12s)
@@ -190,8 +181,7 @@ fn all_saved(tab: BrowserTab) -> List<Text?> {
 
 test "showing the counts saves nothing, even of a finished box that has yet to be stamped" {
   set_time_limit(3m)
-  tab = at_the_machine()
-  tab.set_frame_rate(4)
+  tab = at_the_machine(frame_rate: few_frames)
   record_both_sides(tab)
   tab.store(:local, "stamps", "[]")
   tab.store(:local, "transfer/flood", "damaged")
@@ -211,12 +201,14 @@ test "a solo is left out of the counts and the line until it's handed in" {
   run(tab, "Record", 1s)
   expect counts_shown(shelf) == net_loft_has(0)
   for key in ["Go solo", "Give it up", "Shelf"] { tab.click(key) }
-  prepare(tab, "The net loft", [319])
+  open_box(tab, "The net loft")
+  prepare(tab)
   tab.click("3¾ ips")
   always(() => counts_shown(shelf) == [], () => run(tab, "Record", 21s))
 
   tab.click("Shelf")
-  prepare(tab, "Used twice", [])
+  open_box(tab, "Used twice")
+  thread(tab)
   run(tab, "Record", 500ms)
   tab.reload()
   expect counts_shown(tab) == ["So far: 0 of 7 passages preserved, on 1 reel.", "0 of 7 preserved"]

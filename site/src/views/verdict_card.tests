@@ -1,7 +1,7 @@
-import test_tabs { css, wait }
+import test_tabs { css }
 import ../testing/volunteer {
-  come_back, hand_in, open_box, record_both_sides, repair, run, solo_at_the_machine, stamps_shown,
-  summary, thread, verdict, wound,
+  come_back, few_frames, hand_in, open_box, open_page, record_both_sides, repair, run,
+  solo_at_the_machine, stamps_shown, summary, thread, verdict, wound,
 }
 
 with test_tabs
@@ -83,7 +83,9 @@ test "needless plays cost a solo only its grade" {
 
 test "a solo that lost words to a snap isn't passed" {
   set_time_limit(3m)
-  tab = solo_at_the_machine(weak: [])
+  tab = open_page(frame_rate: few_frames)
+  tab.click("Go solo")
+  thread(tab)
   tab.click("3¾ ips")
   run(tab, "Record", 12s)
   tab.click("Take it to the bench")
@@ -97,7 +99,7 @@ test "a solo that lost words to a snap isn't passed" {
 
 test "The flood needs a line for each of its speeds" {
   set_time_limit(3m)
-  tab = solo_at_the_machine(box: "The flood", weak: [146, 1010])
+  tab = solo_at_the_machine(box: "The flood")
   run(tab, "Wind on", 5s)
   tab.click("Flip reel")
   run(tab, "Record", 16s)
@@ -116,7 +118,7 @@ test "The flood needs a line for each of its speeds" {
 
 test "a moment of Used twice's leader isn't passed, and its long verdict fits a phone" {
   set_time_limit(3m)
-  tab = solo_at_the_machine(box: "Used twice", weak: [102, 424])
+  tab = solo_at_the_machine(box: "Used twice")
   tab.resize(360, 740)
   run(tab, "Record", 500ms)
   expect wound(tab).1 == 30
