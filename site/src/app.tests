@@ -1,4 +1,5 @@
 import test_tabs { css, role }
+import ./testing/saves { store_passed, store_stamps }
 import ./testing/volunteer {
   add_line, at_the_machine, holds, open_page, run, solo_at_the_machine, stamps_shown,
 }
@@ -56,8 +57,8 @@ test "all four tabs show whole on a phone" {
 test "a box holds its marks, title and lesson, and nothing covers its number, at any width" {
   set_time_limit(3m)
   tab = at_the_machine()
-  tab.store(:local, "stamps", `[{"carton":"net_loft","grade":"archival"}]`)
-  tab.store(:local, "passed-solo/net_loft", "true")
+  store_stamps(tab, `[{"carton":"net_loft","grade":"archival"}]`)
+  store_passed(tab, :net_loft)
   for key in ["Go solo", "Give it up", "Shelf"] { tab.click(key) }
   expect stamps_shown(tab) == ["Passed solo", "Archive quality", "Solo, under way"]
   for width in [360, 520, 900, 1280] {

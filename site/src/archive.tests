@@ -1,5 +1,6 @@
 import test_tabs { BrowserTab, css, open_tab, wait }
 import ./rules/report { Grade }
+import ./testing/saves { store_stamps }
 import ./testing/volunteer {
   at_the_machine, few_frames, grades_shown, open_box, open_page, prepare, record_both_sides, repair,
   repair_at, run, stamps_shown, summary, thread, wound,
@@ -84,9 +85,8 @@ test "starting over keeps the unmarked box's reel" {
 test "a better grade replaces a saved one, and a grade from another tab isn't lost" {
   set_time_limit(3m)
   tab = at_the_machine()
-  tab.store(
-    :local,
-    "stamps",
+  store_stamps(
+    tab,
     `[{"carton":"net_loft","grade":"damaged"},{"carton":"market","grade":"complete"}]`,
   )
   record_both_sides(tab)
@@ -161,7 +161,7 @@ test "a box shows the best grade that it has had with the tape stopped, wherever
   earlier = each(none, some(Grade.damaged), some(Grade.complete), some(Grade.archival))
   (tab, shelf) = (before_the_last_take(), open_tab("/"))
   if earlier is some(grade) {
-    shelf.store(:local, "stamps", `[{"carton":"net_loft","grade":"` + grade.name + `"}]`)
+    store_stamps(shelf, `[{"carton":"net_loft","grade":"` + grade.name + `"}]`)
   }
 
   // The reel is finished at 90, and has had two seconds of needless play at 276.
@@ -225,7 +225,7 @@ test "stamps that were saved for each transfer still show, and a worse one doesn
   tab = open_tab("/")
   grades = ["complete", "archival", "damaged"]
   saved = grades.map(grade => `{"carton":"flood","grade":"` + grade + `","transfer":"7c1e"}`)
-  tab.store(:local, "stamps", "[{saved.join(",")}]")
+  store_stamps(tab, "[{saved.join(",")}]")
   tab.reload()
   expect tab.texts(css(".carton-flood .stamp")) == ["Archive quality"]
 }

@@ -1,4 +1,5 @@
 import test_tabs { BrowserTab, css, open_tab, wait }
+import ./testing/saves { save_of, store_save }
 import ./testing/volunteer {
   at_the_machine, come_back, few_frames, open_box, open_page, repair, repair_at, repair_the_flood,
   run, stamps_shown, summary, thread, wound,
@@ -178,14 +179,14 @@ test "a tab that never heard of a newer transfer takes it up, whatever is presse
   thread(tab)
   open_box(elsewhere, "The net loft")
   repair_at(elsewhere, 319)
-  newer = elsewhere.stored(:local, "transfer/net_loft")
-  tab.store(:local, "transfer/net_loft", newer, is_heard: false)
+  newer = save_of(elsewhere, :net_loft)
+  store_save(tab, :net_loft, newer, is_heard: false)
 
   key = each("Record", "Track 3", "Flip reel", "Thread", "Start over", "Shelf")
   tab.click(key)
   if key == "Shelf" { open_box(tab, "The net loft") }
   wait(2s)
-  expect tab.stored(:local, "transfer/net_loft") == newer
+  expect save_of(tab, :net_loft) == newer
   tab.click("Inspect")
   expect is_repaired(tab, "319")
 }

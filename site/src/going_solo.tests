@@ -1,4 +1,5 @@
 import test_tabs { BrowserTab, css, open_tab, role, wait }
+import ./testing/saves { save_of, store_passed, store_save }
 import ./testing/volunteer {
   add_line, at_the_machine, come_back, few_frames, hand_in, label_shown, open_box, open_page,
   prepare, record_both_sides, repair, run, solo_at_the_machine, stamps_shown, summary, thread,
@@ -79,10 +80,10 @@ test "a finished solo earns no stamp, and neither opening it nor giving it up te
   record_both_sides(tab)
   tab.reload()
   expect stamps_shown(tab) == ["Solo, under way"]
-  saved = tab.stored(:local, "transfer/net_loft")
+  saved = save_of(tab, :net_loft)
   open_box(tab, "The net loft")
   expect tab.is_visible("Flip reel") and help_shown(tab) == []
-  expect tab.stored(:local, "transfer/net_loft") == saved
+  expect save_of(tab, :net_loft) == saved
 
   for key in ["Start over", "Give it up", "Shelf"] { tab.click(key) }
   expect stamps_shown(tab) == []
@@ -141,13 +142,13 @@ const older_save = `{"seed":330359800,"splices":[{"at":315,"joint":"yellowed","h
 test "an older save comes back as an ordinary transfer, and going solo asks and draws a new reel" {
   set_time_limit(2m)
   tab = open_tab("/")
-  tab.store(:local, "transfer/unmarked", older_save)
+  store_save(tab, :unmarked, older_save)
   come_back(tab, box: "Unmarked box")
   expect tab.has_text(css(".counter"), "0993 + right reel 0060 = 1053")
   expect tab.is_visible(css(".lamps")) and tab.is_visible("0 of 5 passages preserved")
   before = tab.screen()
   for key in ["Go solo", "Keep it"] { tab.click(key) }
-  expect tab.screen() == before and tab.stored(:local, "transfer/unmarked") == older_save
+  expect tab.screen() == before and save_of(tab, :unmarked) == older_save
 
   for key in ["Go solo", "Give it up"] { tab.click(key) }
   expect tab.is_visible("Label") and tab.attribute("Wind by hand", "max") != "1053"
@@ -198,11 +199,11 @@ test "the question about handing in goes once another tab has changed the label,
 test "a tab that never heard of a hand-in can't change its label or its verdict" {
   set_time_limit(3m)
   (tab, elsewhere) = (ready_to_hand_in(), open_tab("/", browser: "other"))
-  elsewhere.store(:local, "transfer/net_loft", tab.stored(:local, "transfer/net_loft"))
+  store_save(elsewhere, :net_loft, save_of(tab, :net_loft))
   open_box(elsewhere, "The net loft")
   hand_in(elsewhere, ["B / 2 / 1⅞"])
-  handed_in = elsewhere.stored(:local, "transfer/net_loft")
-  tab.store(:local, "transfer/net_loft", handed_in, is_heard: false)
+  handed_in = save_of(elsewhere, :net_loft)
+  store_save(tab, :net_loft, handed_in, is_heard: false)
 
   match each(0..3) {
     0 => add_line(tab, "A / 1+2 / 3¾")
@@ -211,7 +212,7 @@ test "a tab that never heard of a hand-in can't change its label or its verdict"
   }
 
   expect verdict(tab) == verdict(elsewhere) and verdict(tab).has("B / 2 / 1⅞ Wrong")
-  expect tab.stored(:local, "transfer/net_loft") == handed_in
+  expect save_of(tab, :net_loft) == handed_in
 }
 
 test "a whole reel with a true label is passed, and its box says so for good" {
@@ -256,7 +257,7 @@ test "a pass that the browser won't save still shows, and is saved beside anothe
   expect tab.has_text(css("body"), "This browser won't save")
 
   tab.set_storage_full(false)
-  tab.store(:local, "passed-solo/flood", "true", is_heard: false)
+  store_passed(tab, :flood, is_heard: false)
   open_box(tab, "Market day")
   expect not tab.has_text(css("body"), "This browser won't save")
   tab.reload()

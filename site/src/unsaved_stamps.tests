@@ -1,5 +1,4 @@
 // Stamps and "Passed solo" marks that the browser wouldn't save, while other tabs go on saving.
-import json
 import random
 import test_tabs { BrowserTab, css, wait }
 import ./rules/plain_model { Move }
@@ -10,6 +9,7 @@ import ./rules/stamps { Stamp }
 import ./rules/transfer { Transfer }
 import ./testing/deck_moves { make, net_loft_side_a, transfer_after }
 import ./testing/samples { line }
+import ./testing/saves { store_passed, store_stamps, store_transfer }
 import ./testing/volunteer {
   at_the_shelf, grades_shown, hand_in, notices, open_box, run, stamps_shown,
 }
@@ -32,11 +32,6 @@ fn nearly_finished(stamp: Stamp) -> Transfer {
   }
 
   Transfer { ..transfer_after(stamp.carton, moves), stage: :transfer }
-}
-
-fn save_elsewhere(tab: BrowserTab, transfer: Transfer, work_count: u32 = 0, is_heard: Bool = true) {
-  text = json.encode(transfer.saved(work_count: work_count))
-  tab.store(:local, "transfer/{transfer.find.carton.name}", text, is_heard: is_heard)
 }
 
 fn is_waiting(tab: BrowserTab) -> Bool {
@@ -72,7 +67,7 @@ test "however tabs take turns, each shows the saved stamps and its own, and save
 
     is_earning = rng.chance(0.7)
     if is_earning {
-      save_elsewhere(tab, nearly_finished(stamp), work_count: u32(turn * 10))
+      store_transfer(tab, nearly_finished(stamp), work_count: u32(turn * 10))
     }
 
     for it in tabs { it.set_storage_full(is_full) }
@@ -113,7 +108,7 @@ type OtherSave = stamp | passed_mark | open_box | waiting_box
 test "the first change with room saves all that's waiting, whatever another tab has saved" {
   set_time_limit(10m)
   tab = at_the_shelf()
-  save_elsewhere(tab, perfect_solo())
+  store_transfer(tab, perfect_solo())
   tab.set_storage_full(true)
   open_box(tab, "The net loft")
   hand_in(tab, [])
@@ -124,12 +119,11 @@ test "the first change with room saves all that's waiting, whatever another tab 
   (other_save, is_heard) = (each(OtherSave.all), each(true, false))
   flood = nearly_finished(Stamp { ..top_stamp, carton: :flood })
   match other_save {
-    :stamp =>
-      tab.store(:local, "stamps", `[{"carton":"flood","grade":"complete"}]`, is_heard: is_heard)
-    :passed_mark => tab.store(:local, "passed-solo/flood", "true", is_heard: is_heard)
-    :open_box => save_elsewhere(tab, flood, is_heard: is_heard)
+    :stamp => store_stamps(tab, `[{"carton":"flood","grade":"complete"}]`, is_heard: is_heard)
+    :passed_mark => store_passed(tab, :flood, is_heard: is_heard)
+    :open_box => store_transfer(tab, flood, is_heard: is_heard)
     :waiting_box =>
-      save_elsewhere(tab, Transfer { ..perfect_solo(), stage: :thread }, is_heard: is_heard)
+      store_transfer(tab, Transfer { ..perfect_solo(), stage: :thread }, is_heard: is_heard)
   }
 
   expect is_waiting(tab)
@@ -148,10 +142,10 @@ test "the first change with room saves all that's waiting, whatever another tab 
 test "a tab that never heard of newer work keeps the marks that its own work earned" {
   set_time_limit(3m)
   (tab, is_solo) = (at_the_shelf(), each(false, true))
-  save_elsewhere(tab, if is_solo { perfect_solo() } else { nearly_finished(top_stamp) })
+  store_transfer(tab, if is_solo { perfect_solo() } else { nearly_finished(top_stamp) })
   open_box(tab, "The net loft")
   tab.click(if is_solo { "Label" } else { "Record" })
-  save_elsewhere(tab, Transfer(Carton.net_loft.open(0)), is_heard: false)
+  store_transfer(tab, Transfer(Carton.net_loft.open(0)), is_heard: false)
   if is_solo {
     for key in ["Hand in", "Hand it in"] { tab.click(key) }
   } else {
@@ -167,7 +161,7 @@ test "a tab that never heard of newer work keeps the marks that its own work ear
 
 fn with_top_stamp_waiting() -> BrowserTab {
   tab = at_the_shelf()
-  save_elsewhere(tab, nearly_finished(top_stamp))
+  store_transfer(tab, nearly_finished(top_stamp))
   tab.set_storage_full(true)
   open_box(tab, "The net loft")
   run(tab, "Record", 250ms)
@@ -179,14 +173,14 @@ fn with_top_stamp_waiting() -> BrowserTab {
 test "a tab that was frozen shows the stamps that were saved meanwhile, along with its own" {
   tab = with_top_stamp_waiting()
   tab.hide()
-  tab.store(:local, "stamps", `[{"carton":"flood","grade":"complete"}]`, is_heard: false)
+  store_stamps(tab, `[{"carton":"flood","grade":"complete"}]`, is_heard: false)
   tab.show()
   expect grades_shown(tab) == ["Archive quality", "Complete"]
 }
 
 test "damaged stamps get no notice, and don't stop a waiting one from being saved" {
   tab = with_top_stamp_waiting()
-  tab.store(:local, "stamps", `[{"carton":"flo`)
+  store_stamps(tab, `[{"carton":"flo`)
   expect notices(tab).size == 1 and is_waiting(tab)
   open_box(tab, "Market day")
   expect notices(tab) == [] and grades_shown(at_the_shelf()) == ["Archive quality"]

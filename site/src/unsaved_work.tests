@@ -8,6 +8,7 @@ import ./rules/tape { Splice }
 import ./rules/transfer { Saved, SavedSolo, Transfer }
 import ./testing/deck_moves { transfer_after }
 import ./testing/samples { line }
+import ./testing/saves { save_of, store_save, store_transfer }
 import ./testing/volunteer {
   add_line, at_the_machine, at_the_shelf, come_back, few_frames, hand_in, notices, open_box,
   open_page, prepare, record_both_sides, repair_at, run, solo_at_the_machine, stamps_shown, summary,
@@ -162,8 +163,6 @@ fn carry_out(tab: BrowserTab, deed: Deed) {
   }
 }
 
-const key_of_box = "transfer/net_loft"
-
 // A tab on a solo in which any deed can be done. It has a short pass, a line and a weak splice.
 fn on_a_solo(browser: Str = "tab") -> BrowserTab {
   var solo = Solo()
@@ -175,7 +174,7 @@ fn on_a_solo(browser: Str = "tab") -> BrowserTab {
   }
 
   tab = at_the_shelf(browser: browser)
-  tab.store(:local, key_of_box, json.encode(transfer.saved()))
+  store_transfer(tab, transfer)
   open_box(tab, "The net loft")
   tab
 }
@@ -183,7 +182,7 @@ fn on_a_solo(browser: Str = "tab") -> BrowserTab {
 data SavedWork { splices: List<Splice>, passes: List<Pass>, solo: SavedSolo? }
 
 fn saved_work(tab: BrowserTab) -> SavedWork {
-  saved = json.decode<Saved>(tab.stored(:local, key_of_box) else "")
+  saved = json.decode<Saved>(save_of(tab, :net_loft) else "")
   SavedWork { splices: saved.splices, passes: saved.passes, solo: saved.solo }
 }
 
@@ -230,9 +229,9 @@ test "the same goes for work in a tab that was frozen, and never heard of the ot
   (mine, theirs) = (each(Deed.relabel, :give_up), each(Deed.look, :repair))
   (frozen, other) = (on_a_solo(), on_a_solo(browser: "other"))
   if mine == :relabel { frozen.click("Label") }
-  other.store(:local, key_of_box, frozen.stored(:local, key_of_box))
+  store_save(other, :net_loft, save_of(frozen, :net_loft))
   carry_out(other, theirs)
-  frozen.store(:local, key_of_box, other.stored(:local, key_of_box), is_heard: false)
+  store_save(frozen, :net_loft, save_of(other, :net_loft), is_heard: false)
 
   carry_out(frozen, mine)
   expect notices(frozen) == if theirs.is_work { [is_gone] } else { [] }
@@ -245,7 +244,7 @@ test "unsaved work isn't lost when its box's save is cleared away or damaged" {
   tab.set_storage_full(true)
   carry_out(tab, :repair)
   tab.set_storage_full(false)
-  tab.store(:local, key_of_box, each(none, some("damaged")))
+  store_save(tab, :net_loft, each(none, some("damaged")))
   change_stage(tab)
   expect saved_work(tab) == work_after(:repair) and notices(tab) == []
 }
@@ -255,9 +254,9 @@ test "work counts even from a tab whose version of the page doesn't count it" {
   tab = on_a_solo()
   tab.set_storage_full(true)
   carry_out(tab, :pass)
-  older = tab.stored(:local, key_of_box)?.replace(`,"work_count":0`, "") else ""
+  older = save_of(tab, :net_loft)?.replace(`,"work_count":0`, "") else ""
   tab.set_storage_full(false)
-  tab.store(:local, key_of_box, older.replace("brittle", "renewed"))
+  store_save(tab, :net_loft, older.replace("brittle", "renewed"))
   expect not older.contains("work_count") and notices(tab) == [is_gone]
 }
 

@@ -1,4 +1,5 @@
 import test_tabs { css }
+import ../testing/saves { save_of, store_save, store_stamps }
 import ../testing/volunteer {
   at_the_machine, few_frames, notices, open_box, repair_the_flood, run, stamps_shown, wound,
 }
@@ -8,13 +9,13 @@ with test_tabs
 test "a box whose save is unreadable or impossible starts afresh, alone, and says so" {
   set_time_limit(2m)
   tab = at_the_machine()
-  tab.store(:local, "stamps", `[{"carton":"flood","grade":"complete"}]`)
+  store_stamps(tab, `[{"carton":"flood","grade":"complete"}]`)
   run(tab, "Record", 1s)
   tab.click("Shelf")
   repair_the_flood(tab)
-  saved = tab.stored(:local, "transfer/flood") else panic("the repair was saved")
+  saved = save_of(tab, :flood) else panic("the repair was saved")
   damaged: Text = each(saved.first_bytes(40), saved.replace(`"counter":0`, `"counter":1219`))
-  tab.store(:local, "transfer/flood", damaged)
+  store_save(tab, :flood, damaged)
   if each(true, false) { tab.reload() }
 
   notice = "What was saved for “The flood” is damaged, so that box starts afresh."

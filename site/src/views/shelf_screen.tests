@@ -1,5 +1,5 @@
 import test_tabs { BrowserTab, css, open_tab, wait }
-import ../rules/shelf { Carton }
+import ../testing/saves { all_saved, save_of, store_passed, store_save, store_stamps }
 import ../testing/volunteer {
   at_the_machine, few_frames, hand_in, holds, open_box, open_page, prepare, record_both_sides,
   repair, run, stamps_shown, thread, wound,
@@ -75,7 +75,7 @@ test "the line adds up the boxes, and leaves out one whose save is damaged" {
   expect tab.texts(css(".carton-flood .count")) == ["3 of 4 preserved"]
   expect tab.texts(css(".carton-reused .count")) == ["0 of 7 preserved"]
 
-  tab.store(:local, "transfer/flood", "damaged")
+  store_save(tab, :flood, "damaged")
   if each(true, false) { tab.reload() }
   expect counts_shown(tab)
     == ["So far: 3 of 13 passages preserved, on 2 reels.", "3 of 6 preserved", "0 of 7 preserved"]
@@ -174,17 +174,12 @@ test "leaving a running tape for the shelf counts what was recorded since the la
   expect counts_shown(first) == net_loft_has(1) and counts_shown(second) == net_loft_has(1)
 }
 
-fn all_saved(tab: BrowserTab) -> List<Text?> {
-  keys = Carton.all.flat_map(carton => ["transfer/{carton.name}", "passed-solo/{carton.name}"])
-  (keys + ["stamps"]).map(key => tab.stored(:local, key))
-}
-
 test "showing the counts saves nothing, even of a finished box that has yet to be stamped" {
   set_time_limit(3m)
   tab = at_the_machine(frame_rate: few_frames)
   record_both_sides(tab)
-  tab.store(:local, "stamps", "[]")
-  tab.store(:local, "transfer/flood", "damaged")
+  store_stamps(tab, "[]")
+  store_save(tab, :flood, "damaged")
   saved = all_saved(tab)
 
   tab.click("Shelf")
@@ -227,8 +222,8 @@ test "a solo is left out of the counts and the line until it's handed in" {
 test "a count and the line fit, and cover nothing, at any width" {
   set_time_limit(3m)
   tab = ready_to_record()
-  tab.store(:local, "stamps", `[{"carton":"net_loft","grade":"archival"}]`)
-  tab.store(:local, "passed-solo/net_loft", each("true", "false"))
+  store_stamps(tab, `[{"carton":"net_loft","grade":"archival"}]`)
+  store_passed(tab, :net_loft, text: each("true", "false"))
   run(tab, "Record", 21s)
   tab.click("Shelf")
   expect stamps_shown(tab).reversed()[..2] == ["Under way", "Archive quality"]
@@ -250,10 +245,10 @@ test "a tab that never heard of a newer transfer has its count when the shelf is
   set_time_limit(2m)
   tab = ready_to_record()
   run(tab, "Record", 1s)
-  older = tab.stored(:local, "transfer/net_loft")
+  older = save_of(tab, :net_loft)
   run(tab, "Record", 6s)
-  newer = tab.stored(:local, "transfer/net_loft")
-  tab.store(:local, "transfer/net_loft", older)
+  newer = save_of(tab, :net_loft)
+  store_save(tab, :net_loft, older)
   tab.click("Shelf")
   expect counts_shown(tab) == net_loft_has(0)
 
@@ -264,8 +259,8 @@ test "a tab that never heard of a newer transfer has its count when the shelf is
     tab.hide()
   }
 
-  tab.store(:local, "transfer/net_loft", newer, is_heard: false)
+  store_save(tab, :net_loft, newer, is_heard: false)
   if is_left_at_shelf { tab.show() } else { tab.click("Shelf") }
   expect counts_shown(tab) == net_loft_has(1)
-  expect tab.stored(:local, "transfer/net_loft") == newer
+  expect save_of(tab, :net_loft) == newer
 }
