@@ -19,6 +19,26 @@ fn is_repaired(tab: BrowserTab, place: Str) -> Bool {
   tab.has_text(css(".splice.stack"), "Your new splice")
 }
 
+test "a transfer waits in its box, and isn't given up without a question" {
+  tab = at_the_machine()
+  tab.click("Record")
+  wait(2s)
+  before = wound(tab)
+  tab.click("Shelf")
+  expect stamps_shown(tab) == ["Under way"]
+  open_box(tab, "The flood")
+  tab.click("Shelf")
+  wait(5s)
+  open_box(tab, "The net loft")
+  expect wound(tab) == before
+
+  tab.click("Start over")
+  tab.click("Give it up")
+  expect tab.value("Wind by hand") == "0" and tab.count(css(".pins button")) == 0
+  tab.click("Transfer")
+  expect wound(tab) == (592, 0) and tab.is_disabled("Record")
+}
+
 test "each box keeps its transfer through reloads, finished or not, until it's given up" {
   set_time_limit(3m)
   tab = at_the_machine()

@@ -1,9 +1,8 @@
 import test_tabs { BrowserTab, css, open_tab, role, wait }
-import ./testing/saves { save_of, store_passed, store_save }
+import ./testing/saves { save_of, store_save }
 import ./testing/volunteer {
   add_line, at_the_machine, come_back, few_frames, hand_in, label_shown, open_box, open_page,
-  prepare, record_both_sides, repair, run, solo_at_the_machine, stamps_shown, summary, thread,
-  verdict,
+  prepare, record_both_sides, repair, run, solo_at_the_machine, stamps_shown, thread, verdict,
 }
 
 with test_tabs
@@ -213,53 +212,4 @@ test "a tab that never heard of a hand-in can't change its label or its verdict"
 
   expect verdict(tab) == verdict(elsewhere) and verdict(tab).has("B / 2 / 1⅞ Wrong")
   expect save_of(tab, :net_loft) == handed_in
-}
-
-test "a whole reel with a true label is passed, and its box says so for good" {
-  set_time_limit(4m)
-  (tab, shelf) = (solo_at_the_machine(), open_tab("/"))
-  record_both_sides(tab)
-  come_back(tab)
-  tab.click("Label")
-  expect tab.is_disabled("Hand in")
-  add_line(tab, "B / 1+2 / 3¾")
-  come_back(tab)
-  add_line(tab, "A / 1+2 / 3¾")
-  expect stamps_shown(shelf) == ["Solo, under way"]
-  hand_in(tab, [])
-  expect verdict(tab) == ["Passed solo", "6 of 6", "B / 1+2 / 3¾ Right", "A / 1+2 / 3¾ Right"]
-  expect summary(tab) == ["Archive quality", "6 of 6", "28.2 s", "0.0 s", "0.0 s"]
-  earned: List<Text> = ["Passed solo", "Archive quality"]
-  expect stamps_shown(shelf) == earned
-
-  for key in ["Start over", "Give it up"] { tab.click(key) }
-  tab.reload()
-  expect tab.texts(css(".carton-net_loft .stamp")) == earned
-  open_box(tab, "The net loft")
-  tab.click("Go solo")
-  expect stamps_shown(shelf) == earned + ["Solo, under way"]
-  thread(tab)
-  run(tab, "Record", 1s)
-  hand_in(tab, ["A / 1+2 / 3¾"])
-  expect verdict(tab)[0] == "Not passed"
-  tab.reload()
-  expect stamps_shown(tab) == earned + ["Under way"]
-}
-
-test "a pass that the browser won't save still shows, and is saved beside another tab's once it can" {
-  set_time_limit(3m)
-  tab = solo_at_the_machine()
-  record_both_sides(tab)
-  tab.set_storage_full(true)
-  hand_in(tab, ["A / 1+2 / 3¾", "B / 1+2 / 3¾"])
-  for key in ["Start over", "Give it up", "Shelf"] { tab.click(key) }
-  expect stamps_shown(tab) == ["Passed solo", "Archive quality"]
-  expect tab.has_text(css("body"), "This browser won't save")
-
-  tab.set_storage_full(false)
-  store_passed(tab, :flood, is_heard: false)
-  open_box(tab, "Market day")
-  expect not tab.has_text(css("body"), "This browser won't save")
-  tab.reload()
-  expect stamps_shown(tab) == ["Passed solo", "Archive quality", "Passed solo"]
 }

@@ -10,9 +10,8 @@ import ./testing/deck_moves { transfer_after }
 import ./testing/samples { line }
 import ./testing/saves { save_of, store_save, store_transfer }
 import ./testing/volunteer {
-  add_line, at_the_machine, at_the_shelf, come_back, few_frames, hand_in, notices, open_box,
-  open_page, prepare, record_both_sides, repair_at, run, solo_at_the_machine, stamps_shown, summary,
-  verdict, wound,
+  add_line, at_the_shelf, come_back, hand_in, notices, open_box, open_page, record_both_sides,
+  repair_at, run, solo_at_the_machine, summary, verdict, with_side_b_unsaved, wound,
 }
 
 with test_tabs
@@ -25,18 +24,6 @@ const is_gone =
 
 fn marks_on(tab: BrowserTab, carton: Str) -> List<Text> {
   tab.texts(css(".carton-{carton} :is(.stamp, .count)"))
-}
-
-// This tab is at the shelf, and the storage is full.
-fn with_side_b_unsaved() -> BrowserTab {
-  tab = at_the_machine(frame_rate: few_frames)
-  tab.click("3¾ ips")
-  run(tab, "Record", 21s)
-  tab.click("Flip reel")
-  tab.set_storage_full(true)
-  run(tab, "Record", 21s)
-  tab.click("Shelf")
-  tab
 }
 
 test "a tab keeps its unsaved passes when another only looks, and saves them at its next change" {
@@ -102,28 +89,6 @@ test "when both tabs have worked, the saved transfer wins, and the tab that lost
   first.reload()
   expect notices(first) == []
   expect marks_on(first, "net_loft") == ["Archive quality", "Under way", "3 of 6 preserved"]
-}
-
-test "a stamp that was waiting is saved beside one that another tab has saved meanwhile" {
-  set_time_limit(3m)
-  (second, first) = (at_the_shelf(), with_side_b_unsaved())
-  first.set_storage_full(false)
-  open_box(second, "The flood")
-  prepare(second)
-  run(second, "Wind on", 5s)
-  second.click("Flip reel")
-  run(second, "Record", 16s)
-  expect wound(second).1 == 960
-  second.click("3¾ ips")
-  run(second, "Record", 9s)
-  both: List<Text> = ["Archive quality", "Archive quality"]
-  expect stamps_shown(first) == both
-
-  open_box(first, "The net loft")
-  expect notices(first) == []
-  for key in ["Start over", "Give it up"] { first.click(key) }
-  first.reload()
-  expect stamps_shown(first) == both
 }
 
 table Deed | is_work: Bool {

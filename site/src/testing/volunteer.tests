@@ -83,6 +83,19 @@ pub fn record_both_sides(tab: BrowserTab) {
   run(tab, "Record", 21s)
 }
 
+// A new tab that has recorded both sides, but saved only side A. It's at the shelf, and its
+// storage is still full.
+pub fn with_side_b_unsaved() -> BrowserTab {
+  tab = at_the_machine(frame_rate: few_frames)
+  tab.click("3¾ ips")
+  run(tab, "Record", 21s)
+  tab.click("Flip reel")
+  tab.set_storage_full(true)
+  run(tab, "Record", 21s)
+  tab.click("Shelf")
+  tab
+}
+
 pub fn come_back(tab: BrowserTab, box: Str = "The net loft") {
   tab.reload()
   open_box(tab, box)

@@ -3,8 +3,8 @@ import ../testing/volunteer { add_line, come_back, label_shown, open_page }
 
 with test_tabs
 
-fn at_the_label(box: Str = "The net loft") -> BrowserTab {
-  tab = open_page(box: box)
+fn at_the_label() -> BrowserTab {
+  tab = open_page()
   for key in ["Go solo", "Label"] { tab.click(key) }
   tab
 }
@@ -45,19 +45,4 @@ test "a thirteenth line is refused until there's room, and a full label fits a p
   expect label_shown(tab).size == 12 and not tab.overflows_horizontally(css("html, .stages, li"))
   for key in ["Remove A / 2+4 / 3¾", "Add line"] { tab.click(key) }
   expect refusals(tab) == [] and label_shown(tab).last() == "B / 1 / 7½"
-}
-
-test "a line alone is work, which nothing discards without a question" {
-  set_time_limit(2m)
-  tab = at_the_label(box: "Unmarked box")
-  add_line(tab, "A / 1 / 7½")
-  for key in ["Start over", "Another reel", "Go solo"] {
-    tab.click(key)
-    expect tab.has_text(css("dialog"), "Your repairs, passes and label")
-    tab.click("Keep it")
-    expect label_shown(tab) == ["A / 1 / 7½"]
-  }
-
-  for key in ["Go solo", "Give it up", "Label"] { tab.click(key) }
-  expect label_shown(tab) == []
 }

@@ -1,5 +1,5 @@
 import test_tabs { css, wait }
-import ../testing/volunteer { open_box, open_page, thread, wound }
+import ../testing/volunteer { open_box, open_page, repair, run, stamps_shown, thread, wound }
 
 with test_tabs
 
@@ -74,4 +74,28 @@ test "a slow frame moves the tape by only a quarter of a second" {
   before = wound(tab).1
   wait(3s)
   expect wound(tab).1 == before + 3 * 15
+}
+
+test "a reel that was stored tail out plays forward once it's flipped and rewound" {
+  set_time_limit(3m)
+  tab = open_page(box: "The flood")
+  expect tab.has_text(css(".paper"), "This leader is red")
+  for splice in 1..=3 {
+    tab.click("Wind to the next splice")
+    wait(2s)
+    if splice != 2 { repair(tab) }
+  }
+
+  thread(tab)
+  run(tab, "Listen", 2s)
+  expect tab.texts(css(".lamps .lit")) == ["backward", "too fast"]
+  tab.click("Flip reel")
+  run(tab, "Rewind", 6s)
+  run(tab, "Record", 22s)
+  expect tab.is_visible("3 of 4 passages preserved")
+  run(tab, "Cue", 2s)
+  tab.click("3¾ ips")
+  run(tab, "Record", 8s)
+  tab.click("Shelf")
+  expect stamps_shown(tab) == ["Archive quality"]
 }
