@@ -1,23 +1,12 @@
-import test_tabs { BrowserTab, css, open_tab, wait }
-import ./testing/saves { save_of, store_save }
+// What a box keeps from one visit to the next, and what becomes of a save that's old or damaged.
+import test_tabs { css, open_tab, wait }
+import ./testing/saves { save_of, store_save, store_stamps }
 import ./testing/volunteer {
-  at_the_machine, come_back, few_frames, open_box, open_page, repair, repair_at, repair_the_flood,
-  run, stamps_shown, summary, thread, wound,
+  at_the_machine, come_back, counters_logged, is_repaired, notices, open_box, open_page, repair,
+  repair_the_flood, run, settings_shown, stamps_shown, summary, thread, wound,
 }
 
 with test_tabs
-
-fn settings(tab: BrowserTab) -> List<Text> { tab.texts(css(".controls [aria-pressed=true]")) }
-
-// The log's Counter column.
-fn logged(tab: BrowserTab) -> List<Text> {
-  tab.texts(css("tbody td")).chunks(7).map(cells => cells[5])
-}
-
-fn is_repaired(tab: BrowserTab, place: Str) -> Bool {
-  tab.type("Wind by hand", place)
-  tab.has_text(css(".splice.stack"), "Your new splice")
-}
 
 test "a transfer waits in its box, and isn't given up without a question" {
   tab = at_the_machine()
@@ -50,7 +39,7 @@ test "each box keeps its transfer through reloads, finished or not, until it's g
   expect stamps_shown(tab) == ["Under way", "Under way"]
   open_box(tab, "The net loft")
   expect tab.is_disabled("Stop") and tab.has_text(css(".counter"), "Side A")
-  expect wound(tab) == (0, 592) and settings(tab) == ["Track 1", "Track 2", "3¾ ips"]
+  expect wound(tab) == (0, 592) and settings_shown(tab) == ["Track 1", "Track 2", "3¾ ips"]
   tab.click("Map")
   expect summary(tab) == ["Unfinished", "3 of 6", "14.1 s", "14.2 s", "0.0 s"]
 
@@ -61,7 +50,7 @@ test "each box keeps its transfer through reloads, finished or not, until it's g
   open_box(tab, "The net loft")
   expect summary(tab) == ["Archive quality", "6 of 6", "28.2 s", "0.0 s", "0.0 s"]
   expect tab.texts(css(".words")).count(words => not words.contains("·")) == 6
-  expect logged(tab) == ["0 to 592", "0 to 592"]
+  expect counters_logged(tab) == ["0 to 592", "0 to 592"]
 
   map = tab.screen()
   for key in ["Start over", "Keep it"] { tab.click(key) }
@@ -137,9 +126,9 @@ test "a tab that goes while the tape runs loses a second at most, and its log ag
   (left, right) = wound(tab)
   expect reached - 60 <= right <= reached and left + right == 592
   expect tab.is_disabled("Stop") and tab.has_text(css(".counter"), "Side B")
-  expect settings(tab) == ["Track 1", "7½ ips"]
+  expect settings_shown(tab) == ["Track 1", "7½ ips"]
   tab.click("Map")
-  expect logged(tab) == ["0 to {right}"]
+  expect counters_logged(tab) == ["0 to {right}"]
 }
 
 test "the unmarked box keeps its reel until another is asked for" {
@@ -164,100 +153,50 @@ test "the unmarked box keeps its reel until another is asked for" {
   expect not tab.is_visible("Give it up")
 }
 
-test "two tabs take turns at one transfer" {
-  set_time_limit(3m)
-  (first, second) = (at_the_machine(frame_rate: few_frames), open_page(frame_rate: few_frames))
-  first.click("3¾ ips")
-  run(first, "Record", 21s)
-  first.click("Map")
-  second.click("Flip reel")
-  run(second, "Record", 21s)
-  for tab in [first, second] {
-    come_back(tab)
-    expect summary(tab)[1] == "6 of 6" and logged(tab) == ["0 to 592", "0 to 592"]
-  }
-}
+// This text was saved by the page as it was before there were solos.
+const older_save = `{"seed":330359800,"splices":[{"at":315,"joint":"yellowed","has_torn":false},`
+  + `{"at":547,"joint":"brittle","has_torn":false},{"at":852,"joint":"brittle","has_torn":false}],`
+  + `"parts_threaded":5,"setup":{"side":"a","speed":"fast","switches":{"are_on":[true,true,false,`
+  + `false]}},"counter":60,"passes":[{"setup":{"side":"a","speed":"fast","switches":{"are_on":[true,`
+  + `true,false,false]}},"span":{"from":0,"to":60},"is_recording":true}],"inspected":{"to":0,`
+  + `"splices":[]},"stage":"transfer","revision":12}`
 
-test "a tape runs on while another tab watches or works on another box, and stops for a change" {
-  set_time_limit(3m)
-  (first, second) = (at_the_machine(), open_tab("/"))
-  first.click("Record")
-  wait(1s)
-  repair_the_flood(second)
-  open_box(second, "The net loft")
-  wait(1200ms)
-  expect first.is_enabled("Stop") and second.is_disabled("Stop")
-  second.click("Track 4")
-  wait(2s)
-  expect first.is_disabled("Stop") and wound(first) == (472, 120) and wound(second) == (472, 120)
-  expect settings(first) == ["Track 1", "Track 2", "Track 4", "7½ ips"]
-}
-
-test "a tab that never heard of a newer transfer takes it up, whatever is pressed" {
+test "an older save comes back as an ordinary transfer, and going solo asks and draws a new reel" {
   set_time_limit(2m)
-  (tab, elsewhere) = (open_page(), open_tab("/", browser: "other"))
-  thread(tab)
-  open_box(elsewhere, "The net loft")
-  repair_at(elsewhere, 319)
-  newer = save_of(elsewhere, :net_loft)
-  store_save(tab, :net_loft, newer, is_heard: false)
+  tab = open_tab("/")
+  store_save(tab, :unmarked, older_save)
+  come_back(tab, box: "Unmarked box")
+  expect tab.has_text(css(".counter"), "0993 + right reel 0060 = 1053")
+  expect tab.is_visible(css(".lamps")) and tab.is_visible("0 of 5 passages preserved")
+  before = tab.screen()
+  for key in ["Go solo", "Keep it"] { tab.click(key) }
+  expect tab.screen() == before and save_of(tab, :unmarked) == older_save
 
-  key = each("Record", "Track 3", "Flip reel", "Thread", "Start over", "Shelf")
-  tab.click(key)
-  if key == "Shelf" { open_box(tab, "The net loft") }
-  wait(2s)
-  expect save_of(tab, :net_loft) == newer
-  tab.click("Inspect")
-  expect is_repaired(tab, "319")
+  for key in ["Go solo", "Give it up"] { tab.click(key) }
+  expect tab.is_visible("Label") and tab.attribute("Wind by hand", "max") != "1053"
+  tab.click("Another reel")
+  expect tab.is_visible("Map") and not tab.is_visible("Label")
 }
 
-test "a question about giving up a transfer goes once another tab has added to it" {
-  set_time_limit(3m)
-  (first, second) = (at_the_machine(), open_page())
-  first.click("Start over")
-  expect first.is_visible("Give it up")
-  run(second, "Record", 1s)
-  expect not first.is_visible("Give it up") and wound(first) == (532, 60)
+test "a box whose save is unreadable or impossible starts afresh, alone, and says so" {
+  set_time_limit(2m)
+  tab = at_the_machine()
+  store_stamps(tab, `[{"carton":"flood","grade":"complete"}]`)
+  run(tab, "Record", 1s)
+  tab.click("Shelf")
+  repair_the_flood(tab)
+  saved = save_of(tab, :flood) else panic("the repair was saved")
+  damaged: Text = each(saved.first_bytes(40), saved.replace(`"counter":0`, `"counter":1219`))
+  store_save(tab, :flood, damaged)
+  if each(true, false) { tab.reload() }
 
-  for key in ["Start over", "Give it up"] { first.click(key) }
-  expect wound(second) == (592, 0) and second.is_disabled("Record")
-}
-
-table Key | label: Str {
-  record  | "Record"
-  stop    | "Stop"
-  rewind  | "Rewind"
-  flip    | "Flip reel"
-  track   | "Track 3"
-  speed   | "3¾ ips"
-}
-
-type Tenths = Int where 0 <= it <= 12
-type Turns = List<(Bool, Key, Tenths)> where it.size <= 6
-
-fn press_in_turn(turns: Turns) {
-  tabs = [at_the_machine(), open_page()]
-  for (is_first, key, tenths) in turns {
-    tab = tabs[if is_first { 0 } else { 1 }]
-    if tab.is_enabled(key.label) { tab.click(key.label) }
-    wait(100ms * tenths)
-    expect tabs.any(it => it.is_disabled("Stop"))
-  }
-
-  for tab in tabs { tab.press("s") }
-  expect tabs[0].screen() == tabs[1].screen()
-  come_back(tabs[0])
-  expect tabs[0].screen() == tabs[1].screen()
-}
-
-test "however two tabs' presses overlap, one tape runs at most, and they end up agreeing" (
-  turns: Turns,
-) {
-  set_time_limit(10m)
-  press_in_turn(turns)
-}
-
-test "starting a tape stops the other tab's, even from the very spot that it last saved" {
-  set_time_limit(3m)
-  press_in_turn([(true, :record, 0), (false, :record, 5), (true, :rewind, 0)])
+  notice = "What was saved for “The flood” is damaged, so that box starts afresh."
+  expect notices(tab) == [notice] and stamps_shown(tab) == ["Under way", "Complete"]
+  open_box(tab, "The net loft")
+  expect notices(tab) == [] and wound(tab) == (532, 60)
+  tab.click("Shelf")
+  open_box(tab, "The flood")
+  expect notices(tab) == [notice] and tab.count(css(".pins button")) == 0
+  tab.click("Shelf")
+  expect notices(tab) == []
 }

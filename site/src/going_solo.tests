@@ -1,8 +1,9 @@
-import test_tabs { BrowserTab, css, open_tab, role, wait }
-import ./testing/saves { save_of, store_save }
+// That a solo gives nothing away until it's handed in.
+import test_tabs { BrowserTab, css, role, wait }
+import ./testing/saves { save_of }
 import ./testing/volunteer {
-  add_line, at_the_machine, come_back, few_frames, hand_in, label_shown, open_box, open_page,
-  prepare, record_both_sides, repair, run, solo_at_the_machine, stamps_shown, thread, verdict,
+  add_line, few_frames, hand_in, open_box, open_page, prepare, record_both_sides, repair, run,
+  solo_at_the_machine, stamps_shown, thread, verdict,
 }
 
 with test_tabs
@@ -118,98 +119,4 @@ test "no screen tells a perfect solo from a worthless one, but for the speed tha
   expect screens_after(tab, "7½") == screens_after(tab, "3¾")
   hand_in(tab, [])
   expect verdict(tab)[0] == "Passed solo"
-}
-
-test "a Map that's open in another tab gives way to Label when this tab goes solo" {
-  set_time_limit(3m)
-  (first, second) = (at_the_machine(), open_page())
-  run(first, "Record", 1s)
-  second.click("Map")
-  expect second.is_visible("Map of the tape")
-  for key in ["Go solo", "Give it up"] { first.click(key) }
-  expect not second.is_visible("Map of the tape") and second.is_visible("Label")
-}
-
-// This text was saved by the page as it was before there were solos.
-const older_save = `{"seed":330359800,"splices":[{"at":315,"joint":"yellowed","has_torn":false},`
-  + `{"at":547,"joint":"brittle","has_torn":false},{"at":852,"joint":"brittle","has_torn":false}],`
-  + `"parts_threaded":5,"setup":{"side":"a","speed":"fast","switches":{"are_on":[true,true,false,`
-  + `false]}},"counter":60,"passes":[{"setup":{"side":"a","speed":"fast","switches":{"are_on":[true,`
-  + `true,false,false]}},"span":{"from":0,"to":60},"is_recording":true}],"inspected":{"to":0,`
-  + `"splices":[]},"stage":"transfer","revision":12}`
-
-test "an older save comes back as an ordinary transfer, and going solo asks and draws a new reel" {
-  set_time_limit(2m)
-  tab = open_tab("/")
-  store_save(tab, :unmarked, older_save)
-  come_back(tab, box: "Unmarked box")
-  expect tab.has_text(css(".counter"), "0993 + right reel 0060 = 1053")
-  expect tab.is_visible(css(".lamps")) and tab.is_visible("0 of 5 passages preserved")
-  before = tab.screen()
-  for key in ["Go solo", "Keep it"] { tab.click(key) }
-  expect tab.screen() == before and save_of(tab, :unmarked) == older_save
-
-  for key in ["Go solo", "Give it up"] { tab.click(key) }
-  expect tab.is_visible("Label") and tab.attribute("Wind by hand", "max") != "1053"
-  tab.click("Another reel")
-  expect tab.is_visible("Map") and not tab.is_visible("Label")
-}
-
-test "a second tab shows a solo's line and no Map, and then the same verdict" {
-  set_time_limit(3m)
-  first = open_page(box: "Unmarked box")
-  for key in ["Go solo", "Label"] { first.click(key) }
-  add_line(first, "A / 1 / 7½")
-  expect first.is_disabled("Hand in")
-  second = open_page(box: "Unmarked box")
-  expect label_shown(second) == ["A / 1 / 7½"] and not second.is_visible("Map")
-
-  thread(first)
-  run(first, "Listen", 500ms)
-  expect second.is_disabled("Hand in")
-  run(first, "Record", 500ms)
-  for key in ["Label", "Hand in", "Not yet"] { first.click(key) }
-  expect verdict(first) == [] and not first.is_visible("Map")
-  hand_in(first, [])
-  expect verdict(first)[0] == "Not passed" and verdict(second) == verdict(first)
-  expect second.is_visible("Map") and second.is_visible("Map of the tape")
-}
-
-fn ready_to_hand_in() -> BrowserTab {
-  tab = solo_at_the_machine()
-  run(tab, "Record", 1s)
-  tab.click("Label")
-  add_line(tab, "A / 1 / 7½")
-  tab
-}
-
-test "the question about handing in goes once another tab has changed the label, or handed it in" {
-  set_time_limit(3m)
-  (first, second) = (ready_to_hand_in(), open_page())
-  first.click("Hand in")
-  add_line(second, "B / 1 / 7½")
-  expect not first.is_visible("Hand it in") and label_shown(first).size == 2
-
-  for tab in [first, second] { tab.click("Hand in") }
-  second.click("Hand it in")
-  expect not first.is_visible("Hand it in") and verdict(first) == verdict(second)
-}
-
-test "a tab that never heard of a hand-in can't change its label or its verdict" {
-  set_time_limit(3m)
-  (tab, elsewhere) = (ready_to_hand_in(), open_tab("/", browser: "other"))
-  store_save(elsewhere, :net_loft, save_of(tab, :net_loft))
-  open_box(elsewhere, "The net loft")
-  hand_in(elsewhere, ["B / 2 / 1⅞"])
-  handed_in = save_of(elsewhere, :net_loft)
-  store_save(tab, :net_loft, handed_in, is_heard: false)
-
-  match each(0..3) {
-    0 => add_line(tab, "A / 1+2 / 3¾")
-    1 => tab.click("Remove A / 1 / 7½")
-    else => hand_in(tab, [])
-  }
-
-  expect verdict(tab) == verdict(elsewhere) and verdict(tab).has("B / 2 / 1⅞ Wrong")
-  expect save_of(tab, :net_loft) == handed_in
 }

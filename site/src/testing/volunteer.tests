@@ -37,6 +37,13 @@ pub fn solo_at_the_machine(box: Str = "The net loft") -> BrowserTab {
   tab
 }
 
+// The net loft, at its own speed and with few frames.
+pub fn ready_to_record() -> BrowserTab {
+  tab = at_the_machine(frame_rate: few_frames)
+  tab.click("3¾ ips")
+  tab
+}
+
 pub fn open_box(tab: BrowserTab, title: Str) { tab.click(css(".carton strong", text: title)) }
 
 pub fn thread(tab: BrowserTab) {
@@ -114,6 +121,20 @@ pub fn wound(tab: BrowserTab) -> (Int, Int) {
   (numbers[0], numbers[1])
 }
 
+pub fn settings_shown(tab: BrowserTab) -> List<Text> {
+  tab.texts(css(".controls [aria-pressed=true]"))
+}
+
+// The log's Counter column.
+pub fn counters_logged(tab: BrowserTab) -> List<Text> {
+  tab.texts(css("tbody td")).chunks(7).map(cells => cells[5])
+}
+
+pub fn is_repaired(tab: BrowserTab, place: Str) -> Bool {
+  tab.type("Wind by hand", place)
+  tab.has_text(css(".splice.stack"), "Your new splice")
+}
+
 // The map's grade, any better stamp, and its four figures.
 pub fn summary(tab: BrowserTab) -> List<Text> { tab.texts(css(".summary :is(h2, .best, dd)")) }
 
@@ -122,6 +143,17 @@ pub fn stamps_shown(tab: BrowserTab) -> List<Text> { tab.texts(css(".carton .sta
 // The same, without "Under way".
 pub fn grades_shown(tab: BrowserTab) -> List<Text> {
   stamps_shown(tab).filter(it => it != "Under way")
+}
+
+// The line above the boxes, and then each box's count.
+pub fn counts_shown(tab: BrowserTab) -> List<Text> {
+  expect tab.is_visible(css(".shelf"))
+  tab.texts(css(".so-far, .carton .count"))
+}
+
+// What the shelf says when The net loft alone has a count.
+pub fn net_loft_has(preserved: Int) -> List<Text> {
+  ["So far: {preserved} of 6 passages preserved, on 1 reel.", "{preserved} of 6 preserved"]
 }
 
 pub fn notices(tab: BrowserTab) -> List<Text> {

@@ -1,5 +1,7 @@
 import test_tabs { BrowserTab, css }
-import ../testing/volunteer { at_the_machine, open_page, repair, run, thread, wound }
+import ../testing/volunteer {
+  at_the_machine, counts_shown, net_loft_has, open_page, repair, run, thread, wound,
+}
 
 with test_tabs
 
@@ -96,6 +98,20 @@ test "a missed passage isn't blamed on a mistake that was put right" {
   ]
 
   expect tab.texts(css(".finding"))[0] == "Missed: partly recorded too slow"
+}
+
+test "a take with three faults is told of with commas, and counts for nothing" {
+  set_time_limit(2m)
+  tab = at_the_machine()
+  tab.click("Track 3")
+  run(tab, "Record", 11s)
+  tab.click("Map")
+  expect tab.texts(css("tbody td")).last() == "sounded backward, too fast and mixed"
+  expect tab.texts(css(".finding"))
+    == List<Text>.filled(3, "Missed: recorded too fast and mixed")
+      + List<Text>.filled(3, "Missed: recorded backward, too fast and mixed")
+  tab.click("Shelf")
+  expect counts_shown(tab) == net_loft_has(0)
 }
 
 test "on side B, the map's labels and the log's counter turn over too" {

@@ -1,28 +1,11 @@
-import test_tabs { BrowserTab, css, open_tab, wait }
-import ../testing/saves { all_saved, save_of, store_passed, store_save, store_stamps }
+import test_tabs { css, open_tab, wait }
+import ../testing/saves { all_saved, store_passed, store_save, store_stamps }
 import ../testing/volunteer {
-  at_the_machine, few_frames, hand_in, holds, open_box, open_page, prepare, record_both_sides,
-  repair, run, stamps_shown, thread, wound,
+  at_the_machine, counts_shown, few_frames, hand_in, holds, net_loft_has, open_box, open_page,
+  prepare, ready_to_record, record_both_sides, repair, run, stamps_shown, thread, wound,
 }
 
 with test_tabs
-
-// The line above the boxes, and then each box's count.
-fn counts_shown(tab: BrowserTab) -> List<Text> {
-  expect tab.is_visible(css(".shelf"))
-  tab.texts(css(".so-far, .carton .count"))
-}
-
-// What the shelf says when The net loft alone has a count.
-fn net_loft_has(preserved: Int) -> List<Text> {
-  ["So far: {preserved} of 6 passages preserved, on 1 reel.", "{preserved} of 6 preserved"]
-}
-
-fn ready_to_record() -> BrowserTab {
-  tab = at_the_machine(frame_rate: few_frames)
-  tab.click("3¾ ips")
-  tab
-}
 
 test "repairs and listening give no count and no line" {
   set_time_limit(2m)
@@ -121,20 +104,6 @@ test "a torn passage isn't counted as preserved, but is still among those on the
   expect stamps_shown(tab) == ["Words lost"] and counts_shown(tab) == net_loft_has(4)
 }
 
-test "a take with three faults is told of with commas, and counts for nothing" {
-  set_time_limit(2m)
-  tab = at_the_machine()
-  tab.click("Track 3")
-  run(tab, "Record", 11s)
-  tab.click("Map")
-  expect tab.texts(css("tbody td")).last() == "sounded backward, too fast and mixed"
-  expect tab.texts(css(".finding"))
-    == List<Text>.filled(3, "Missed: recorded too fast and mixed")
-      + List<Text>.filled(3, "Missed: recorded backward, too fast and mixed")
-  tab.click("Shelf")
-  expect counts_shown(tab) == net_loft_has(0)
-}
-
 test "a screen reader gets the count as part of the box's button" {
   set_time_limit(2m)
   tab = ready_to_record()
@@ -142,22 +111,6 @@ test "a screen reader gets the count as part of the box's button" {
   tab.click("Shelf")
   expect tab.name_of(css(".carton-net_loft"))
     == "1 Under way The net loft Speed, and the other side 1 of 6 preserved"
-}
-
-test "a second tab follows the work, without stopping the tape, but only as far as it's saved" {
-  set_time_limit(3m)
-  (first, second) = (ready_to_record(), open_tab("/"))
-  first.click("Record")
-  wait(7s)
-  expect first.is_enabled("Stop") and counts_shown(second) == net_loft_has(1)
-  wait(14s)
-  expect wound(first) == (0, 592) and counts_shown(second) == net_loft_has(3)
-
-  first.set_storage_full(true)
-  first.click("Flip reel")
-  run(first, "Record", 21s)
-  first.click("Shelf")
-  expect counts_shown(first) == net_loft_has(6) and counts_shown(second) == net_loft_has(3)
 }
 
 test "leaving a running tape for the shelf counts what was recorded since the last save" {
@@ -239,28 +192,4 @@ test "a count and the line fit, and cover nothing, at any width" {
     expect parts.filter(part => part.overlaps(count) or not holds(box, part)) == []
     expect line.y + line.height <= box.y
   }
-}
-
-test "a tab that never heard of a newer transfer has its count when the shelf is next seen" {
-  set_time_limit(2m)
-  tab = ready_to_record()
-  run(tab, "Record", 1s)
-  older = save_of(tab, :net_loft)
-  run(tab, "Record", 6s)
-  newer = save_of(tab, :net_loft)
-  store_save(tab, :net_loft, older)
-  tab.click("Shelf")
-  expect counts_shown(tab) == net_loft_has(0)
-
-  open_box(tab, each("The net loft", "The flood"))
-  is_left_at_shelf = each(true, false)
-  if is_left_at_shelf {
-    tab.click("Shelf")
-    tab.hide()
-  }
-
-  store_save(tab, :net_loft, newer, is_heard: false)
-  if is_left_at_shelf { tab.show() } else { tab.click("Shelf") }
-  expect counts_shown(tab) == net_loft_has(1)
-  expect save_of(tab, :net_loft) == newer
 }

@@ -1,4 +1,5 @@
-// What becomes of work that the browser wouldn't save, when another tab uses the same box.
+// What becomes of work that the browser won't save, even when another tab uses the same box.
+// Stamps that have to wait are in marks.tests.
 import json
 import random
 import test_tabs { BrowserTab, css, wait }
@@ -10,8 +11,9 @@ import ./testing/deck_moves { transfer_after }
 import ./testing/samples { line }
 import ./testing/saves { save_of, store_save, store_transfer }
 import ./testing/volunteer {
-  add_line, at_the_shelf, come_back, hand_in, notices, open_box, open_page, record_both_sides,
-  repair_at, run, solo_at_the_machine, summary, verdict, with_side_b_unsaved, wound,
+  add_line, at_the_machine, at_the_shelf, come_back, few_frames, hand_in, notices, open_box,
+  open_page, record_both_sides, repair_at, repair_the_flood, run, solo_at_the_machine, stamps_shown,
+  summary, verdict, with_side_b_unsaved, wound,
 }
 
 with test_tabs
@@ -24,6 +26,29 @@ const is_gone =
 
 fn marks_on(tab: BrowserTab, carton: Str) -> List<Text> {
   tab.texts(css(".carton-{carton} :is(.stamp, .count)"))
+}
+
+test "if the browser won't save, the page works on and says so, and saves it all once it can" {
+  set_time_limit(2m)
+  tab = at_the_machine(frame_rate: few_frames)
+  tab.set_storage_full(true)
+  tab.click("3¾ ips")
+  expect notices(tab).size == 1 and notices(tab)[0].starts_with("This browser won't save")
+  for _ in 0..2 {
+    run(tab, "Record", 21s)
+    tab.click("Flip reel")
+  }
+
+  run(tab, "Listen", 6s)
+  tab.click("Shelf")
+  repair_the_flood(tab)
+  expect stamps_shown(tab) == ["Archive quality", "Under way"] and notices(tab).size == 1
+
+  tab.set_storage_full(false)
+  open_box(tab, "Market day")
+  expect notices(tab) == []
+  tab.reload()
+  expect stamps_shown(tab) == ["Archive quality", "Under way"]
 }
 
 test "a tab keeps its unsaved passes when another only looks, and saves them at its next change" {
