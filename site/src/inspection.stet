@@ -7,6 +7,9 @@ import ./session
 // A splice is under the magnifier when it's within this many steps of the middle.
 const splice_reach = 14
 
+// A splice whose card is up for less than this has only flashed by.
+const time_to_look = 500ms
+
 // The bench has a winding of its own, since the tape goes back on the machine just as it came off.
 pub var bench = Reels(session.find.tape.length)
 pub var inspected_to: Size = 0
@@ -24,7 +27,26 @@ pub live splice_in_view =
 pub live inspected = Inspected { to: @inspected_to, splices: @seen_splices }
 pub live has_unseen_splices = @seen_splices.size < session.deck.tape.splices.size
 
-pub fn mark_seen(index: Size) { @seen_splices.add(index) }
+// A splice is seen once its card has been up for long enough without a break, or once its repair
+// has been begun. The card has one of these for as long as it's up.
+pub helper time_card(index: Size) {
+  var is_tab_visible = Window.is_visible()
+
+  task note_that_it_was_seen {
+    run while @is_tab_visible
+    restart on index
+
+    await sleep(time_to_look)
+    @seen_splices.add(index)
+  }
+
+  task follow_tab {
+    loop {
+      await Window.wait_for(["visibilitychange"])
+      @is_tab_visible = Window.is_visible()
+    }
+  }
+}
 
 fn turn_winder(place: Int) {
   @bench.wind_to(place)
@@ -69,7 +91,7 @@ pub fn show_snapped_splice() {
 pub fn begin_repair() {
   index = @splice_in_view else return
   splice = session.deck.tape.splices[index]
-  mark_seen(index)
+  @seen_splices.add(index)
   wind_by_hand(splice.at)
   if splice.joint.is_weak {
     @repair_step = :clean

@@ -3,9 +3,6 @@ import ../inspection
 import ../rules/repair { RepairStep }
 import ../rules/tape { Joint }
 
-// A splice whose card is up for less than this has only flashed by.
-const time_to_look = 500ms
-
 table appearance(joint: Joint) -> Str {
   :firm     => "The patch is white and lies flat. The two ends meet, and stay put when you flex them."
   :yellowed => "The patch has yellowed with age, but it's flat and dry, and flexes with the tape."
@@ -17,22 +14,7 @@ table appearance(joint: Joint) -> Str {
 }
 
 pub view SpliceCard(index: Size, joint: Joint) {
-  var is_tab_visible = Window.is_visible()
-
-  task note_that_it_was_seen {
-    run while @is_tab_visible
-    restart on index
-
-    await sleep(time_to_look)
-    inspection.mark_seen(index)
-  }
-
-  task follow_tab {
-    loop {
-      await Window.wait_for(["visibilitychange"])
-      @is_tab_visible = Window.is_visible()
-    }
-  }
+  live _timer = inspection.time_card(index)
 
   <div class="splice stack" tabindex="-1">
     <h3>"Splice {index + 1}"</h3>
