@@ -1,10 +1,44 @@
-import test_tabs { css, role }
+import test_tabs { BrowserTab, css, role, wait }
 import ./testing/saves { store_passed, store_stamps }
 import ./testing/volunteer {
-  add_line, at_the_machine, holds, open_page, run, solo_at_the_machine, stamps_shown,
+  add_line, at_the_machine, counts_shown, few_frames, holds, net_loft_has, open_page, repair, run,
+  solo_at_the_machine, stamps_shown, summary, thread,
 }
 
 with test_tabs
+
+fn stage_shown(tab: BrowserTab) -> Text { tab.name_of(css(".stages [aria-selected=true]")) }
+
+// README.md's first reel follows these steps, without the detours.
+test "each stage's own buttons lead a newcomer from the shelf to the top grade, and back" {
+  set_time_limit(3m)
+  tab = open_page(frame_rate: few_frames)
+  for _ in 0..2 {
+    tab.click("Wind to the next splice")
+    wait(2s)
+  }
+
+  repair(tab)
+  tab.click("Go on to threading")
+  expect stage_shown(tab) == "Thread" and tab.count(css(".alert.warning")) == 0
+  for key in ["Transfer", "Go to threading"] { tab.click(key) }
+  expect stage_shown(tab) == "Thread"
+  thread(tab)
+  for key in ["Map", "Go to the machine"] { tab.click(key) }
+  expect stage_shown(tab) == "Transfer"
+
+  tab.click("3¾ ips")
+  run(tab, "Record", 21s)
+  tab.click("See the map")
+  expect summary(tab)[..2] == ["Unfinished", "3 of 6"]
+  for key in ["Back to the machine", "Flip reel"] { tab.click(key) }
+  run(tab, "Record", 21s)
+  tab.click("See the map")
+  expect summary(tab)[..2] == ["Archive quality", "6 of 6"]
+  expect not tab.is_visible("Back to the machine")
+  tab.click("Choose another box")
+  expect stamps_shown(tab) == ["Archive quality"] and counts_shown(tab) == net_loft_has(6)
+}
 
 test "every screen fits a phone" {
   set_time_limit(2m)

@@ -24,6 +24,18 @@ test "two voices' words are shuffled together" {
     == "[backward, mixed] We mended xis nets ta daily tfel"
 }
 
+test "Used twice has a voice at a quarter of its speed, and one at four times" {
+  reused = Carton.reused.open(0).tape
+  for end in 57..=64 {
+    expect shown(listened(:a, :slow, [2], 0, end), tape: reused) == "[too slow] Theeeee"
+  }
+
+  for end in 313..=331 {
+    expect shown(listened(:a, :fast, [1], 0, end), tape: reused)
+      == "[too fast] Tstng, tstng. Ths s Dvy, nd I m nt llwd t tch th rcrdr."
+  }
+}
+
 test "when a voice stops, the one that goes on starts afresh, at its next whole letter" {
   market = Carton.market.open(0).tape
   for end in 214..=228 {

@@ -1,6 +1,7 @@
 import test_tabs { BrowserTab, css }
 import ../testing/volunteer {
-  at_the_machine, counts_shown, net_loft_has, open_page, repair, run, thread, wound,
+  at_the_machine, counts_shown, net_loft_has, open_page, ready_to_record, repair, run, stamps_shown,
+  summary, thread, wound,
 }
 
 with test_tabs
@@ -54,6 +55,20 @@ test "the map reports what was captured, missed and played again" {
     css("details"),
     "side B up, record tracks 1–2 alone at 3¾ ips, from 48 to 198",
   )
+}
+
+test "a pass with every track off is logged, but captures nothing and plays no passage" {
+  set_time_limit(2m)
+  tab = ready_to_record()
+  for key in ["Track 1", "Track 2"] { tab.click(key) }
+  run(tab, "Record", 21s)
+  tab.click("Map")
+  expect tab.texts(css("tbody td"))
+    == ["1", "Recorded", "A", "3¾ ips", "none", "0 to 592", "captured nothing new"]
+  expect summary(tab) == ["Unfinished", "0 of 6", "0.0 s", "28.2 s", "0.0 s"]
+  expect tab.texts(css(".finding")) == List<Text>.filled(6, "Missed: never played")
+  tab.click("Shelf")
+  expect stamps_shown(tab) == ["Under way"] and counts_shown(tab) == net_loft_has(0)
 }
 
 test "each needless play counts in the summary, the passage's line and the box's stamp" {

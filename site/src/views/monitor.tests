@@ -3,6 +3,11 @@ import ../testing/volunteer { at_the_machine, open_page, run, solo_at_the_machin
 
 with test_tabs
 
+// The screen's heading and caption, the lamps that are lit, and the gauge's arrows.
+fn monitor_shown(tab: BrowserTab) -> List<Text> {
+  tab.texts(css(".speaker, .caption, .lamps .lit, .pace li:has(b)"))
+}
+
 // Listens from the start of this side for a while, and then reads the captions and the gauges.
 fn audition(tab: BrowserTab, time: Duration) -> List<Text> {
   if tab.is_enabled("Rewind") { tab.click("Rewind") }
@@ -10,7 +15,7 @@ fn audition(tab: BrowserTab, time: Duration) -> List<Text> {
   tab.click("Listen")
   wait(time)
   tab.click("Stop")
-  tab.texts(css(".speaker, .caption, .lamps .lit, .pace li:has(b)"))
+  monitor_shown(tab)
 }
 
 test "the captions, lamps and pace gauge follow the speed" {
@@ -43,6 +48,39 @@ test "the other side's voice is backward, and mixes with this side's" {
   expect backward[1].starts_with(".yaw eht fo erus") and backward[2..] == ["backward", "as spoken◀"]
 }
 
+test "speech at a quarter of its speed drags, and at four times its speed is clipped" {
+  set_time_limit(2m)
+  tab = at_the_machine(box: "Used twice")
+  for key in ["1⅞ ips", "Track 1"] { tab.click(key) }
+  expect audition(tab, each(3800ms, 4300ms)) == ["One voice", "Theeeee", "too slow", "¼×▶"]
+  expect wound(tab).1 is 57 | 64
+
+  for key in ["7½ ips", "Track 1", "Track 2"] { tab.click(key) }
+  clipped = "Tstng, tstng. Ths s Dvy, nd I m nt llwd t tch th rcrdr."
+  expect audition(tab, each(5300ms, 5500ms)) == ["One voice", clipped, "too fast", "4×▶"]
+  expect wound(tab).1 is 318 | 330
+}
+
+test "with no voice, the screen and the note say whether the tape is playing, stopped or winding" {
+  tab = at_the_machine()
+  for key in ["3¾ ips", "Record"] { tab.click(key) }
+  wait(1s)
+  expect wound(tab).1 == 30 and monitor_shown(tab) == ["Only hiss", ""]
+  expect tab.texts(css(".coach p")) == [
+    "There's nothing on these tracks just here. If another needle moves, there's a voice on that track.",
+  ]
+
+  tab.click("Stop")
+  expect monitor_shown(tab) == ["Stopped", ""]
+  expect tab.texts(css(".coach p"))
+    == ["Listen to check your settings. When they're right, Cue or Rewind, and then Record."]
+
+  tab.click("Wind on")
+  wait(500ms)
+  expect monitor_shown(tab) == ["Winding, with the tape lifted off the heads", ""]
+  expect tab.texts(css(".coach p")) == ["Winding is silent, and doesn't count as playing the tape."]
+}
+
 // Records on for this long, and returns the counter.
 fn record_for(tab: BrowserTab, time: Duration) -> Int {
   run(tab, "Record", time)
@@ -71,8 +109,7 @@ test "the words that outlast another voice have their speaker's name, the lamp a
   tab = at_the_machine(box: "Market day")
   for key in ["3¾ ips", "Track 2", "Track 3"] { tab.click(key) }
   expect record_for(tab, 7500ms) == 225
-  expect tab.texts(css(".speaker, .caption, .lamps .lit, .pace li:has(b)"))
-    == ["Nell Trewin", "n our oven.", "clear", "as spoken▶"]
+  expect monitor_shown(tab) == ["Nell Trewin", "n our oven.", "clear", "as spoken▶"]
   note = "Clear, but you missed part of this passage. Press Cue, and record it again."
   expect tab.has_text(css(".coach"), note)
   tab.click("Cue")

@@ -86,6 +86,32 @@ test "a count goes when its transfer is given up, and the stamp stays" {
   expect counts_shown(tab) == net_loft_has(3)
 }
 
+test "the unmarked box counts its own reel's passages, until another reel is asked for" {
+  set_time_limit(3m)
+  tab = ready_to_record()
+  run(tab, "Record", 21s)
+  tab.click("Shelf")
+  open_box(tab, "Unmarked box")
+  thread(tab)
+  tab.click("3¾ ips")
+  run(tab, "Record", 750ms)
+  expect 0 < wound(tab).1 < 30
+  tab.click("Map")
+  passages = tab.count(css(".entry"))
+  tab.click("Shelf")
+  expect counts_shown(tab) == [
+    "So far: 3 of {6 + passages} passages preserved, on 2 reels.",
+    "3 of 6 preserved",
+    "0 of {passages} preserved",
+  ]
+
+  open_box(tab, "Unmarked box")
+  tab.click("Another reel")
+  expect tab.is_visible("Your repairs and passes on “Unmarked box” will be forgotten.")
+  for key in ["Give it up", "Shelf"] { tab.click(key) }
+  expect counts_shown(tab) == net_loft_has(3)
+}
+
 test "a torn passage isn't counted as preserved, but is still among those on the reel" {
   set_time_limit(3m)
   tab = open_page(frame_rate: few_frames)

@@ -1,5 +1,5 @@
 import test_tabs { BoundingBox, BrowserTab, css, open_blank_tab, role }
-import ../testing/volunteer { holds, open_box, open_page }
+import ../testing/volunteer { holds, open_box, open_page, repair_at }
 
 with test_tabs
 
@@ -17,6 +17,23 @@ test "a wrong turn in threading is explained, and the tape stays where it was" {
   }
 
   expect tab.is_visible("The tape is threaded.")
+}
+
+// What the page says of the last press, and how many steps are done.
+fn threading_shown(tab: BrowserTab) -> (List<Text>, Int) {
+  (tab.texts(css("[role=status] .alert")), tab.count(css(".steps .done")))
+}
+
+test "a part that's been passed and the way under the roller are explained, until the right part" {
+  tab = open_page()
+  repair_at(tab, 319)
+  for key in ["Thread", "Tension arm", "Tension arm"] { tab.click(key) }
+  expect threading_shown(tab) == (["The tape has been there already."], 1)
+  for part in ["Face of the heads", "Under the roller"] { tab.click(part) }
+  expect threading_shown(tab)
+    == (["The capstan couldn't grip it there, and the tape would run away at any speed."], 2)
+  tab.click("Capstan gap")
+  expect threading_shown(tab) == ([], 3)
 }
 
 test "the tape can be dragged along its path, and stays put if it's dropped on the way" {
