@@ -1,9 +1,12 @@
 // What a box keeps from one visit to the next, and what becomes of a save that's old or damaged.
+import json
 import test_tabs { css, open_tab, wait }
+import ./rules/transfer { Saved }
 import ./testing/saves { save_of, store_save, store_stamps }
 import ./testing/volunteer {
-  at_the_machine, come_back, counters_logged, is_repaired, notices, open_box, open_page, repair,
-  repair_the_flood, run, settings_shown, stamps_shown, summary, thread, wound,
+  at_the_machine, come_back, counters_logged, few_frames, hand_in, is_repaired, notices, open_box,
+  open_page, record_both_sides, repair, repair_the_flood, run, settings_shown, stamps_shown,
+  summary, thread, wound,
 }
 
 with test_tabs
@@ -176,6 +179,42 @@ test "an older save comes back as an ordinary transfer, and going solo asks and 
   expect tab.is_visible("Label") and tab.attribute("Wind by hand", "max") != "1053"
   tab.click("Another reel")
   expect tab.is_visible("Map") and not tab.is_visible("Label")
+}
+
+// Browsers already hold these keys and names, whatever the code now calls them.
+test "a solo that lost words is saved under the keys, and in the text, that it always has been" {
+  set_time_limit(3m)
+  tab = open_page(frame_rate: few_frames)
+  tab.click("Go solo")
+  thread(tab)
+  tab.click("3¾ ips")
+  run(tab, "Record", 12s)
+  tab.click("Take it to the bench")
+  repair(tab)
+  thread(tab)
+  record_both_sides(tab)
+  hand_in(tab, ["A / 1+2 / 3¾"])
+  expect tab.stored_keys(:local).sorted() == ["is-muted", "stamps", "transfer/net_loft"]
+  expect tab.stored(:local, "stamps") == `[{"carton":"net_loft","grade":"damaged"}]`
+
+  text = save_of(tab, :net_loft) else panic("it was saved")
+  numbers = json.decode<Saved>(text)
+  side_a = `{"side":"a","speed":"medium","switches":{"are_on":[true,true,false,false]}}`
+  side_b = side_a.replace(`"a"`, `"b"`)
+  whole_side = `"span":{"from":0,"to":592},"is_recording":true`
+  expect text
+    == [
+      `{"seed":` + "{numbers.seed}",
+      `"splices":[{"at":130,"joint":"firm","has_torn":false}`,
+      `{"at":319,"joint":"renewed","has_torn":true}]`,
+      `"parts_threaded":5,"setup":` + side_b,
+      `"counter":592,"passes":[{"setup":` + side_a,
+      whole_side + `},{"setup":` + side_b,
+      whole_side + `}],"inspected":{"to":319,"splices":[1]},"stage":"map"`,
+      `"solo":{"lines":[` + side_a + `],"preserved":4}`,
+      `"revision":` + "{numbers.revision}",
+      `"work_count":` + "{numbers.work_count}" + `}`,
+    ].join(",")
 }
 
 test "a box whose save is unreadable or impossible starts afresh, alone, and says so" {

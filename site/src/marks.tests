@@ -375,6 +375,18 @@ test "a tab that never heard of newer work keeps the marks that its own work ear
     == if is_solo { ["Passed solo", "Archive quality"] } else { ["Archive quality"] }
 }
 
+test "a tab that never heard of newer work keeps a stamp that it earns by leaving for the shelf" {
+  tab = at_the_shelf()
+  store_transfer(tab, nearly_finished(top_stamp))
+  open_box(tab, "The net loft")
+  tab.click("Record")
+  store_transfer(tab, Transfer(Carton.net_loft.open(0)), is_heard: false)
+  wait(250ms)
+  tab.click("Shelf")
+  expect notices(tab).size == 1 and notices(tab)[0].starts_with("Another tab changed")
+  expect stamps_shown(tab) == ["Archive quality"]
+}
+
 fn with_top_stamp_waiting() -> BrowserTab {
   tab = at_the_shelf()
   store_transfer(tab, nearly_finished(top_stamp))
