@@ -1,31 +1,15 @@
-// The shelf: which box is open, and the best grade that each has been given.
-import json
+// The shelf: which box is open, and when its transfer is saved.
 import storage
 import widgets/dialog
 import ./boxes
 import ./inspection
-import ./passed_boxes
-import ./rules/report { Grade }
+import ./marks
 import ./rules/shelf { Carton }
-import ./rules/stamps { Stamp, award, grade_above, grade_on }
 import ./rules/transfer { Transfer }
 import ./session
 
 // A reload may lose a second of running at most, and this leaves room for a timer that's late.
 const time_between_saves = 500ms
-
-const stamps_key = "stamps"
-
-// This is only for reading. Once a slot's own save has failed, it stops following other tabs, and
-// can't save again if one of them does.
-live saved_stamps = storage.slot(stamps_key, List<Stamp>())
-
-// A stamp waits here for as long as the browser won't save it.
-var unsaved_stamps = List<Stamp>()
-live stamps = @saved_stamps.value + @unsaved_stamps
-
-pub live has_failed_to_save =
-  boxes.has_unsaved or passed_boxes.has_unsaved or not @unsaved_stamps.is_empty()
 
 pub var is_at_shelf = true
 
@@ -42,11 +26,6 @@ live current = Transfer {
 // The transfer on the machine, as it was when it last came from its box or was saved there.
 var last_kept = @current
 
-pub fn best_grade(carton: Carton) -> Grade? { grade_on(@stamps, carton) }
-
-// The open box's stamp, if its transfer now has a lower grade.
-pub live best_so_far = grade_above(@stamps, session.find.carton, session.grade)
-
 fn load(next: Transfer) {
   session.load(next)
   inspection.load(next.inspected)
@@ -57,7 +36,7 @@ live other_tabs = storage.watch(boxes.key_prefix, on.outside_change: catch_up())
 
 // Takes in other tabs' stamps and work, which may replace the transfer on the machine.
 fn catch_up() {
-  @saved_stamps.read_again()
+  marks.read_stamps_again()
   (carton, stage) = (session.find.carton, session.stage)
   if not boxes.read_again().has(carton) { return }
 
@@ -71,28 +50,16 @@ fn catch_up() {
 
 fn keep() {
   // What this transfer has earned stands, even if another tab's is about to replace it.
-  if @current.earned_stamp() is some(grade) {
-    award(edit @unsaved_stamps, session.find.carton, grade)
-  }
+  if @current.earned_stamp() is some(grade) { marks.add_stamp(session.find.carton, grade) }
 
-  if session.verdict?.is_passed == true { passed_boxes.add(session.find.carton) }
+  if session.verdict?.is_passed == true { marks.add_passed(session.find.carton) }
   boxes.put(@current)
   @last_kept = @current
 
   // A tab that was frozen may not have heard of a change.
   catch_up()
   boxes.save()
-  if not @unsaved_stamps.is_empty() { save_stamps() }
-  passed_boxes.save()
-}
-
-fn save_stamps() {
-  @saved_stamps.read_again()
-  var all = copy @saved_stamps.value
-  for stamp in @unsaved_stamps { award(edit all, stamp.carton, stamp.grade) }
-  if not Storage.set(:local, stamps_key, json.encode(all)) { return }
-  @saved_stamps.read_again()
-  @unsaved_stamps.clear()
+  marks.save()
 }
 
 live at_rest = if session.deck.motion == :stopped { some(@current) } else { none }

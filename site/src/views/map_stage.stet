@@ -1,5 +1,6 @@
 // The map of the whole reel: what was captured, missed or needlessly played again.
 import ../archive
+import ../marks
 import ../rules/geometry { Side }
 import ../rules/report { captured_time, missed_time, replay_time, seconds_text }
 import ../session
@@ -35,7 +36,7 @@ view Summary() {
     <div>
       <h2 class="stamp grade-{session.grade.name}">{session.grade.label}</h2>
       <p>{session.grade.detail}</p>
-      if archive.best_so_far is some(best) {
+      if marks.best_above(session.find.carton, session.grade) is some(best) {
         <p class="best">"Best so far: " <b>{best.label}</b></p>
       }
     </div>

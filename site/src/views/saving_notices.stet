@@ -1,11 +1,12 @@
 // Says when work couldn't be saved, couldn't be read back, or has given way to another tab's.
 import ../archive
 import ../boxes
+import ../marks
 import ../rules/shelf { Carton }
 import ../session
 
 pub view SavingNotices() {
-  if archive.has_failed_to_save {
+  if boxes.has_unsaved or marks.has_unsaved {
     <Notice>
       "This browser won't save your work. You can carry on, but a reload or closing the tab will lose what isn't saved."
     </Notice>

@@ -1,7 +1,7 @@
 // The first screen, with the boxes to choose from.
 import ../archive
 import ../boxes
-import ../passed_boxes
+import ../marks
 import ../rules/counts { Count, total_of }
 import ../rules/deck { Deck }
 import ../rules/shelf { Carton }
@@ -56,8 +56,8 @@ view CartonButton(carton: Carton, count: Count?) {
   <button class="carton plain light carton-{carton.name}" on.click={archive.choose(carton)}>
     <span class="lid"><span class="number">"{Int(carton) + 1}"</span></span>
     <span class="marks">
-      if passed_boxes.has(carton) { <span class="stamp passed">"Passed solo"</span> }
-      if archive.best_grade(carton) is some(grade) {
+      if marks.is_passed(carton) { <span class="stamp passed">"Passed solo"</span> }
+      if marks.best_grade(carton) is some(grade) {
         <span class="stamp grade-{grade.name}">{grade.label}</span>
       }
       if boxes.is_solo_under_way(carton) {
