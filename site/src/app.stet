@@ -6,6 +6,7 @@ import ./archive
 import ./boxes
 import ./keyboard
 import ./loudspeaker
+import ./questions
 import ./rules/transfer { Stage }
 import ./session
 import ./views/handbook { Handbook }
@@ -20,7 +21,9 @@ import ./views/transfer_stage { TransferStage }
 // What goes on the machine is the transfer that's in a box, unless there's no work to lose or the
 // learner has said yes.
 claim before session.load(next) {
-  boxes.transfer_in returned next or archive.has_work returned false or dialog.confirm returned true
+  boxes.transfer_in returned next
+    or questions.has_anything_to_lose returned false
+    or dialog.confirm returned true
 }
 
 claim before session.hand_in() { dialog.confirm returned true }
@@ -73,15 +76,15 @@ view Masthead() {
 
 view FreshStarts() {
   <div class="fresh-starts">
-    <button class="ghost" on.click={archive.start_over()}>
+    <button class="ghost" on.click={questions.start_over()}>
       <Icon name={icons.rotate_ccw}/>"Start over"
     </button>
     if session.find.carton == :unmarked {
-      <button class="ghost" on.click={archive.draw_another_reel()}>
+      <button class="ghost" on.click={questions.draw_another_reel()}>
         <Icon name={icons.dices}/>"Another reel"
       </button>
     }
-    <button class="ghost" on.click={archive.go_solo()}>
+    <button class="ghost" on.click={questions.go_solo()}>
       <Icon name={icons.graduation_cap}/>"Go solo"
     </button>
   </div>

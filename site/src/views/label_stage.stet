@@ -1,6 +1,6 @@
 // A solo's fourth stage, which takes the Map's place until the solo is handed in.
 import icons { Icon }
-import ../archive
+import ../questions
 import ../rules/geometry { Side, all_tracks, track_count }
 import ../rules/label { Line, line_text }
 import ../rules/playback { Setup, Switches }
@@ -106,7 +106,9 @@ view HandIn() {
   live is_ready = session.solo?.can_hand_in(session.deck) else false
 
   <div class="row">
-    <button class="primary" disabled={not @is_ready} on.click={archive.hand_in()}>"Hand in"</button>
+    <button class="primary" disabled={not @is_ready} on.click={questions.hand_in()}>
+      "Hand in"
+    </button>
     if not @is_ready {
       <span class="muted">"You need a recorded pass and a line first."</span>
     }
