@@ -1,23 +1,18 @@
 // The transfer that's in each box, which the browser keeps from one visit to the next.
-import json
 import storage
 import ./rules/counts { Count, count_of }
 import ./rules/shelf { Carton }
-import ./rules/transfer { Saved, Transfer, Work, read_saved }
+import ./rules/transfer { Transfer }
+import ./rules/two_tabs { Change, Save, read_save, ruling }
 
 pub const key_prefix = "transfer/"
 
-// What storage held when this tab last read it or wrote it.
-data Stored { text: Text? = none, revision: u32 = 0, work_count: u32 = 0, work: Work? = none }
-
-// What a box's transfer has that storage hasn't.
-type Unsaved = nothing | mere_change | work
-
 data Contents {
-  stored: Stored = Stored {},
-  transfer: Transfer? = none,
-  unsaved: Unsaved = :nothing,
-  was_damaged: Bool = false,
+  transfer: Transfer?,
+  last_save: Save,
+  // What the transfer has that the last save hasn't.
+  unsaved: Change = :nothing,
+  was_damaged: Bool,
 }
 
 var contents = Map.of(Carton.all, carton => (carton, read_box(carton)))
@@ -31,41 +26,26 @@ pub live has_unsaved = @contents.any((_, box) => box.unsaved != :nothing)
 fn key_of(carton: Carton) -> Text { "{key_prefix}{carton.name}" }
 
 fn read_box(carton: Carton) -> Contents {
-  text = Storage.get(:local, key_of(carton)) else return Contents {}
-  (saved, transfer) = (json.try_decode<Saved>(text), read_saved(carton, text))
-  stored = Stored {
-    text,
-    revision: saved?.revision else 0,
-    work_count: saved?.work_count else 0,
-    work: transfer?.work(),
-  }
-
-  Contents { stored, transfer, was_damaged: transfer is none }
+  (last_save, transfer) = read_save(carton, Storage.get(:local, key_of(carton)))
+  Contents { transfer, last_save, was_damaged: last_save.text is not none and transfer is none }
 }
 
-// A tab that has an older version of the page doesn't count its work, so the work is compared too.
-fn Contents.has_work_since(self, earlier: Stored) -> Bool {
-  @transfer is not none
-    and (@stored.work_count != earlier.work_count or @stored.work != earlier.work)
-}
-
-// Takes in what other tabs have saved, and returns the boxes whose transfers that has replaced.
+// Takes in what other tabs have saved, by the rule in two_tabs.stet. Returns the boxes in which
+// their transfers have replaced this tab's.
 pub fn read_again() -> List<Carton> {
   var replaced = List<Carton>()
   for carton in Carton.all {
-    if Storage.get(:local, key_of(carton)) == @contents[carton].stored.text { continue }
-    found = read_box(carton)
-    if @contents[carton].unsaved == :work {
-      if not found.has_work_since(@contents[carton].stored) {
-        @contents[carton].stored = found.stored
-        continue
-      }
-
-      if not has_lost_work(carton) { @losses.set(@losses.value + [carton]) }
+    if Storage.get(:local, key_of(carton)) == @contents[carton].last_save.text { continue }
+    (ours, theirs) = (@contents[carton], read_box(carton))
+    outcome = ruling(ours.unsaved, theirs.last_save.change_since(ours.last_save))
+    if outcome == :take_theirs_and_tell { note_loss(carton) }
+    if outcome == :keep_ours {
+      // This tab has now read their save, so it may write its own in that one's place.
+      @contents[carton].last_save = theirs.last_save
+    } else {
+      @contents[carton] = theirs
+      replaced.push(carton)
     }
-
-    @contents[carton] = found
-    replaced.push(carton)
   }
 
   replaced
@@ -95,6 +75,10 @@ pub fn was_damaged(carton: Carton) -> Bool { @contents[carton].was_damaged }
 
 pub fn has_lost_work(carton: Carton) -> Bool { @losses.value.has(carton) }
 
+fn note_loss(carton: Carton) {
+  if not has_lost_work(carton) { @losses.set(@losses.value + [carton]) }
+}
+
 pub fn end_notices(carton: Carton) {
   @contents[carton].was_damaged = false
   if has_lost_work(carton) { @losses.set(@losses.value.filter(other => other != carton)) }
@@ -104,8 +88,7 @@ pub fn end_notices(carton: Carton) {
 pub fn put(take latest: Transfer) {
   latest.deck.stop()
   edit box = @contents[latest.find.carton]
-  is_work = box.unsaved == :work or latest.work() != box.transfer?.work()
-  box.unsaved = if is_work { :work } else { :mere_change }
+  box.unsaved = box.unsaved.followed_by(box.transfer, latest)
   box.transfer = latest
 }
 
@@ -119,11 +102,9 @@ pub fn save() {
 fn write_box(carton: Carton) {
   edit box = @contents[carton]
   kept = box.transfer else return
-  revision = box.stored.revision +% 1
-  work_count = box.stored.work_count +% (if box.unsaved == :work { 1 } else { 0 })
-  text = json.encode(kept.saved(revision: revision, work_count: work_count))
-  if Storage.set_if_unchanged(:local, key_of(carton), box.stored.text, text) {
-    box.stored = Stored { text, revision, work_count, work: kept.work() }
+  (next, text) = box.last_save.next(kept, box.unsaved)
+  if Storage.set_if_unchanged(:local, key_of(carton), box.last_save.text, text) {
+    box.last_save = next
     box.unsaved = :nothing
   }
 }

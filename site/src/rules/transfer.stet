@@ -43,14 +43,6 @@ pub fn Transfer.has_work(self) -> Bool {
   has_line or not @deck.passes.is_empty() or @deck.tape != @find.tape
 }
 
-// Only a repair, a snap, a pass, a change to the label, a hand-in or giving up work changes this.
-pub data Work { splices: List<Splice>, passes: List<Pass>, solo: Solo? }
-
-pub fn Transfer.work(self) -> Work? {
-  if not @has_work() { return none }
-  Work { splices: @deck.tape.splices, passes: @deck.passes, solo: @solo }
-}
-
 pub fn Transfer.grade(self) -> Grade { report.grade(survey(@deck.tape, @deck.passes)) }
 
 // The grade that this transfer earns its box just now, if any.
@@ -81,8 +73,7 @@ pub data Saved {
   solo: SavedSolo? = none,
   // This differs from one save to the next, so another tab notices even a mere start or stop.
   revision: u32,
-  // How many of the box's saves have had new work, so another tab notices even work that was
-  // undone.
+  // How many of the box's saves have had new work, which two_tabs.stet goes by.
   work_count: u32 = 0,
 }
 
@@ -104,13 +95,8 @@ pub fn Transfer.saved(self, revision: u32 = 0, work_count: u32 = 0) -> Saved {
   }
 }
 
-// Returns none if the text can't be read, or tells of something that couldn't happen to this box.
-pub fn read_saved(carton: Carton, text: Str) -> Transfer? {
-  saved = try json.try_decode<Saved>(text)
-  saved.restore(carton.open(saved.seed))
-}
-
-fn Saved.restore(self, find: Find) -> Transfer? {
+// Returns none if this tells of something that couldn't happen to that reel.
+pub fn Saved.restore(self, find: Find) -> Transfer? {
   // Nothing is made up or quietly put right, and the interviews are the box's own.
   claim if result is some(transfer) {
     transfer.saved(revision: @revision, work_count: @work_count)

@@ -4,6 +4,7 @@ import ../testing/samples { line }
 import ./plain_model { Move }
 import ./shelf { Carton }
 import ./tape { Speed }
+import ./two_tabs { read_save }
 
 // As on the page, only a weak splice can be repaired.
 fn work(edit transfer: Transfer, move: Move) {
@@ -15,6 +16,8 @@ fn work(edit transfer: Transfer, move: Move) {
 }
 
 fn saved_after(moves: [Move]) -> Text { json.encode(transfer_after(:net_loft, moves).saved()) }
+
+fn read_saved(carton: Carton, text: Str) -> Transfer? { read_save(carton, text).1 }
 
 test "a transfer reads back as it was, after every move" (
   carton: Carton,
