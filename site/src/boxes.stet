@@ -1,6 +1,6 @@
 // The transfer that's in each box, which the browser keeps from one visit to the next.
 import storage
-import ./rules/counts { Count, count_of }
+import ./rules/counts { Standing, standing_of }
 import ./rules/shelf { Carton }
 import ./rules/transfer { Transfer }
 import ./rules/two_tabs { Change, Save, read_save, ruling }
@@ -61,15 +61,9 @@ pub fn transfer_in(carton: Carton) -> Transfer {
 
 pub fn is_empty(carton: Carton) -> Bool { @contents[carton].transfer is none }
 
-pub fn is_solo_under_way(carton: Carton) -> Bool {
-  @contents[carton].transfer is some(kept) and kept.is_solo_under_way()
+pub fn standing(carton: Carton) -> Standing {
+  if @contents[carton].transfer is some(kept) { standing_of(kept) } else { Standing {} }
 }
-
-pub fn is_under_way(carton: Carton) -> Bool {
-  @contents[carton].transfer is some(kept) and kept.has_work() and kept.grade() == :unfinished
-}
-
-pub fn count_in(carton: Carton) -> Count? { count_of(try @contents[carton].transfer) }
 
 pub fn was_damaged(carton: Carton) -> Bool { @contents[carton].was_damaged }
 

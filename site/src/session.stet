@@ -6,7 +6,7 @@ import ./rules/label { Line }
 import ./rules/report
 import ./rules/shelf { Carton, Find }
 import ./rules/solo { Refusal, Solo }
-import ./rules/survey { survey }
+import ./rules/survey { count_preserved, survey }
 import ./rules/tape { Speed }
 import ./rules/threading { Part }
 import ./rules/transfer { Stage, Transfer }
@@ -25,7 +25,7 @@ tested claim @deck.motion == :stopped or @stage == :transfer
 pub live is_solo_under_way = @solo is some(solo) and solo.is_under_way()
 
 pub live outcomes = survey(@deck.tape, @deck.passes)
-pub live preserved_count = @outcomes.count(outcome => outcome.is_preserved)
+pub live preserved_count = count_preserved(@outcomes)
 pub live grade = report.grade(@outcomes)
 pub live verdict = @solo?.verdict(@find.tape.passages)
 pub live caption = captions.caption(@deck.tape, try @deck.current_pass())

@@ -4,7 +4,7 @@ import ./plain_model { Move }
 import ./solo { Solo }
 
 fn count_after(moves: [Move]) -> Count? {
-  count_of(transfer_after(:net_loft, net_loft_ready + moves))
+  standing_of(transfer_after(:net_loft, net_loft_ready + moves)).count
 }
 
 fn of_six(preserved: Int) -> Count { Count { preserved, passages: 6 } }
@@ -25,13 +25,13 @@ test "a solo has no count until it's handed in, and then its count goes on past 
   var transfer = transfer_after(:net_loft, net_loft_side_a), solo = Solo()
   _ = solo.add(line(:a, [1, 2], :medium))
   transfer.solo = solo
-  expect count_of(transfer) is none
+  expect standing_of(transfer).count is none
 
   solo.hand_in(transfer.deck)
   transfer.solo = solo
-  expect count_of(transfer) == of_six(3)
+  expect standing_of(transfer).count == of_six(3)
   for move in [Move.flip, :record(592)] { make(edit transfer.deck, move) }
-  expect count_of(transfer) == of_six(6) and solo.preserved == 3
+  expect standing_of(transfer).count == of_six(6) and solo.preserved == 3
 }
 
 test "a total takes in a count of 0, and leaves out a box with no count" {

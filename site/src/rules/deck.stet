@@ -124,6 +124,8 @@ pub fn Deck.is_sounding(self) -> Bool {
   @motion == :playing or @motion == :recording
 }
 
+pub fn Deck.has_recorded_pass(self) -> Bool { @passes.any(pass => pass.is_recording) }
+
 pub fn Deck.steps_a_second(self) -> Int {
   if @motion is :winding(_) { winding_steps_a_second } else { @speed.steps_a_second() }
 }

@@ -8,7 +8,7 @@ import ./report {
   captured_time, effect, finding, grade, missed_time, remedy, replay_time, transcript,
 }
 import ./shelf { Carton }
-import ./survey { Fate, is_wholly_captured, survey }
+import ./survey { Fate, count_preserved, survey }
 import ./takes { recorded_on }
 import ./tape { Joint, Passage, Splice, Tape }
 
@@ -90,6 +90,8 @@ fn Session.compare_maps(edit self) {
   expect captured_time(outcomes) == @model.time_with([:captured, :replayed])
   expect missed_time(outcomes) == @model.time_with([:unheard, :heard, :garbled, :torn])
   expect grade(outcomes) == @model.grade()
+  expect count_preserved(outcomes)
+    == @model.fates.count(fates => fates.all(fate => fate.is_captured))
   expect List.filled_by(@deck.passes.size, at => effect(@deck.tape, @deck.passes, at))
     == @model.log.map(line => line.words())
   for outcome in outcomes {
@@ -99,8 +101,7 @@ fn Session.compare_maps(edit self) {
 
     fates = @model.fates[outcome.index]
     expect line.starts_with("Preserved") == fates.all(fate => fate.is_captured)
-    expect is_wholly_captured(@deck.tape, @deck.passes, outcome.index)
-      == fates.all(fate => fate.is_captured)
+    expect outcome.is_preserved == fates.all(fate => fate.is_captured)
     expect line.ends_with("played again") == (@model.wear[outcome.index] > 0)
     for (fate, words) in reasons { expect line.contains(words) == fates.has(fate) }
     expect transcript(outcome) == @model.transcript(outcome.index, outcome.passage)

@@ -3,7 +3,7 @@ import ./deck { Deck }
 import ./label {
   Line, Mark, has_no_repeat, is_true_and_complete, mark, missing, nothing_missing_is_complete,
 }
-import ./survey { is_preserved, survey }
+import ./survey { count_preserved, is_preserved, survey }
 import ./tape { Passage }
 
 pub const max_lines = 12
@@ -51,7 +51,7 @@ pub fn Solo.of(lines: [Line], preserved: Size?) -> Solo? {
 // Whether this could have been handed in from that deck, which never loses a preserved passage.
 pub fn Solo.fits(self, deck: Deck) -> Bool {
   preserved = @preserved else return true
-  deck.passes.any(pass => pass.is_recording) and preserved <= preserved_on(deck)
+  deck.has_recorded_pass() and preserved <= count_preserved(survey(deck.tape, deck.passes))
 }
 
 pub fn Solo.is_under_way(self) -> Bool { @preserved is none }
@@ -91,7 +91,7 @@ pub fn Solo.can_hand_in(self, deck: Deck) -> Bool {
   claim result
     == (@preserved is none and @lines.size > 0 and any pass in deck.passes { pass.is_recording })
 
-  @is_under_way() and not @lines.is_empty() and deck.passes.any(pass => pass.is_recording)
+  @is_under_way() and not @lines.is_empty() and deck.has_recorded_pass()
 }
 
 pub fn Solo.hand_in(edit self, deck: Deck) {
@@ -112,14 +112,7 @@ pub fn Solo.hand_in(edit self, deck: Deck) {
         })
   }
 
-  if @can_hand_in(deck) { @preserved = preserved_on(deck) }
-}
-
-fn preserved_on(deck: Deck) -> Size {
-  claim (result == deck.tape.passages.size)
-    == every index in 0..deck.tape.passages.size { is_preserved(deck.tape, deck.passes, index) }
-
-  survey(deck.tape, deck.passes).count(outcome => outcome.is_preserved)
+  if @can_hand_in(deck) { @preserved = count_preserved(survey(deck.tape, deck.passes)) }
 }
 
 pub data Verdict {

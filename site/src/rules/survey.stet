@@ -108,19 +108,6 @@ pub spec fn is_preserved(tape: Tape, passes: [Pass], index: Size) -> Bool {
   every spot in span.from..span.to { was_captured(tape, passes, index, spot) }
 }
 
-// This stops at the first gap, so it's far quicker than a survey.
-pub fn is_wholly_captured(tape: Tape, passes: [Pass], index: Size) -> Bool {
-  require index < tape.passages.size
-  claim result == is_preserved(tape, passes, index)
-
-  span = tape.passages[index].span
-  for spot in span.from..span.to {
-    if not passes.any(pass => pass.captures(tape, index, spot)) { return false }
-  }
-
-  true
-}
-
 // How many untorn spots of this passage were played by passes that began when it had nothing left
 // to give. A spot counts each time that it's played, and a tear as if it had always been there.
 pub spec fn needless_plays(tape: Tape, passes: [Pass], index: Size) -> Int {
@@ -280,6 +267,18 @@ pub fn survey(tape: Tape, passes: [Pass]) -> List<Outcome> {
   }
 
   List.filled_by(tape.passages.size, index => outcome_of(tape, passes, index))
+}
+
+// The Map, the strip, the shelf and a solo's verdict all count by this.
+pub fn count_preserved(outcomes: [Outcome]) -> Size {
+  outcomes.count(outcome => outcome.is_preserved)
+}
+
+pub proof fn just_the_preserved_are_counted(tape: Tape, passes: [Pass]) {
+  spec count = count_preserved(survey(tape, passes))
+  claim count == range_list(0, tape.passages.size).count(index => is_preserved(tape, passes, index))
+  claim (count == tape.passages.size)
+    == every index in 0..tape.passages.size { is_preserved(tape, passes, index) }
 }
 
 pub fn Outcome.has_more_to_capture(self) -> Bool {

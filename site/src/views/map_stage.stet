@@ -10,7 +10,7 @@ import ./strip { Fates, Legend, Patch, Strip }
 import ./verdict_card { VerdictCard }
 
 pub view MapStage() {
-  if session.deck.passes.any(pass => pass.is_recording) {
+  if session.deck.has_recorded_pass() {
     <div class="report">
       if session.verdict is some(verdict) { <VerdictCard verdict={verdict}/> }
       <Summary/>

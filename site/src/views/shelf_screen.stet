@@ -2,7 +2,7 @@
 import ../archive
 import ../boxes
 import ../marks
-import ../rules/counts { Count, total_of }
+import ../rules/counts { Standing, total_of }
 import ../rules/deck { Deck }
 import ../rules/shelf { Carton }
 import ../rules/threading
@@ -20,7 +20,7 @@ fn playing_deck() -> Deck {
 
 pub view ShelfScreen() {
   // The boxes and the line above them are drawn from this one list, so they can't disagree.
-  live counts = Carton.all.map(carton => boxes.count_in(carton))
+  live standings = Carton.all.map(carton => boxes.standing(carton))
 
   <main>
     <section class="hero">
@@ -38,7 +38,7 @@ pub view ShelfScreen() {
       </div>
       <div class="showpiece"><Machine deck={showpiece}/></div>
     </section>
-    if total_of(@counts) is some(total) {
+    if total_of(@standings.map(standing => standing.count)) is some(total) {
       <p class="so-far">
         "So far: {total.preserved} of {total.passages} passages preserved, "
         "on {total.reels.with_noun("reel")}."
@@ -46,13 +46,13 @@ pub view ShelfScreen() {
     }
     <ul class="shelf" aria-label="Boxes">
       for at, carton in Carton.all key at {
-        <li><CartonButton carton={carton} count={@counts[at]}/></li>
+        <li><CartonButton carton={carton} standing={@standings[at]}/></li>
       }
     </ul>
   </main>
 }
 
-view CartonButton(carton: Carton, count: Count?) {
+view CartonButton(carton: Carton, standing: Standing) {
   <button class="carton plain light carton-{carton.name}" on.click={archive.choose(carton)}>
     <span class="lid"><span class="number">"{Int(carton) + 1}"</span></span>
     <span class="marks">
@@ -60,16 +60,16 @@ view CartonButton(carton: Carton, count: Count?) {
       if marks.best_grade(carton) is some(grade) {
         <span class="stamp grade-{grade.name}">{grade.label}</span>
       }
-      if boxes.is_solo_under_way(carton) {
+      if standing.is_solo_under_way {
         <span class="stamp">"Solo, under way"</span>
-      } else if boxes.is_under_way(carton) {
+      } else if standing.is_under_way {
         <span class="stamp">"Under way"</span>
       }
     </span>
     <span class="label">
       <strong>{carton.title}</strong>
       <small>{carton.lesson}</small>
-      if count is some(shown) {
+      if standing.count is some(shown) {
         <span class="count">"{shown.preserved} of {shown.passages} preserved"</span>
       }
     </span>
