@@ -1,18 +1,19 @@
 // The machine's keys, for someone at a keyboard.
 import widgets/shortcuts { Command }
+import ./rules/deck { Wind }
 import ./rules/geometry { Track, all_tracks }
 import ./rules/tape { Speed }
 import ./session
 
-pub type Press = listen | record | stop | rewind | cue | wind_on | flip | next_speed | track(Track)
+pub type Press = listen | record | stop | wind(Wind) | flip | next_speed | track(Track)
 
 const transport: List<Command<Press>> = [
   Command { id: :listen, label: "Listen", keys: "l" },
   Command { id: :record, label: "Record", keys: "r" },
   Command { id: :stop, label: "Stop", keys: "s" },
-  Command { id: :rewind, label: "Rewind", keys: "b" },
-  Command { id: :cue, label: "Cue", keys: "c" },
-  Command { id: :wind_on, label: "Wind on", keys: "w" },
+  Command { id: :wind(:rewind), label: "Rewind", keys: "b" },
+  Command { id: :wind(:cue), label: "Cue", keys: "c" },
+  Command { id: :wind(:wind_on), label: "Wind on", keys: "w" },
   Command { id: :flip, label: "Flip reel", keys: "f" },
   Command { id: :next_speed, label: "Next speed", keys: "v" },
 ]
@@ -28,9 +29,7 @@ pub fn carry_out(press: Press) {
     :listen => session.start(:playing)
     :record => session.start(:recording)
     :stop => session.stop()
-    :rewind => session.start(:winding(0))
-    :cue => session.start(:winding(session.deck.cue_point() else return))
-    :wind_on => session.start(:winding(session.deck.tape.length))
+    :wind(wind) => session.start(session.deck.winding_for(wind))
     :flip => session.flip()
     :next_speed => session.set_speed(Speed.all[(Int(session.deck.speed) + 1) % Speed.all.size])
     :track(track) => session.toggle(track)

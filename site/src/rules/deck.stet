@@ -10,6 +10,9 @@ import ./threading { Part, Threading, path }
 // Fast winding lifts the tape off the head, so it's silent and isn't a pass.
 pub type Motion = stopped | playing | recording | winding(counter: Size)
 
+// The keys that wind the tape.
+pub type Wind = rewind | cue | wind_on
+
 const winding_steps_a_second = 300
 
 // Cueing stops this many steps short of the first word.
@@ -180,6 +183,16 @@ pub fn Deck.cue_point(self) -> Size? {
 
 fn Deck.point_before(self, passage: Passage) -> Size {
   Size(max(0, @reels.side.span(passage.span, @tape.length).from - run_up))
+}
+
+// Where each winding key sends the tape. With nothing to cue, that's where the tape already is, so
+// the motor won't start.
+pub fn Deck.winding_for(self, wind: Wind) -> Motion {
+  match wind {
+    :rewind => :winding(0)
+    :cue => :winding(@cue_point() else @reels.take_up)
+    :wind_on => :winding(@tape.length)
+  }
 }
 
 pub fn Deck.set_speed(edit self, speed: Speed) {

@@ -5,8 +5,10 @@ import ../session
 
 pub view Transport() {
   <div class="transport" role="group" aria-label="Transport">
-    <MotionKey motion={:winding(0)}><Icon name={icons.rewind}/>"Rewind"</MotionKey>
-    <MotionKey motion={:winding(session.deck.cue_point() else session.deck.reels.take_up)}>
+    <MotionKey motion={session.deck.winding_for(:rewind)}>
+      <Icon name={icons.rewind}/>"Rewind"
+    </MotionKey>
+    <MotionKey motion={session.deck.winding_for(:cue)}>
       <Icon name={icons.skip_back}/>"Cue"
     </MotionKey>
     <MotionKey motion={:playing}><Icon name={icons.play}/>"Listen"</MotionKey>
@@ -14,7 +16,7 @@ pub view Transport() {
     <button class="key" disabled={session.deck.motion == :stopped} on.click={session.stop()}>
       <Icon name={icons.square}/>"Stop"
     </button>
-    <MotionKey motion={:winding(session.deck.tape.length)}>
+    <MotionKey motion={session.deck.winding_for(:wind_on)}>
       <Icon name={icons.fast_forward}/>"Wind on"
     </MotionKey>
     <button class="key" disabled={not session.deck.can_flip()} on.click={session.flip()}>
