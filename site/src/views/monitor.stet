@@ -4,31 +4,32 @@ import ../rules/playback { Fault }
 import ../session
 
 pub view Monitor() {
+  has_help = not session.is_solo_under_way
+  is_garbled = session.caption is some(caption) and not caption.faults.is_empty()
+
   <section class="monitor" aria-label="Captions">
-    if session.is_solo_under_way and session.caption is some(caption) {
-      <p class="speaker">
-        if caption.words.is_empty() and session.deck.motion == :stopped { {silence()} }
-      </p>
-      <p class="caption">
-        for i, word in caption.words key i { <span>"{word.text} "</span> }
-      </p>
-    } else if session.caption is some(caption) {
-      <p class="speaker">{heading(caption)}</p>
-      <p class="caption" class.garbled={not caption.faults.is_empty()}>
-        for i, word in caption.words key i {
-          <span class="voice-{word.voice}">"{word.text} "</span>
-        }
-      </p>
-    } else {
-      <p class="speaker">{silence()}</p>
-      <p class="caption"></p>
-    }
-    if not session.is_solo_under_way { <Lamps/> }
+    <p class="speaker">{heading()}</p>
+    <p class="caption" class.garbled={has_help and is_garbled}>
+      for i, word in session.caption?.words else [] key i {
+        <span class={if has_help { "voice-{word.voice}" }}>
+          "{word.text} "
+        </span>
+      }
+    </p>
+    if has_help { <Lamps/> }
   </section>
 }
 
+fn heading() -> Text {
+  caption = session.caption else return silence()
+  if not session.is_solo_under_way { return who_is_talking(caption) }
+
+  // A solo names nobody, so its screen would be blank if it stopped where a mix has left no words.
+  if caption.words.is_empty() and session.deck.motion == :stopped { silence() } else { "" }
+}
+
 // Nobody can tell who's talking until the voice is clear.
-fn heading(caption: Caption) -> Text {
+fn who_is_talking(caption: Caption) -> Text {
   match caption.voices[..] {
     [voice] if caption.faults.is_empty() => voice.speaker
     [_] => "One voice"
