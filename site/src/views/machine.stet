@@ -2,7 +2,7 @@
 import ../rules/deck { Deck }
 import ../rules/geometry { Side }
 import ../rules/reels { Reels }
-import ./tape_path { Point, position }
+import ./tape_path { Point, capstan_center, height, position, roller_center, width }
 
 // `children` is drawn on top, in the picture's own units.
 pub view Machine(
@@ -15,7 +15,7 @@ pub view Machine(
   <svg
     class="machine"
     class.engaged={deck.is_sounding()}
-    viewBox="0 0 {tape_path.width} {tape_path.height}"
+    viewBox="0 0 {width} {height}"
     role="img"
     aria-label="A tape machine with side {deck.reels.side.label} up"
     ...
@@ -56,10 +56,10 @@ pub view Materials() {
 
 view Chassis() {
   <Materials/>
-  <rect width="720" height="480" rx="18" fill="#5b3a22"/>
-  <rect x="9" y="9" width="702" height="462" rx="11" fill="url(#plate)" stroke="#1a120b"/>
-  <rect x="10" y="334" width="700" height="136" rx="10" fill="#000" opacity="0.2"/>
-  for x in [27, 693] { <circle cx={x} cy="27" r="5" fill="url(#steel)"/> }
+  <rect width={width} height={height} rx="18" fill="#5b3a22"/>
+  <rect x="9" y="9" width={width - 18.0} height={height - 18.0} rx="11" fill="url(#plate)" stroke="#1a120b"/>
+  <rect x="10" y={height - 146.0} width={width - 20.0} height="136" rx="10" fill="#000" opacity="0.2"/>
+  for i, x in [27.0, width - 27.0] key i { <circle cx={x} cy="27" r="5" fill="url(#steel)"/> }
   <text class="engraved" x="32" y="452">"HALCYON 44"</text>
   <text class="engraved" x="660" y="451" text-anchor="end">"REC"</text>
 }
@@ -70,11 +70,11 @@ view Heads() {
     <path d="M{x} 352 h30 v28 q-15 20 -30 0 z" fill="url(#steel)" stroke="#111"/>
     <path d="M{x + 15} 374 v15" stroke="#333" stroke-width="1.5"/>
   }
-  <circle cx="478" cy="383" r="13" fill="#151b1b"/>
-  <circle cx="478" cy="383" r="7" fill="url(#steel)"/>
+  <circle cx={capstan_center.x} cy={capstan_center.y} r="13" fill="#151b1b"/>
+  <circle cx={capstan_center.x} cy={capstan_center.y} r="7" fill="url(#steel)"/>
   <g class="pinch-roller">
-    <circle cx="478" cy="424" r="19" fill="#0e0e0e" stroke="#3a3a3a"/>
-    <circle cx="478" cy="424" r="9" fill="url(#steel)"/>
+    <circle cx={roller_center.x} cy={roller_center.y} r="19" fill="#0e0e0e" stroke="#3a3a3a"/>
+    <circle cx={roller_center.x} cy={roller_center.y} r="9" fill="url(#steel)"/>
   </g>
 }
 
@@ -93,7 +93,7 @@ view Ribbon(deck: Deck, held_end: Point?) {
     <path class="ribbon" d={tape_path.slack_path(deck.reels, passed, end)}/>
     // After a snap there's tape on both reels, and it's joined up again once that's repaired.
     if deck.tape.splices.any(splice => splice.has_torn) {
-      tail = if deck.tape.is_in_two() { tape_path.resting_end(4) } else { end }
+      tail = if deck.tape.is_in_two() { tape_path.below_take_up_reel } else { end }
       <path class="ribbon" d={tape_path.tail_path(deck.reels, tail)}/>
     }
   }

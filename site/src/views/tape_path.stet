@@ -17,14 +17,18 @@ const guide_radius = 16.0
 // The tape runs level between the two arms, at this height.
 const level = 392.0
 
+// The tape passes between the capstan and the roller that's under it.
+pub const capstan_center = Point { x: 478.0, y: level - 9.0 }
+pub const roller_center = Point { x: capstan_center.x, y: level + 32.0 }
+
 pub table position(part: Part) -> Point {
   :tension_arm  => Point { x: 118.0, y: level - guide_radius }
   :heads        => Point { x: 320.0, y: level + 8.0 }
-  :capstan      => Point { x: 478.0, y: level }
+  :capstan      => Point { x: capstan_center.x, y: level }
   :shutoff_arm  => Point { x: 602.0, y: level - guide_radius }
   :hub          => take_up_center
   :behind_heads => Point { x: 346.0, y: 322.0 }
-  :under_roller => Point { x: 478.0, y: 452.0 }
+  :under_roller => Point { x: roller_center.x, y: 452.0 }
 }
 
 pub fn Point.distance_to(self, other: Point) -> F64 { (@x - other.x).hypot(@y - other.y) }
@@ -72,6 +76,9 @@ fn last_hold(reels: Reels, passed: Size) -> Point {
   }
 }
 
+// After a snap, the tape on the take-up reel hangs down to here.
+pub const below_take_up_reel = Point { x: 672.0, y: 352.0 }
+
 // Where the end of the tape hangs while nobody is holding it. Each place is a fingertip clear of
 // the parts' buttons and labels, even on a phone, where they take up more of the picture.
 pub table resting_end(passed: Size) -> Point {
@@ -79,7 +86,7 @@ pub table resting_end(passed: Size) -> Point {
   1    => Point { x: 224.0, y: 395.0 }
   2    => Point { x: 412.0, y: 396.0 }
   3    => Point { x: 540.0, y: 400.0 }
-  else => Point { x: 672.0, y: 352.0 }
+  else => below_take_up_reel
 }
 
 // An SVG path for the part of the tape that has been threaded.

@@ -60,6 +60,8 @@ pub view ThreadStage() {
       >
         if @can_thread {
           end = @held_end else tape_path.resting_end(session.deck.threading.passed)
+          // With both handlers, even an empty one, the end holds the pointer until it's let go. So
+          // the machine hears every move and the release, even outside the picture.
           <circle
             class="tape-end"
             class.tail={session.find.is_tail_out}
