@@ -57,7 +57,7 @@ h1, h2, h3 { font-family: var(--font-heading) }
   rotate: -2deg;
 }
 .grade-archival, .grade-complete { color: #22703f }
-.grade-damaged { color: #a3321f }
+.grade-words_lost { color: #a3321f }
 
 .box-label { margin: 0; padding: 0.2rem 0.8rem; border: 1px solid #c9b68c; background: #fffaf0; list-style: none }
 .box-label li { display: flex; flex-wrap: wrap; align-items: center; justify-content: space-between; gap: 0 1rem; margin: 0; padding: 0.35rem 0 }

@@ -1,5 +1,6 @@
 // A box's stamp and "Passed solo": how they're earned, that they last, and that neither another tab
 // nor full storage loses one.
+import json
 import random
 import test_tabs { BrowserTab, css, open_tab, wait }
 import ./rules/plain_model { Move }
@@ -105,10 +106,10 @@ fn listen_to_it_again(tab: BrowserTab) {
 
 test "a box shows the best grade that it has had with the tape stopped, wherever the stops come" {
   set_time_limit(5m)
-  earlier = each(none, some(Grade.damaged), some(Grade.complete), some(Grade.archival))
+  earlier = each(none, some(Grade.words_lost), some(Grade.complete), some(Grade.archival))
   (tab, shelf) = (before_the_last_take(), open_tab("/"))
   if earlier is some(grade) {
-    store_stamps(shelf, `[{"carton":"net_loft","grade":"` + grade.name + `"}]`)
+    store_stamps(shelf, json.encode([Stamp { carton: :net_loft, grade }]))
   }
 
   // The reel is finished at 90, and has had two seconds of needless play at 276.

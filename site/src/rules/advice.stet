@@ -36,7 +36,7 @@ pub fn advise(deck: Deck, outcomes: [Outcome], caption: Caption?) -> Advice {
     every outcome in outcomes { outcome.is_preserved }
   }
 
-  claim if result == :salvaged { grade(outcomes) == :damaged }
+  claim if result == :salvaged { grade(outcomes) == :words_lost }
 
   // Nor is anyone told that it's clear when it isn't, or that it's recording when it isn't.
   claim if result is :only_hearing | :left_a_gap | :capturing | :paused {
@@ -58,7 +58,7 @@ pub fn advise(deck: Deck, outcomes: [Outcome], caption: Caption?) -> Advice {
   if not deck.is_ready() { return :thread }
   match grade(outcomes) {
     :complete | :archival => return :finished
-    :damaged => return :salvaged
+    :words_lost => return :salvaged
     :unfinished => {}
   }
 

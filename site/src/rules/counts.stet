@@ -16,7 +16,7 @@ pub data Standing {
 pub fn standing_of(transfer: Transfer) -> Standing {
   spec tape = transfer.deck.tape
   spec passes = transfer.deck.passes
-  spec is_secret = transfer.solo is some(solo) and solo.preserved is none
+  spec is_secret = transfer.solo is some(solo) and solo.preserved_at_hand_in is none
   claim (result.count is none) == (is_secret or every pass in passes { not pass.is_recording })
   claim if result.count is some(count) {
     count.passages == tape.passages.size

@@ -31,7 +31,7 @@ test "a solo has no count until it's handed in, and then its count goes on past 
   transfer.solo = solo
   expect standing_of(transfer).count == of_six(3)
   for move in [Move.flip, :record(592)] { make(edit transfer.deck, move) }
-  expect standing_of(transfer).count == of_six(6) and solo.preserved == 3
+  expect standing_of(transfer).count == of_six(6) and solo.preserved_at_hand_in == 3
 }
 
 test "a total takes in a count of 0, and leaves out a box with no count" {

@@ -279,7 +279,7 @@ pub fn Model.time_with(self, wanted: [Fate]) -> Int {
 
 pub fn Model.grade(self) -> Grade {
   if @time_with([:unheard, :heard, :garbled]) > 0 { return :unfinished }
-  if @time_with([:torn]) > 0 { return :damaged }
+  if @time_with([:torn]) > 0 { return :words_lost }
   if @wear.sum() > 120 { :complete } else { :archival }
 }
 

@@ -1,4 +1,5 @@
 // The figures and sentences that go with the map.
+import json { Json }
 import ./playback { Fault, setup_for }
 import ./speech { letter_index }
 import ./survey {
@@ -44,10 +45,13 @@ pub fn replay_time(outcomes: [Outcome]) -> Int {
 // These go from worst to best.
 pub table Grade | label: Str        | detail: Str {
   unfinished    | "Unfinished"      | "Some of the recording is still only on the tape."
-  damaged       | "Words lost"      | "A splice snapped, and some words can never be recovered."
+  words_lost    | "Words lost"      | "A splice snapped, and some words can never be recovered."
   complete      | "Complete"        | "Everything is safe, though the tape was played more than it had to be."
   archival      | "Archive quality" | "Everything is safe, and the tape was spared needless wear."
 }
+
+// Browsers already hold stamps under this name.
+Grade is Json { words_lost as "damaged" }
 
 pub fn grade(outcomes: [Outcome]) -> Grade {
   claim (result is :complete | :archival) == every outcome in outcomes { outcome.is_preserved }
@@ -55,7 +59,7 @@ pub fn grade(outcomes: [Outcome]) -> Grade {
   if outcomes.all(outcome => outcome.is_preserved) {
     if replay_time(outcomes) <= forgiven_replay { :archival } else { :complete }
   } else if not outcomes.any(outcome => outcome.has_more_to_capture()) {
-    :damaged
+    :words_lost
   } else {
     :unfinished
   }
@@ -74,7 +78,7 @@ pub proof fn unfinished_until_nothing_is_left(tape: Tape, passes: [Pass]) {
 
 // Nobody is told that words are gone for good unless a snap really tore some.
 pub proof fn no_false_alarm(tape: Tape, passes: [Pass]) {
-  require grade(survey(tape, passes)) == :damaged
+  require grade(survey(tape, passes)) == :words_lost
   claim any passage in tape.passages {
     any spot in passage.span.from..passage.span.to { tape.is_torn(spot) }
   }

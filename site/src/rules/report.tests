@@ -21,7 +21,7 @@ test "the grade allows two seconds of replay, and no missing step" {
   expect grade(survey(sample_tape(), everything[1..])) == :unfinished
 
   torn = sample_tape(splices: [Splice { at: 90, joint: :renewed, has_torn: true }])
-  expect grade(survey(torn, everything)) == :damaged
+  expect grade(survey(torn, everything)) == :words_lost
   expect grade(survey(torn, everything[1..])) == :unfinished
 }
 

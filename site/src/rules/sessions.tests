@@ -148,7 +148,7 @@ test "they agree on the shelf's reels" (
 test "they agree on each titled reel that's transferred with no inspection" {
   var session = Session(each(Carton.net_loft, :flood, :market, :reused).open(0).tape)
   session.finish()
-  expect session.model.grade() == :damaged
+  expect session.model.grade() == :words_lost
 }
 
 test "each remedy gives the place where the model finds that passage" (carton: Carton, seed: u32) {

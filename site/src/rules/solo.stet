@@ -17,50 +17,54 @@ pub table Refusal | reason: Str {
 
 pub type Solo {
   pub readonly lines: List<Line> = [],
-  // How many passages were preserved at hand-in. The log can't tell, since a later take may
-  // lengthen its last pass.
-  pub readonly preserved: Size? = none,
+  // This is none until the solo is handed in. The log can't tell how many passages were preserved
+  // then, since a later take may lengthen its last pass.
+  pub readonly preserved_at_hand_in: Size? = none,
 }
   claim @lines.size <= 12 and has_no_repeat(@lines) and every line in @lines { has_a_track(line) }
-  claim @preserved is none or not @lines.is_empty()
+  claim @preserved_at_hand_in is none or not @lines.is_empty()
   // Handing in is final, for any method that's added later too.
-  claim every method { old @preserved is none or identical(self, old self) }
+  claim every method {
+    old @preserved_at_hand_in is none or identical(self, old self)
+  }
 
 spec fn has_a_track(line: Line) -> Bool {
   any is_on in line.switches.are_on { is_on }
 }
 
 pub fn Solo.new() -> Solo {
-  claim result.lines.is_empty() and result.preserved is none
+  claim result.lines.is_empty() and result.preserved_at_hand_in is none
 
   Solo {}
 }
 
 // Returns none if no learner could have written this.
 pub fn Solo.of(lines: [Line], preserved: Size?) -> Solo? {
-  claim if result is some(solo) { solo.lines == lines and solo.preserved == preserved }
+  claim if result is some(solo) {
+    solo.lines == lines and solo.preserved_at_hand_in == preserved
+  }
 
   if lines.size > max_lines or (lines.is_empty() and preserved is not none) { return none }
   for at, line in lines {
     if line.switches.tracks().is_empty() or lines[..at].has(line) { return none }
   }
 
-  Solo { lines, preserved }
+  Solo { lines, preserved_at_hand_in: preserved }
 }
 
 // Whether this could have been handed in from that deck, which never loses a preserved passage.
 pub fn Solo.fits(self, deck: Deck) -> Bool {
-  preserved = @preserved else return true
+  preserved = @preserved_at_hand_in else return true
   deck.has_recorded_pass() and preserved <= count_preserved(survey(deck.tape, deck.passes))
 }
 
-pub fn Solo.is_under_way(self) -> Bool { @preserved is none }
+pub fn Solo.is_under_way(self) -> Bool { @preserved_at_hand_in is none }
 
 // Returns why the line was refused, if it was.
 pub fn Solo.add(edit self, line: Line) -> Refusal? {
   claim match result {
-    none => @lines == old @lines + [line] and @preserved is none
-    some(:handed_in) => @preserved is not none
+    none => @lines == old @lines + [line] and @preserved_at_hand_in is none
+    some(:handed_in) => @preserved_at_hand_in is not none
     some(:no_track) => not has_a_track(line)
     some(:repeat) => @lines.has(line)
     some(:full) => @lines.size == 12
@@ -77,8 +81,8 @@ pub fn Solo.add(edit self, line: Line) -> Refusal? {
 }
 
 pub fn Solo.remove(edit self, line: Line) {
-  claim @preserved == old @preserved
-  claim if @preserved is none {
+  claim @preserved_at_hand_in == old @preserved_at_hand_in
+  claim if @preserved_at_hand_in is none {
     every other: Line {
       @lines.has(other) == ((old @lines).has(other) and other != line)
     }
@@ -89,7 +93,9 @@ pub fn Solo.remove(edit self, line: Line) {
 
 pub fn Solo.can_hand_in(self, deck: Deck) -> Bool {
   claim result
-    == (@preserved is none and @lines.size > 0 and any pass in deck.passes { pass.is_recording })
+    == (@preserved_at_hand_in is none
+      and @lines.size > 0
+      and any pass in deck.passes { pass.is_recording })
 
   @is_under_way() and not @lines.is_empty() and deck.has_recorded_pass()
 }
@@ -97,7 +103,7 @@ pub fn Solo.can_hand_in(self, deck: Deck) -> Bool {
 pub fn Solo.hand_in(edit self, deck: Deck) {
   claim @lines == old @lines
   claim if old @can_hand_in(deck) {
-    @preserved == range_list(0, deck.tape.passages.size)
+    @preserved_at_hand_in == range_list(0, deck.tape.passages.size)
       .count(index => is_preserved(deck.tape, deck.passes, index))
   } else {
     identical(self, old self)
@@ -112,7 +118,9 @@ pub fn Solo.hand_in(edit self, deck: Deck) {
         })
   }
 
-  if @can_hand_in(deck) { @preserved = count_preserved(survey(deck.tape, deck.passes)) }
+  if @can_hand_in(deck) {
+    @preserved_at_hand_in = count_preserved(survey(deck.tape, deck.passes))
+  }
 }
 
 pub data Verdict {
@@ -125,19 +133,20 @@ pub data Verdict {
 
 // This is given only the interviews, so that nothing done on the machine can change its answer.
 pub fn Solo.verdict(self, passages: [Passage]) -> Verdict? {
-  claim (result is none) == (@preserved is none)
+  claim (result is none) == (@preserved_at_hand_in is none)
   claim if result is some(verdict) {
-    verdict.preserved == @preserved
+    verdict.preserved == @preserved_at_hand_in
       and verdict.passage_count == passages.size
       and verdict.marks == @lines.map(line => (line, mark(line, passages)))
       and verdict.missing == missing(@lines, passages)
   }
 
   claim if result is some(verdict) {
-    verdict.is_passed == (@preserved == passages.size and is_true_and_complete(@lines, passages))
+    verdict.is_passed
+      == (@preserved_at_hand_in == passages.size and is_true_and_complete(@lines, passages))
   }
 
-  preserved = try @preserved
+  preserved = try @preserved_at_hand_in
   marks = @lines.map(line => (line, mark(line, passages)))
   lacking = missing(@lines, passages)
   proof nothing_missing_is_complete(@lines, passages)

@@ -48,7 +48,7 @@ test "handing in needs a recorded pass and a line, and is final" {
   expect solo.add(right_lines[1]) == :handed_in
   solo.remove(right_lines[0])
   solo.hand_in(transfer_after(:net_loft, net_loft_both_sides).deck)
-  expect solo == before and solo.preserved == 0
+  expect solo == before and solo.preserved_at_hand_in == 0
 }
 
 test "a pass needs every passage and just the right lines, in any order, whatever the wear" {

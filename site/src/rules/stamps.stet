@@ -48,7 +48,7 @@ spec fn rank(grade: Grade?) -> Int {
   match grade {
     none => 0
     some(:unfinished) => 1
-    some(:damaged) => 2
+    some(:words_lost) => 2
     some(:complete) => 3
     some(:archival) => 4
   }

@@ -47,7 +47,7 @@ pub fn Transfer.grade(self) -> Grade { report.grade(survey(@deck.tape, @deck.pas
 
 // The grade that this transfer earns its box just now, if any.
 pub fn Transfer.earned_stamp(self) -> Grade? {
-  spec is_secret = @solo is some(solo) and solo.preserved is none
+  spec is_secret = @solo is some(solo) and solo.preserved_at_hand_in is none
   claim (result is none) == (is_secret or @deck.motion != :stopped or @grade() == :unfinished)
   claim result is none or result == @grade()
 
@@ -57,6 +57,7 @@ pub fn Transfer.earned_stamp(self) -> Grade? {
   if grade == :unfinished { none } else { grade }
 }
 
+// `preserved` is the count at hand-in, and is none until then.
 pub data SavedSolo { lines: List<Line>, preserved: Size? }
 
 // The interviews, the left reel, the map and a label's marks aren't saved. They're worked out
@@ -89,7 +90,7 @@ pub fn Transfer.saved(self, revision: u32 = 0, work_count: u32 = 0) -> Saved {
     passes: @deck.passes,
     inspected: @inspected,
     stage: @stage,
-    solo: @solo.map(solo => SavedSolo { lines: solo.lines, preserved: solo.preserved }),
+    solo: @solo.map(solo => SavedSolo { lines: solo.lines, preserved: solo.preserved_at_hand_in }),
     revision,
     work_count,
   }

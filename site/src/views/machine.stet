@@ -57,8 +57,24 @@ pub view Materials() {
 view Chassis() {
   <Materials/>
   <rect width={width} height={height} rx="18" fill="#5b3a22"/>
-  <rect x="9" y="9" width={width - 18.0} height={height - 18.0} rx="11" fill="url(#plate)" stroke="#1a120b"/>
-  <rect x="10" y={height - 146.0} width={width - 20.0} height="136" rx="10" fill="#000" opacity="0.2"/>
+  <rect
+    x="9"
+    y="9"
+    width={width - 18.0}
+    height={height - 18.0}
+    rx="11"
+    fill="url(#plate)"
+    stroke="#1a120b"
+  />
+  <rect
+    x="10"
+    y={height - 146.0}
+    width={width - 20.0}
+    height="136"
+    rx="10"
+    fill="#000"
+    opacity="0.2"
+  />
   for i, x in [27.0, width - 27.0] key i { <circle cx={x} cy="27" r="5" fill="url(#steel)"/> }
   <text class="engraved" x="32" y="452">"HALCYON 44"</text>
   <text class="engraved" x="660" y="451" text-anchor="end">"REC"</text>
