@@ -93,8 +93,7 @@ pub fn record_both_sides(tab: BrowserTab) {
 // A new tab that has recorded both sides, but saved only side A. It's at the shelf, and its
 // storage is still full.
 pub fn with_side_b_unsaved() -> BrowserTab {
-  tab = at_the_machine(frame_rate: few_frames)
-  tab.click("3¾ ips")
+  tab = ready_to_record()
   run(tab, "Record", 21s)
   tab.click("Flip reel")
   tab.set_storage_full(true)
