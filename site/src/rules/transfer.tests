@@ -17,7 +17,7 @@ fn work(edit transfer: Transfer, move: Move) {
 
 fn saved_after(moves: [Move]) -> Text { json.encode(transfer_after(:net_loft, moves).saved()) }
 
-fn read_saved(carton: Carton, text: Str) -> Transfer? { read_save(carton, text).1 }
+fn read_saved(carton: Carton, take text: Text) -> Transfer? { read_save(carton, text).1 }
 
 test "a transfer reads back as it was, after every move" (
   carton: Carton,

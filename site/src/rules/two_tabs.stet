@@ -51,7 +51,7 @@ pub type Save {
 
 // There's no transfer if the text is missing, can't be read, or tells of something that couldn't
 // happen to this box.
-pub fn read_save(carton: Carton, text: Text?) -> (Save, Transfer?) {
+pub fn read_save(carton: Carton, take text: Text?) -> (Save, Transfer?) {
   written = text else return (Save {}, none)
   saved = json.try_decode<Saved>(written) else return (Save { text }, none)
   transfer = saved.restore(carton.open(saved.seed))
